@@ -1,0 +1,3 @@
+# Thesis deposit overlap check
+
+An HTTP thesis repository that compares each deposit's text with its holdings.
