@@ -1,0 +1,24 @@
+fn split(text: Str) -> List<Text> {
+  Words.of(text).spans.map(span => copy text[span.start..span.end])
+}
+
+expect split("") == []
+expect split(" ።\n… ") == []
+expect split("Teff, (Eragrostis tef)\r\nyield") == ["Teff", "Eragrostis", "tef", "yield"]
+expect split("ይህ፡ጥናት፣የጤፍ ምርትን።፲፱፻") == ["ይህ", "ጥናት", "የጤፍ", "ምርትን", "፲፱፻"]
+expect split("«ሰላም»::ነው") == ["ሰላም", "ነው"]
+expect split("ta'e ta’e") == ["ta", "e", "ta", "e"]
+expect split("p < 0.05") == ["p", "<", "0", "05"]
+expect split("\u{feff}a\u{a0}b\u{200b}c\u{c}d") == ["a", "b", "c", "d"]
+
+// A combining mark, such as Ethiopic gemination, stays with its word.
+expect split("አለ\u{135f} cafe\u{301}") == ["አለ\u{135f}", "cafe\u{301}"]
+
+test "every Ethiopic punctuation mark separates words" {
+  mark = each("፠", "፡", "።", "፣", "፤", "፥", "፦", "፧", "፨")
+  expect split("ሀ{mark}ለ") == ["ሀ", "ለ"]
+}
+
+test "offsets count bytes" {
+  expect Words.of("ሀለ። ab").spans == [Span { start: 0, end: 6 }, Span { start: 10, end: 12 }]
+}
