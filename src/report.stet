@@ -1,0 +1,144 @@
+// Compares a deposit with its sources, and builds the report that a librarian reads.
+import ./matching { is_shared, Match, run_length, Seed, Subject }
+import ./overlap { Overlap, Tally }
+import ./words { Words }
+
+// These keep a report small when a text matches in very many places. They don't affect the overlap.
+pub const max_listed_passages = 1_000
+pub const max_excerpt_bytes = 2_000
+
+// One side of a passage. `start` and `end` are byte offsets of the whole passage, and `text` is
+// just its beginning if it's long.
+pub data Excerpt { start: Size, end: Size, text: Text }
+
+pub data Passage { source_id: Text, words: Size, in_deposit: Excerpt, in_source: Excerpt }
+
+// How many of the deposit's words were found in one source.
+pub data Share { source_id: Text, words: Size }
+
+// `shares` has the oldest source first. `passages` has the longest first, of `passage_count` in
+// all.
+pub data Report {
+  overlap: Overlap,
+  shares: List<Share>,
+  passages: List<Passage>,
+  passage_count: Size,
+}
+
+// An earlier deposit. `is_own` says whether the same member made it.
+pub data Source { id: Text, is_own: Bool, words: Words }
+
+// The excerpt runs from the first of these words to the last, and quotes the text there.
+spec fn Excerpt.shows(self, words: Words, at: Int, length: Int) -> Bool {
+  0 <= at < at + length <= words.count()
+    and @start == words.spans[at].start
+    and @end == words.spans[at + length - 1].end
+    and @start + @text.size <= @end <= words.text.size
+    and @text.bytes == words.text.bytes[@start..@start + @text.size]
+    and (@start + @text.size == @end or @text.size > max_excerpt_bytes - 4)
+}
+
+// Both excerpts show the same words, none of which is standard wording.
+spec fn Passage.is_real(self, subject: Subject, source: Source) -> Bool {
+  @source_id == source.id and @words >= run_length and any found: Match {
+    is_shared(subject, source.words, found.at, found.source_at, @words)
+      and @in_deposit.shows(subject.words, found.at, @words)
+      and @in_source.shows(source.words, found.source_at, @words)
+  }
+}
+
+fn Excerpt.of(words: Words, at: Size, length: Size) -> Excerpt {
+  require length > 0 and at + length <= words.count()
+  claim result.shows(words, at, length)
+
+  (start, end) = (words.spans[at].start, words.spans[at + length - 1].end)
+  Excerpt { start, end, text: words.text[start..end].first_bytes(max_excerpt_bytes) }
+}
+
+fn Passage.of(subject: Subject, source: Source, found: Match) -> Passage {
+  proved require found.length >= run_length
+  proved require is_shared(subject, source.words, found.at, found.source_at, found.length)
+  claim result.is_real(subject, source)
+
+  Passage {
+    source_id: source.id,
+    words: found.length,
+    in_deposit: Excerpt.of(subject.words, found.at, found.length),
+    in_source: Excerpt.of(source.words, found.source_at, found.length),
+  }
+}
+
+// A comparison that's under way. It takes one source at a time, so that only one is in memory.
+pub type Comparison {
+  subject: Subject,
+  tally: Tally,
+  shares: List<Share> = [],
+  passages: List<Passage> = [],
+  passage_count: Size = 0,
+}
+  claim @tally.is_shared.size == @subject.words.count()
+  // Standard wording is never counted.
+  claim every position in 0..@tally.is_shared.size {
+    not (@tally.is_shared[position] and @subject.is_standard[position])
+  }
+
+pub fn Comparison.new(take subject: Subject) -> Comparison {
+  claim result.tally.shared == 0 and result.passages.is_empty()
+
+  Comparison { tally: Tally(subject.words.count()), subject }
+}
+
+// Add the sources from the oldest on, each with its seeds in the subject's order.
+pub fn Comparison.add(edit self, source: Source, seeds: [Seed]) {
+  claim @subject == old @subject
+  claim every passage in @passages {
+    (old @passages).has(passage) or passage.is_real(@subject, source)
+  }
+
+  var matches = matching.extend(@subject, source.words, seeds)
+  if matches.is_empty() { return }
+
+  @tally.add(matches, source.is_own)
+  @shares.push(Share { source_id: source.id, words: words_in(matches) })
+  @passage_count += matches.size
+
+  matches.sort_by(found => -found.length)
+  for found in matches.first_items(max_listed_passages) {
+    @passages.push(Passage.of(@subject, source, found))
+  }
+
+  @passages.sort_by(passage => -passage.words)
+  @passages.truncate(max_listed_passages)
+}
+
+// Counts the words in one source's matches, which are in order but may overlap.
+fn words_in(matches: [Match]) -> Size {
+  var total: Size = 0, counted_until = 0
+  for found in matches {
+    total += found.at + found.length - max(found.at, counted_until)
+    counted_until = found.at + found.length
+  }
+
+  total
+}
+
+pub fn Comparison.report(self) -> Report {
+  claim result.passages == @passages
+  claim result.overlap.shared == @tally.is_shared.count(mark => mark)
+  claim result.overlap.words == @subject.is_standard.count(mark => not mark)
+
+  // Standard wording alone never causes a hold.
+  claim if result.overlap.finding() is not :clear {
+    any position in 0..@tally.is_shared.size {
+      @tally.is_shared[position] and not @subject.is_standard[position]
+    }
+  }
+
+  words = @subject.is_standard.count(mark => not mark)
+  Report {
+    overlap: Overlap { words, shared: @tally.shared, borrowed: @tally.borrowed },
+    shares: @shares,
+    passages: @passages,
+    passage_count: @passage_count,
+  }
+}
