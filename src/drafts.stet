@@ -1,19 +1,88 @@
 // The routes by which a student puts a deposit together.
+import error
 import json { Json }
+import server/attachments
 import server/http { Created, Reply, Request, Response, SignedIn }
+import server/rules
 import server/verbs { Verbs }
-import ./deposit { Deposit, Label }
+import ./access
+import ./deposit { Deposit, Document, Label, max_document_bytes, max_text_bytes, max_words }
 import ./state { database }
+import ./views
+import ./words { Words }
 
-pub fn add_routes(edit router: http.Router<Text>) { router.write("POST /deposits", create) }
+pub fn add_routes(edit router: http.Router<Text>) {
+  router.write("POST /deposits", create)
+  router.write("DELETE /deposits/:id", discard)
+
+  router.with(http.Options { max_body: max_text_bytes }, group => {
+    group.write("PUT /deposits/:id/text", put_text)
+  })
+
+  router.with(http.Options { max_body: max_document_bytes, stream_body: true }, group => {
+    group.write_stream("PUT /deposits/:id/document", put_document)
+  })
+}
 
 data NewDeposit is Json { title: Label, author: Label }
-data DepositView is Json { id: Text, title: Text, author: Text }
 
 fn create(caller: SignedIn<Text>, request: Request, new: NewDeposit) -> Response {
   database.write(request, caller, (state, tx) => {
     id = tx.new_id()
-    state.deposits.insert(id, Deposit { owner: tx.user_id, title: new.title, author: new.author })
-    Created(DepositView { id, title: new.title, author: new.author }).respond()
+    draft = Deposit { owner: tx.user_id, title: new.title, author: new.author }
+    state.deposits.insert(id, draft)
+    Created(views.of_deposit(id, draft)).respond()
   })
+}
+
+fn discard(caller: SignedIn<Text>, request: Request, id: Str) -> Response {
+  database.write(request, caller, (state, tx) => {
+    _ = access.own_draft(state, tx, id)
+    state.deposits.remove(id)
+    state.texts.remove(id)
+    http.empty(204)
+  })
+}
+
+// The text is kept byte for byte, since a report's offsets refer to it.
+fn put_text(caller: SignedIn<Text>, request: Request, id: Str, body: http.Body) -> Response {
+  text = body.bytes.utf8() else fail error.bad_request("The text must be UTF-8.", code: "not_utf8")
+  word_count = request.compute(() => Words.of(text).count())
+  error.check(word_count > 0, "The text has no words.", code: "no_words")
+  error.check(word_count <= max_words, "The text has over 500,000 words.", code: "too_many_words")
+
+  database.write(request, caller, (state, tx) => {
+    draft = Deposit { ..access.own_draft(state, tx, id), word_count }
+    state.deposits.put(id, draft)
+    state.texts.put(id, text)
+    http.json_of(200, views.of_deposit(id, draft))
+  })
+}
+
+// The name that the document is downloaded under.
+data FileName is http.Query { name: Label = "thesis" }
+
+fn put_document(
+  caller: SignedIn<Text>,
+  edit out: http.Stream,
+  request: Request,
+  id: Str,
+  given: FileName,
+) {
+  attachments.receive(
+    request,
+    rules.caller(caller),
+    database.upload_folder(),
+    max_document_bytes,
+    edit out,
+    database,
+    (state, tx) => access.own_draft(state, tx, id).owner,
+    (state, tx, file) => {
+      error.check(file.blob.size > 0, "The document is empty.", code: "empty_document")
+      document = Document { name: given.name, file }
+      draft = Deposit { ..access.own_draft(state, tx, id), document }
+      state.deposits.put(id, draft)
+      http.json_of(200, views.of_deposit(id, draft))
+    },
+  )
 }

@@ -1,17 +1,59 @@
 // These tests run the real server on a simulated network, disk and clock.
-import server/scenarios { TestClient, anonymous, as_user }
+import server/scenarios { anonymous, kill, start }
+import ./clients { complete_draft, sign_up, start_draft }
+
+with scenarios
 
 fn with_server(scene: fn()) { scenarios.run(main, scene) }
 
-fn sign_up(name: Str) -> TestClient {
-  as_user(name).with_login(anonymous().post("/join", "name={name}&password={name}+password", :form))
-}
-
-test "a student who has signed in can start a deposit" with scenarios {
+test "a student who has signed in can start a deposit" {
   with_server(() => {
     (ann, body) = (sign_up("ann"), `{"title":"የጤፍ ምርት","author":"Ann"}`)
     expect ann.post("/deposits", body).text_at("title") == "የጤፍ ምርት"
     expect ann.post("/deposits", `{"title":" ","author":"Ann"}`).status() == 400
     expect anonymous().post("/deposits", body).status() == 401
+  })
+}
+
+test "a draft's text and document come back as they were sent, even after a crash" {
+  with_server(() => {
+    ann = sign_up("ann")
+    path = complete_draft(ann, "\u{feff}ጤፍ፡ነው።\r\n")
+    expect ann.call_with_bytes("PUT", "{path}/document?name=teff.pdf", [0, 255]).status() == 200
+
+    kill()
+    start([])
+    expect ann.get(path).int_at("word_count") == 2
+    expect ann.get("{path}/text").body == "\u{feff}ጤፍ፡ነው።\r\n"
+    download = ann.get("{path}/document")
+    expect download.bytes() == [0, 255]
+      and download.header("content-disposition").contains("teff.pdf")
+  })
+}
+
+test "an unusable text or document is refused" {
+  with_server(() => {
+    ann = sign_up("ann")
+    path = start_draft(ann)
+    expect ann.call_with_bytes("PUT", "{path}/text", [255, 254]).text_at("error") == "not_utf8"
+    expect ann.put("{path}/text", " ።። ", :text).text_at("error") == "no_words"
+    expect ann.put("{path}/text", "a ".repeat(500_001), :text).text_at("error") == "too_many_words"
+    expect ann.put("{path}/document", "", :text).text_at("error") == "empty_document"
+    for part in ["text", "document"] { expect ann.get("{path}/{part}").status() == 404 }
+  })
+}
+
+test "only its owner can see, change or discard a draft" {
+  with_server(() => {
+    (ann, bo) = (sign_up("ann"), sign_up("bo"))
+    path = complete_draft(ann, "teff")
+    for part in ["/text", "/document"] {
+      expect bo.put(path + part, "mine", :text).status() == 404
+      expect bo.get(path + part).status() == 404 and anonymous().get(path + part).status() == 404
+    }
+
+    expect bo.delete(path).status() == 404
+    expect ann.delete(path).status() == 204
+    expect ann.get(path).status() == 404
   })
 }

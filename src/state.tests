@@ -1,9 +1,26 @@
 // These tests break each rule in `State.rules` on purpose. The routes never do, so nothing else
 // would notice if a rule were weakened or removed.
 
+fn draft() -> Deposit { Deposit { owner: "ann", title: "Teff", author: "Ann" } }
+
+// Returns whether the rules let `user_id` make this edit to a State that has `row` as deposit "1".
+fn is_allowed(user_id: Str, row: Deposit, make_edit: fn(edit State)) -> Bool {
+  var before = State {}
+  before.deposits.insert("1", row)
+  before.texts.insert("1", "teff")
+  var after = copy before, tx = saved_state.fake_tx(user_id, Moment.epoch())
+  make_edit(edit after)
+  saved_state.run_rules(before, after, edit tx)
+  tx.broken_rule is none
+}
+
 test "a deposit belongs to the member who made it" {
-  var after = State {}, tx = saved_state.fake_tx(each("ann", "bo"), Moment.epoch())
-  after.deposits.insert("1", Deposit { owner: "ann", title: "Teff", author: "Ann" })
-  saved_state.run_rules(State {}, after, edit tx)
-  expect (tx.broken_rule is none) == (tx.user_id == "ann")
+  who = each("ann", "bo")
+  expect is_allowed(who, draft(), state => state.deposits.insert("2", draft())) == (who == "ann")
+}
+
+test "only its owner can change a draft or its text" {
+  who = each("ann", "bo")
+  expect is_allowed(who, draft(), state => state.deposits.remove("1")) == (who == "ann")
+  expect is_allowed(who, draft(), state => state.texts.put("1", "barley")) == (who == "ann")
 }

@@ -1,0 +1,29 @@
+// Who may do what. Handlers find deposits through these functions, and don't test the caller
+// themselves.
+import error
+import server/http
+import server/saved_state { Tx }
+import ./deposit { Deposit }
+import ./state { State }
+
+// Who is asking. A guest has no id.
+pub check Viewer { id: Text? }
+
+pub fn visitor(asker: http.IfSignedIn<Text>) -> Viewer {
+  Viewer { id: asker.caller.map(caller => copy caller.id) }
+}
+
+// Who a change is for.
+pub fn writer(tx: Tx) -> Viewer { Viewer { id: tx.user_id } }
+
+pub fn Viewer.may_see(self, deposit: Deposit) -> Bool { @id == deposit.owner }
+
+// A deposit that the viewer may not see gets 404, as if it didn't exist.
+pub fn find(state: State, viewer: Viewer, id: Str) -> Deposit {
+  deposit = error.found(state.deposits.get(id))
+  if not viewer.may_see(deposit) { fail error.not_found() }
+  deposit
+}
+
+// Returns a draft that the change may edit.
+pub fn own_draft(state: State, tx: Tx, id: Str) -> Deposit { find(state, writer(tx), id) }
