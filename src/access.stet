@@ -4,6 +4,7 @@ import error
 import server/http
 import server/saved_state { Tx }
 import ./deposit { Deposit }
+import ./roles
 import ./state { State }
 
 // Who is asking. A guest has no id.
@@ -27,3 +28,11 @@ pub fn find(state: State, viewer: Viewer, id: Str) -> Deposit {
 
 // Returns a draft that the change may edit.
 pub fn own_draft(state: State, tx: Tx, id: Str) -> Deposit { find(state, writer(tx), id) }
+
+pub fn require_librarian(tx: Tx) {
+  if tx.role < roles.librarian { fail error.forbidden() }
+}
+
+pub fn require_head_librarian(tx: Tx) {
+  if tx.role < roles.head_librarian { fail error.forbidden() }
+}

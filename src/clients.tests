@@ -1,9 +1,18 @@
 // What the people in a scene do.
 import json
-import server/scenarios { TestClient, anonymous, as_user }
+import server/scenarios { Reply, TestClient, anonymous, as_user }
 
 pub fn sign_up(name: Str) -> TestClient {
   as_user(name).with_login(anonymous().post("/join", "name={name}&password={name}+password", :form))
+}
+
+pub fn log_in(name: Str) -> TestClient {
+  as_user(name)
+    .with_login(anonymous().post("/login", "name={name}&password={name}+password", :form))
+}
+
+pub fn declare(librarian: TestClient, text: Str) -> Reply {
+  librarian.post("/declarations", json.object().put("text", text).finish())
 }
 
 // Returns the path of a new, empty draft.

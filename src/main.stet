@@ -11,12 +11,15 @@ import server/members
 import server/saved_state
 import server/saved_state_disk
 import ./accounts
+import ./declarations
 import ./drafts
 import ./reading
+import ./roles
 import ./state { database }
 
 fn add_routes(edit router: http.Router<Text>) {
   accounts.add_routes(edit router)
+  declarations.add_routes(edit router)
   drafts.add_routes(edit router)
   reading.add_routes(edit router)
   router.health("/healthz", () => true)
@@ -30,11 +33,17 @@ fn main() {
   system.private_file_modes()  // so that this machine's other users can't read what it saves
   host = settings.host("HOST") else "127.0.0.1"
   port = settings.port("PORT") else 8080
-  http_config = http.Config { max_body: 65_536, logged_params: ["id"] }
+  http_config = http.Config { max_body: 65_536, staff_role: roles.librarian, logged_params: ["id"] }
 
   // Check the settings first, since opening the data may upgrade it, and that can't be undone.
   http_config.validate(host)
   with saved_state.Store = saved_state_disk.open(database) {
+    members.add_admin_from_env(
+      "LIBRARIAN_NAME",
+      "LIBRARIAN_PASSWORD",
+      database,
+      roles.head_librarian,
+    )
     cores.each(config.core_count(port), _ => {
       http.serve(
         host,

@@ -1,10 +1,12 @@
 // These tests run the real server on a simulated network, disk and clock.
 import server/scenarios { anonymous, kill, start }
-import ./clients { complete_draft, sign_up, start_draft }
+import ./clients { complete_draft, declare, log_in, sign_up, start_draft }
 
 with scenarios
 
-fn with_server(scene: fn()) { scenarios.run(main, scene) }
+fn with_server(scene: fn()) {
+  scenarios.run(main, settings: ["LIBRARIAN_NAME=head", "LIBRARIAN_PASSWORD=head password"], scene)
+}
 
 test "a student who has signed in can start a deposit" {
   with_server(() => {
@@ -55,5 +57,34 @@ test "only its owner can see, change or discard a draft" {
     expect bo.delete(path).status() == 404
     expect ann.delete(path).status() == 204
     expect ann.get(path).status() == 404
+  })
+}
+
+test "only the head librarian appoints and dismisses librarians" {
+  with_server(() => {
+    (head, ann, bo) = (log_in("head"), sign_up("ann"), sign_up("bo"))
+    expect ann.put("/librarians/ann", "").status() == 403
+    expect head.put("/librarians/nobody", "").status() == 404
+    expect head.put("/librarians/ann", "").status() == 204
+    expect declare(ann, "my own work").status() == 201
+    expect ann.put("/librarians/bo", "").status() == 403
+    expect declare(bo, "my own work").status() == 403
+
+    expect head.delete("/librarians/ann").status() == 204
+    expect declare(ann, "my own work").status() == 403
+  })
+}
+
+test "librarians keep a list of declarations that anyone can read" {
+  with_server(() => {
+    (head, ann) = (log_in("head"), sign_up("ann"))
+    path = "/declarations/{declare(head, "ይህ ሥራ የራሴ ነው።").text_at("id")}"
+    expect declare(head, "።").status() == 400
+    expect anonymous().get("/declarations").text_at("declarations.0.text") == "ይህ ሥራ የራሴ ነው።"
+    expect ann.delete(path).status() == 403
+    expect head.delete(path).status() == 204 and head.delete(path).status() == 404
+
+    for i in 0..200 { expect declare(head, "form {i}").status() == 201 }
+    expect declare(head, "one more").text_at("error") == "too_many_declarations"
   })
 }

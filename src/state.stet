@@ -2,6 +2,11 @@
 import server/saved_state { Tx }
 import server/store
 import ./deposit { Deposit }
+import ./roles
+import ./words { Words }
+
+pub type Declaration = Text
+  where it.size <= 10_000 and Words.of(it).count() > 0, "must have a word, and at most 10,000 bytes"
 
 pub data DepositIndexes { owner: store.Index<Text> }
 
@@ -12,6 +17,7 @@ pub DepositIndexes is store.Indexes<Text, Deposit> {
 pub type State {
   pub deposits: store.Table<Text, Deposit, store.InMemory, DepositIndexes> = store.Table(),
   pub texts: store.Table<Text, Text, store.OnDisk> = store.Table(),  // by deposit
+  pub declarations: store.Table<Text, Declaration> = store.Table(),
 }
 
 pub State is store.Tables
@@ -23,7 +29,7 @@ pub State is saved_state.Stored {
   keeps_files = true
 
   fn rules(before: State, after: State, edit tx: Tx) {
-    State { deposits, texts } = after
+    State { deposits, texts, declarations } = after
 
     true_owner = deposits.all_new_values(before.deposits, row => row.owner, id => id == tx.user_id)
     tx.guard_rule("a deposit belongs to the member who made it", true_owner)
@@ -36,5 +42,9 @@ pub State is saved_state.Stored {
     })
 
     tx.guard_rule("only a draft's owner can change its text", only_own_texts)
+
+    by_librarian =
+      declarations.all_changes(before.declarations, (_, _, _) => tx.role >= roles.librarian)
+    tx.guard_rule("only a librarian can change the declarations", by_librarian)
   }
 }

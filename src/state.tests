@@ -8,7 +8,8 @@ fn is_allowed(user_id: Str, row: Deposit, make_edit: fn(edit State)) -> Bool {
   var before = State {}
   before.deposits.insert("1", row)
   before.texts.insert("1", "teff")
-  var after = copy before, tx = saved_state.fake_tx(user_id, Moment.epoch())
+  role = if user_id == "librarian" { roles.librarian } else { roles.student }
+  var after = copy before, tx = saved_state.fake_tx(user_id, Moment.epoch(), role)
   make_edit(edit after)
   saved_state.run_rules(before, after, edit tx)
   tx.broken_rule is none
@@ -23,4 +24,10 @@ test "only its owner can change a draft or its text" {
   who = each("ann", "bo")
   expect is_allowed(who, draft(), state => state.deposits.remove("1")) == (who == "ann")
   expect is_allowed(who, draft(), state => state.texts.put("1", "barley")) == (who == "ann")
+}
+
+test "only a librarian can change the declarations" {
+  who = each("ann", "", "librarian")
+  is_added = is_allowed(who, draft(), state => state.declarations.insert("1", "my own work"))
+  expect is_added == (who == "librarian")
 }
