@@ -27,7 +27,14 @@ pub fn find(state: State, viewer: Viewer, id: Str) -> Deposit {
 }
 
 // Returns a draft that the change may edit.
-pub fn own_draft(state: State, tx: Tx, id: Str) -> Deposit { find(state, writer(tx), id) }
+pub fn own_draft(state: State, tx: Tx, id: Str) -> Deposit {
+  deposit = find(state, writer(tx), id)
+  if deposit.status is not :draft {
+    fail error.conflict("It has been submitted, so it can't be changed.", code: "submitted")
+  }
+
+  deposit
+}
 
 pub fn require_librarian(tx: Tx) {
   if tx.role < roles.librarian { fail error.forbidden() }
@@ -36,3 +43,6 @@ pub fn require_librarian(tx: Tx) {
 pub fn require_head_librarian(tx: Tx) {
   if tx.role < roles.head_librarian { fail error.forbidden() }
 }
+
+// Librarians may deposit the back catalog, so they have no quota.
+pub fn has_quota(tx: Tx) -> Bool { tx.role < roles.librarian }

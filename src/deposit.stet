@@ -9,6 +9,11 @@ pub type Label = Text where not it.is_blank() and it.size <= 1_000, "must have 1
 
 pub data Document { name: Label, file: attachments.File }
 
+pub type Status = draft | checking | held | published | rejected
+
+// Submissions are numbered from 1, and each is compared with those that have a lower number.
+pub data Submission { number: Int, at: Moment }
+
 // `owner` is the id of the member who made the deposit. `word_count` is none until it has a text.
 pub data Deposit {
   owner: Text,
@@ -16,4 +21,19 @@ pub data Deposit {
   author: Label,
   word_count: Size? = none,
   document: Document? = none,
+  status: Status = :draft,
+  submission: Submission? = none,
+}
+  where (status is :draft) == (submission is none)
+    and (status is :draft or (word_count is not none and document is not none))
+
+pub fn Deposit.is_complete(self) -> Bool { @word_count is not none and @document is not none }
+
+// Whether this is the same thesis, submitted by the same member at the same place in the order.
+pub fn Deposit.is_same_submission(self, other: Deposit) -> Bool {
+  @owner == other.owner
+    and @title == other.title
+    and @author == other.author
+    and @document == other.document
+    and @submission == other.submission
 }

@@ -1,4 +1,4 @@
-// The routes by which a student puts a deposit together.
+// The routes by which a student puts a deposit together and submits it.
 import error
 import json { Json }
 import server/attachments
@@ -6,14 +6,19 @@ import server/http { Created, Reply, Request, Response, SignedIn }
 import server/rules
 import server/verbs { Verbs }
 import ./access
-import ./deposit { Deposit, Document, Label, max_document_bytes, max_text_bytes, max_words }
+import ./deposit {
+  Deposit, Document, Label, max_document_bytes, max_text_bytes, max_words, Submission,
+}
 import ./state { database }
 import ./views
 import ./words { Words }
 
+const max_deposits_per_student = 20
+
 pub fn add_routes(edit router: http.Router<Text>) {
   router.write("POST /deposits", create)
   router.write("DELETE /deposits/:id", discard)
+  router.write("POST /deposits/:id/submit", submit)
 
   router.with(http.Options { max_body: max_text_bytes }, group => {
     group.write("PUT /deposits/:id/text", put_text)
@@ -28,6 +33,11 @@ data NewDeposit is Json { title: Label, author: Label }
 
 fn create(caller: SignedIn<Text>, request: Request, new: NewDeposit) -> Response {
   database.write(request, caller, (state, tx) => {
+    if access.has_quota(tx)
+        and state.deposits.count_by(it => it.owner, tx.user_id) >= max_deposits_per_student {
+      fail error.conflict("You have 20 deposits already.", code: "too_many_deposits")
+    }
+
     id = tx.new_id()
     draft = Deposit { owner: tx.user_id, title: new.title, author: new.author }
     state.deposits.insert(id, draft)
@@ -85,4 +95,19 @@ fn put_document(
       http.json_of(200, views.of_deposit(id, draft))
     },
   )
+}
+
+fn submit(caller: SignedIn<Text>, request: Request, id: Str) -> Response {
+  database.write(request, caller, (state, tx) => {
+    draft = access.own_draft(state, tx, id)
+    if not draft.is_complete() {
+      fail error.conflict("Upload both the text and the document first.", code: "incomplete")
+    }
+
+    state.last_submitted += 1
+    submission = Submission { number: state.last_submitted, at: tx.now }
+    submitted = Deposit { ..draft, status: :checking, submission }
+    state.deposits.put(id, submitted)
+    http.json_of(202, views.of_deposit(id, submitted))
+  })
 }

@@ -4,6 +4,7 @@
 import cores
 import settings
 import system
+import server/attachments
 import server/auth
 import server/config
 import server/http
@@ -37,7 +38,13 @@ fn main() {
 
   // Check the settings first, since opening the data may upgrade it, and that can't be undone.
   http_config.validate(host)
-  with saved_state.Store = saved_state_disk.open(database) {
+
+  // The limits on a student's deposits and on a document's size already bound what they store.
+  options = saved_state.Options {
+    files: attachments.Options { max_bytes_per_owner: system.no_limit },
+  }
+
+  with saved_state.Store = saved_state_disk.open(database, options) {
     members.add_admin_from_env(
       "LIBRARIAN_NAME",
       "LIBRARIAN_PASSWORD",

@@ -88,3 +88,33 @@ test "librarians keep a list of declarations that anyone can read" {
     expect declare(head, "one more").text_at("error") == "too_many_declarations"
   })
 }
+
+test "a draft is submitted once it has both parts, and then can't be changed" {
+  with_server(() => {
+    ann = sign_up("ann")
+    half = start_draft(ann)
+    expect ann.put("{half}/{each("text", "document")}", "teff", :text).status() == 200
+    expect ann.post("{half}/submit", "").text_at("error") == "incomplete"
+
+    path = complete_draft(ann, "teff")
+    expect sign_up("bo").post("{path}/submit", "").status() == 404
+    expect ann.post("{path}/submit", "").text_at("status") == "checking"
+    for reply in [
+      ann.post("{path}/submit", ""),
+      ann.put("{path}/text", "barley", :text),
+      ann.put("{path}/document", "barley", :text),
+      ann.delete(path),
+    ] {
+      expect reply.text_at("error") == "submitted"
+    }
+  })
+}
+
+test "a student has at most 20 deposits, and a librarian may have more" {
+  with_server(() => {
+    (head, ann, body) = (log_in("head"), sign_up("ann"), `{"title":"Teff","author":"Ann"}`)
+    for _ in 0..20 { _ = (start_draft(ann), start_draft(head)) }
+    expect ann.post("/deposits", body).text_at("error") == "too_many_deposits"
+    expect head.post("/deposits", body).status() == 201
+  })
+}

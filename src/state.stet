@@ -8,16 +8,20 @@ import ./words { Words }
 pub type Declaration = Text
   where it.size <= 10_000 and Words.of(it).count() > 0, "must have a word, and at most 10,000 bytes"
 
-pub data DepositIndexes { owner: store.Index<Text> }
+pub data DepositIndexes { owner: store.Index<Text>, number: store.Index<Int> }
 
 pub DepositIndexes is store.Indexes<Text, Deposit> {
-  fn add_keys(edit self, _id: Text, deposit: Deposit) { @owner.add(deposit.owner) }
+  fn add_keys(edit self, _id: Text, deposit: Deposit) {
+    @owner.add(deposit.owner)
+    if deposit.submission is some(submission) { @number.add_unique(submission.number) }
+  }
 }
 
 pub type State {
   pub deposits: store.Table<Text, Deposit, store.InMemory, DepositIndexes> = store.Table(),
   pub texts: store.Table<Text, Text, store.OnDisk> = store.Table(),  // by deposit
   pub declarations: store.Table<Text, Declaration> = store.Table(),
+  pub last_submitted: Int = 0,  // the number of the latest submission
 }
 
 pub State is store.Tables
@@ -29,19 +33,29 @@ pub State is saved_state.Stored {
   keeps_files = true
 
   fn rules(before: State, after: State, edit tx: Tx) {
-    State { deposits, texts, declarations } = after
+    State { deposits, texts, declarations, last_submitted: _ } = after
 
     true_owner = deposits.all_new_values(before.deposits, row => row.owner, id => id == tx.user_id)
     tx.guard_rule("a deposit belongs to the member who made it", true_owner)
 
-    only_own_drafts = deposits.all_old_rows(before.deposits, row => row.owner == tx.user_id)
+    only_own_drafts = deposits.all_old_rows(
+      before.deposits,
+      row => row.status is not :draft or row.owner == tx.user_id,
+    )
     tx.guard_rule("only its owner can change a draft", only_own_drafts)
 
     only_own_texts = texts.all_changes(before.texts, (id, _, _) => {
-      before.deposits.get(id) is some(row) and row.owner == tx.user_id
+      before.deposits.get(id) is some(row) and row.status is :draft and row.owner == tx.user_id
     })
 
     tx.guard_rule("only a draft's owner can change its text", only_own_texts)
+
+    submissions_kept = deposits.all_changes(before.deposits, (_, old_row, new_row) => {
+      was = old_row else return true
+      was.status is :draft or (new_row is some(now) and now.is_same_submission(was))
+    })
+
+    tx.guard_rule("a submitted thesis is never changed or removed", submissions_kept)
 
     by_librarian =
       declarations.all_changes(before.declarations, (_, _, _) => tx.role >= roles.librarian)

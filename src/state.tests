@@ -1,7 +1,19 @@
 // These tests break each rule in `State.rules` on purpose. The routes never do, so nothing else
 // would notice if a rule were weakened or removed.
+import server/attachments
+import ./deposit { Document, Status, Submission }
 
 fn draft() -> Deposit { Deposit { owner: "ann", title: "Teff", author: "Ann" } }
+
+fn submitted(status: Status) -> Deposit {
+  Deposit {
+    ..draft(),
+    word_count: 1,
+    document: Document { name: "teff.pdf", file: attachments.fake_file("teff") },
+    status,
+    submission: Submission { number: 1, at: Moment.epoch() },
+  }
+}
 
 // Returns whether the rules let `user_id` make this edit to a State that has `row` as deposit "1".
 fn is_allowed(user_id: Str, row: Deposit, make_edit: fn(edit State)) -> Bool {
@@ -30,4 +42,14 @@ test "only a librarian can change the declarations" {
   who = each("ann", "", "librarian")
   is_added = is_allowed(who, draft(), state => state.declarations.insert("1", "my own work"))
   expect is_added == (who == "librarian")
+}
+
+test "nobody can change or remove a submitted thesis" {
+  (who, row) = (each("ann", "", "librarian"), submitted(:checking))
+  document = Document { name: "teff.pdf", file: attachments.fake_file("barley") }
+  expect not is_allowed(who, row, state => state.deposits.remove("1"))
+  expect not is_allowed(who, row, state => state.deposits.put("1", draft()))
+  expect not is_allowed(who, row, state => state.deposits.put("1", Deposit { ..row, document }))
+  expect not is_allowed(who, row, state => state.texts.put("1", "barley"))
+  expect not is_allowed(who, row, state => state.texts.remove("1"))
 }

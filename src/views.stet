@@ -1,6 +1,6 @@
 // What clients are shown of a deposit.
 import json { Json }
-import ./deposit { Deposit }
+import ./deposit { Deposit, Status }
 
 data DocumentView { name: Text, bytes: Int, sha256: Text }
 
@@ -8,6 +8,8 @@ pub data DepositView is Json {
   id: Text,
   title: Text,
   author: Text,
+  status: Status,
+  submitted_at: Moment?,
   word_count: Int?,
   document: DocumentView?,
 }
@@ -17,6 +19,8 @@ pub fn of_deposit(id: Str, deposit: Deposit) -> DepositView {
     id,
     title: deposit.title,
     author: deposit.author,
+    status: deposit.status,
+    submitted_at: deposit.submission?.at,
     word_count: deposit.word_count,
     document: deposit.document.map(document => DocumentView {
       name: document.name,
