@@ -22,6 +22,9 @@ pub type State {
   pub texts: store.Table<Text, Text, store.OnDisk> = store.Table(),  // by deposit
   pub declarations: store.Table<Text, Declaration> = store.Table(),
   pub last_submitted: Int = 0,  // the number of the latest submission
+  // Where a run of words first stands in a submission, by the run's hash and that one's number.
+  pub runs: store.Table<(u64, Int), Size, store.OnDisk> = store.Table(),
+  pub last_indexed: Int = 0,  // The submissions up to this number have all their runs there.
 }
 
 pub State is store.Tables
@@ -33,7 +36,7 @@ pub State is saved_state.Stored {
   keeps_files = true
 
   fn rules(before: State, after: State, edit tx: Tx) {
-    State { deposits, texts, declarations, last_submitted: _ } = after
+    State { deposits, texts, declarations, last_submitted: _, runs: _, last_indexed: _ } = after
 
     true_owner = deposits.all_new_values(before.deposits, row => row.owner, id => id == tx.user_id)
     tx.guard_rule("a deposit belongs to the member who made it", true_owner)
