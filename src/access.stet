@@ -17,7 +17,9 @@ pub fn visitor(asker: http.IfSignedIn<Text>) -> Viewer {
 // Who a change is for.
 pub fn writer(tx: Tx) -> Viewer { Viewer { id: tx.user_id } }
 
-pub fn Viewer.may_see(self, deposit: Deposit) -> Bool { @id == deposit.owner }
+pub fn Viewer.may_see(self, deposit: Deposit) -> Bool {
+  deposit.status is :published or @id == deposit.owner
+}
 
 // A deposit that the viewer may not see gets 404, as if it didn't exist.
 pub fn find(state: State, viewer: Viewer, id: Str) -> Deposit {

@@ -1,6 +1,6 @@
 // What the people in a scene do.
 import json
-import server/scenarios { Reply, TestClient, anonymous, as_user }
+import server/scenarios { Reply, TestClient, anonymous, as_user, becomes_true }
 
 pub fn sign_up(name: Str) -> TestClient {
   as_user(name).with_login(anonymous().post("/join", "name={name}&password={name}+password", :form))
@@ -27,4 +27,23 @@ pub fn complete_draft(student: TestClient, text: Str) -> Text {
   expect student.put("{path}/text", text, :text).status() == 200
   expect student.put("{path}/document?name=a.pdf", "%PDF of {student.name}", :text).status() == 200
   path
+}
+
+pub fn wait_for_check(student: TestClient, path: Str) {
+  expect becomes_true(5m, () => student.get(path).text_at("status") != "checking")
+}
+
+// Returns the path of a deposit that has been submitted and checked.
+pub fn deposit(student: TestClient, text: Str) -> Text {
+  path = complete_draft(student, text)
+  expect student.post("{path}/submit", "").status() == 202
+  wait_for_check(student, path)
+  path
+}
+
+pub fn status_of(client: TestClient, path: Str) -> Text { client.get(path).text_at("status") }
+
+// Returns `count` words that no other topic has.
+pub fn prose(topic: Str, count: Size) -> Text {
+  List.filled_by(count, i => "{topic}{i}").join(" ") + ". "
 }

@@ -1,5 +1,6 @@
 // A deposit, and the steps that it goes through.
 import server/attachments
+import ./overlap { Overlap }
 
 pub const max_text_bytes = 4 << 20
 pub const max_words = 500_000
@@ -14,7 +15,8 @@ pub type Status = draft | checking | held | published | rejected
 // Submissions are numbered from 1, and each is compared with those that have a lower number.
 pub data Submission { number: Int, at: Moment }
 
-// `owner` is the id of the member who made the deposit. `word_count` is none until it has a text.
+// `owner` is the id of the member who made the deposit. `word_count` is none until it has a text,
+// and `overlap` until it has been checked.
 pub data Deposit {
   owner: Text,
   title: Label,
@@ -23,8 +25,10 @@ pub data Deposit {
   document: Document? = none,
   status: Status = :draft,
   submission: Submission? = none,
+  overlap: Overlap? = none,
 }
   where (status is :draft) == (submission is none)
+    and (status is :draft | :checking) == (overlap is none)
     and (status is :draft or (word_count is not none and document is not none))
 
 pub fn Deposit.is_complete(self) -> Bool { @word_count is not none and @document is not none }
@@ -36,4 +40,12 @@ pub fn Deposit.is_same_submission(self, other: Deposit) -> Bool {
     and @author == other.author
     and @document == other.document
     and @submission == other.submission
+}
+
+pub fn Deposit.record_check(edit self, overlap: Overlap) {
+  require @status is :checking
+  claim @status == if overlap.finding() is :clear { Status.published } else { Status.held }
+
+  status: Status = if overlap.finding() is :clear { :published } else { :held }
+  self = Deposit { ..self, status, overlap }
 }

@@ -9,6 +9,7 @@ import ./access
 import ./deposit {
   Deposit, Document, Label, max_document_bytes, max_text_bytes, max_words, Submission,
 }
+import ./screening
 import ./state { database }
 import ./views
 import ./words { Words }
@@ -108,6 +109,7 @@ fn submit(caller: SignedIn<Text>, request: Request, id: Str) -> Response {
     submission = Submission { number: state.last_submitted, at: tx.now }
     submitted = Deposit { ..draft, status: :checking, submission }
     state.deposits.put(id, submitted)
+    screening.request_check(edit tx, id)
     http.json_of(202, views.of_deposit(id, submitted))
   })
 }

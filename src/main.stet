@@ -16,6 +16,7 @@ import ./declarations
 import ./drafts
 import ./reading
 import ./roles
+import ./screening
 import ./state { database }
 
 fn add_routes(edit router: http.Router<Text>) {
@@ -23,6 +24,7 @@ fn add_routes(edit router: http.Router<Text>) {
   declarations.add_routes(edit router)
   drafts.add_routes(edit router)
   reading.add_routes(edit router)
+  screening.add_worker(edit router)
   router.health("/healthz", () => true)
 }
 

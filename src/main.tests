@@ -1,6 +1,9 @@
 // These tests run the real server on a simulated network, disk and clock.
-import server/scenarios { anonymous, kill, start }
-import ./clients { complete_draft, declare, log_in, sign_up, start_draft }
+import tasks
+import server/scenarios { anonymous, kill, start, wait }
+import ./clients {
+  complete_draft, declare, deposit, log_in, prose, sign_up, start_draft, status_of, wait_for_check,
+}
 
 with scenarios
 
@@ -116,5 +119,74 @@ test "a student has at most 20 deposits, and a librarian may have more" {
     for _ in 0..20 { _ = (start_draft(ann), start_draft(head)) }
     expect ann.post("/deposits", body).text_at("error") == "too_many_deposits"
     expect head.post("/deposits", body).status() == 201
+  })
+}
+
+test "a deposit is published below 15% overlap, and held from there on" {
+  with_server(() => {
+    (ann, bo, cy) = (sign_up("ann"), sign_up("bo"), sign_up("cy"))
+    original = deposit(ann, prose("ጤፍ", 100))
+    expect anonymous().get("{original}/document").body == "%PDF of ann"
+
+    light = deposit(bo, prose("ጤፍ", 14) + prose("coffee", 86))
+    expect status_of(anonymous(), light) == "published"
+
+    heavy = deposit(cy, prose("ጤፍ", 15).replace(" ", "፡") + prose("enset", 85))
+    expect status_of(cy, heavy) == "held"
+    for part in ["", "/text", "/document"] {
+      expect anonymous().get(heavy + part).status() == 404 and ann.get(heavy + part).status() == 404
+    }
+  })
+}
+
+test "standard wording doesn't cause a hold, or hide one" {
+  with_server(() => {
+    (ann, bo, pledge) = (sign_up("ann"), sign_up("bo"), prose("pledge", 200))
+    expect declare(log_in("head"), pledge).status() == 201
+    _ = deposit(ann, pledge + prose("teff", 20))
+    expect status_of(bo, deposit(bo, pledge)) == "published"
+    expect status_of(bo, deposit(bo, pledge + prose("coffee", 20))) == "published"
+    expect status_of(bo, deposit(bo, pledge + prose("teff", 20))) == "held"
+  })
+}
+
+test "a draft is no source" {
+  with_server(() => {
+    (ann, bo) = (sign_up("ann"), sign_up("bo"))
+    _ = complete_draft(ann, prose("teff", 20))
+    expect status_of(bo, deposit(bo, prose("teff", 20))) == "published"
+  })
+}
+
+test "of the same thesis submitted three times at once, just one is published" {
+  with_server(() => {
+    ann = sign_up("ann")
+    paths = List.filled_by(3, _ => complete_draft(ann, prose("teff", 20)))
+    simulate(only: [], () => tasks.each_index(3, i => { _ = ann.post("{paths[i]}/submit", "") }))
+    for path in paths { wait_for_check(ann, path) }
+    expect paths.map(path => status_of(ann, path)).sorted() == ["held", "held", "published"]
+  })
+}
+
+// This runs many times, with a crash, a power loss, a full disk or a failed sync at each write.
+test "whatever fails, a submission is kept and checked, and a copy of it is held" {
+  set_time_limit(5m)
+  with_server(() => {
+    ann = sign_up("ann")
+    paths = List.filled_by(2, _ => complete_draft(ann, prose("teff", 20)))
+    replies = simulate(() => {
+      sent = paths.map(path => ann.post("{path}/submit", ""))
+      wait(1s)
+      sent
+    })
+
+    for i, path in paths {
+      if replies[i].end is :status(202) { expect status_of(ann, path) != "draft" }
+      if status_of(ann, path) == "draft" { expect ann.post("{path}/submit", "").status() == 202 }
+      wait_for_check(ann, path)
+      expect ann.get("{path}/document").body == "%PDF of ann"
+    }
+
+    expect paths.map(path => status_of(ann, path)).sorted() == ["held", "published"]
   })
 }

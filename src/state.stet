@@ -2,6 +2,7 @@
 import server/saved_state { Tx }
 import server/store
 import ./deposit { Deposit }
+import ./report { Report }
 import ./roles
 import ./words { Words }
 
@@ -19,7 +20,8 @@ pub DepositIndexes is store.Indexes<Text, Deposit> {
 
 pub type State {
   pub deposits: store.Table<Text, Deposit, store.InMemory, DepositIndexes> = store.Table(),
-  pub texts: store.Table<Text, Text, store.OnDisk> = store.Table(),  // by deposit
+  pub texts: store.Table<Text, Text, store.OnDisk> = store.Table(),      // by deposit
+  pub reports: store.Table<Text, Report, store.OnDisk> = store.Table(),  // by deposit
   pub declarations: store.Table<Text, Declaration> = store.Table(),
   pub last_submitted: Int = 0,  // the number of the latest submission
   // Where a run of words first stands in a submission, by the run's hash and that one's number.
@@ -33,10 +35,19 @@ pub const database = saved_state.Database<State>.new()
 
 pub State is saved_state.Stored {
   keeps_members = true
+  keeps_jobs = true
   keeps_files = true
 
   fn rules(before: State, after: State, edit tx: Tx) {
-    State { deposits, texts, declarations, last_submitted: _, runs: _, last_indexed: _ } = after
+    State {
+      deposits,
+      texts,
+      reports: _,
+      declarations,
+      last_submitted: _,
+      runs: _,
+      last_indexed: _,
+    } = after
 
     true_owner = deposits.all_new_values(before.deposits, row => row.owner, id => id == tx.user_id)
     tx.guard_rule("a deposit belongs to the member who made it", true_owner)
@@ -59,6 +70,13 @@ pub State is saved_state.Stored {
     })
 
     tx.guard_rule("a submitted thesis is never changed or removed", submissions_kept)
+
+    heavy_is_held = deposits.all_changes(before.deposits, (_, _, new_row) => {
+      new_row?.status != some(:published)
+        or (new_row?.overlap is some(overlap) and overlap.finding() is :clear)
+    })
+
+    tx.guard_rule("a deposit with heavy overlap isn't published", heavy_is_held)
 
     by_librarian =
       declarations.all_changes(before.declarations, (_, _, _) => tx.role >= roles.librarian)

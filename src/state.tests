@@ -2,16 +2,22 @@
 // would notice if a rule were weakened or removed.
 import server/attachments
 import ./deposit { Document, Status, Submission }
+import ./overlap { Overlap }
 
 fn draft() -> Deposit { Deposit { owner: "ann", title: "Teff", author: "Ann" } }
 
-fn submitted(status: Status) -> Deposit {
+fn submitted(status: Status, shared: Size = 100) -> Deposit {
   Deposit {
     ..draft(),
-    word_count: 1,
+    word_count: 100,
     document: Document { name: "teff.pdf", file: attachments.fake_file("teff") },
     status,
     submission: Submission { number: 1, at: Moment.epoch() },
+    overlap: if status is :checking {
+      none
+    } else {
+      Overlap { words: 100, shared, borrowed: shared }
+    },
   }
 }
 
@@ -52,4 +58,11 @@ test "nobody can change or remove a submitted thesis" {
   expect not is_allowed(who, row, state => state.deposits.put("1", Deposit { ..row, document }))
   expect not is_allowed(who, row, state => state.texts.put("1", "barley"))
   expect not is_allowed(who, row, state => state.texts.remove("1"))
+}
+
+test "a deposit with heavy overlap isn't published" {
+  shared: Size = each(14, 15)
+  checked = submitted(:published, shared)
+  expect is_allowed("", submitted(:checking), state => state.deposits.put("1", checked))
+    == (shared == 14)
 }
