@@ -4,33 +4,55 @@ import error
 import server/http
 import server/saved_state { Tx }
 import ./deposit { Deposit }
+import ./report { Report }
 import ./roles
 import ./state { State }
 
 // Who is asking. A guest has no id.
-pub check Viewer { id: Text? }
+pub check Viewer { id: Text?, role: Int }
 
 pub fn visitor(asker: http.IfSignedIn<Text>) -> Viewer {
-  Viewer { id: asker.caller.map(caller => copy caller.id) }
+  caller = asker.caller else return Viewer { id: none, role: roles.student }
+  Viewer { id: caller.id, role: caller.role }
 }
 
+pub fn member(caller: http.SignedIn<Text>) -> Viewer { Viewer { id: caller.id, role: caller.role } }
+
 // Who a change is for.
-pub fn writer(tx: Tx) -> Viewer { Viewer { id: tx.user_id } }
+pub fn writer(tx: Tx) -> Viewer { Viewer { id: tx.user_id, role: tx.role } }
+
+// Whether the viewer may see how a deposit's check went.
+pub fn Viewer.may_inspect(self, deposit: Deposit) -> Bool {
+  @id == deposit.owner or (@role >= roles.librarian and deposit.status is not :draft)
+}
 
 pub fn Viewer.may_see(self, deposit: Deposit) -> Bool {
-  deposit.status is :published or @id == deposit.owner
+  deposit.status is :published or @may_inspect(deposit)
 }
 
 // A deposit that the viewer may not see gets 404, as if it didn't exist.
 pub fn find(state: State, viewer: Viewer, id: Str) -> Deposit {
+  claim if succeeds and viewer.id != result.owner and viewer.role < roles.librarian {
+    result.status is :published
+  }
+
   deposit = error.found(state.deposits.get(id))
   if not viewer.may_see(deposit) { fail error.not_found() }
   deposit
 }
 
+pub fn find_report(state: State, viewer: Viewer, id: Str) -> (Deposit, Report) {
+  deposit = find(state, viewer, id)
+  if not viewer.may_inspect(deposit) { fail error.forbidden() }
+  report = state.reports.get(id)
+    else fail error.conflict("It hasn't been checked yet.", code: "not_checked")
+  (deposit, report)
+}
+
 // Returns a draft that the change may edit.
 pub fn own_draft(state: State, tx: Tx, id: Str) -> Deposit {
   deposit = find(state, writer(tx), id)
+  if deposit.owner != tx.user_id { fail error.forbidden() }
   if deposit.status is not :draft {
     fail error.conflict("It has been submitted, so it can't be changed.", code: "submitted")
   }

@@ -47,3 +47,5 @@ pub fn status_of(client: TestClient, path: Str) -> Text { client.get(path).text_
 pub fn prose(topic: Str, count: Size) -> Text {
   List.filled_by(count, i => "{topic}{i}").join(" ") + ". "
 }
+
+pub fn id_of(path: Str) -> Text { path.trim_prefix("/deposits/") }

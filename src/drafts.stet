@@ -42,7 +42,7 @@ fn create(caller: SignedIn<Text>, request: Request, new: NewDeposit) -> Response
     id = tx.new_id()
     draft = Deposit { owner: tx.user_id, title: new.title, author: new.author }
     state.deposits.insert(id, draft)
-    Created(views.of_deposit(id, draft)).respond()
+    Created(views.of_deposit(access.writer(tx), id, draft)).respond()
   })
 }
 
@@ -66,7 +66,7 @@ fn put_text(caller: SignedIn<Text>, request: Request, id: Str, body: http.Body) 
     draft = Deposit { ..access.own_draft(state, tx, id), word_count }
     state.deposits.put(id, draft)
     state.texts.put(id, text)
-    http.json_of(200, views.of_deposit(id, draft))
+    http.json_of(200, views.of_deposit(access.writer(tx), id, draft))
   })
 }
 
@@ -93,7 +93,7 @@ fn put_document(
       document = Document { name: given.name, file }
       draft = Deposit { ..access.own_draft(state, tx, id), document }
       state.deposits.put(id, draft)
-      http.json_of(200, views.of_deposit(id, draft))
+      http.json_of(200, views.of_deposit(access.writer(tx), id, draft))
     },
   )
 }
@@ -110,6 +110,6 @@ fn submit(caller: SignedIn<Text>, request: Request, id: Str) -> Response {
     submitted = Deposit { ..draft, status: :checking, submission }
     state.deposits.put(id, submitted)
     screening.request_check(edit tx, id)
-    http.json_of(202, views.of_deposit(id, submitted))
+    http.json_of(202, views.of_deposit(access.writer(tx), id, submitted))
   })
 }

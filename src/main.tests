@@ -2,7 +2,8 @@
 import tasks
 import server/scenarios { anonymous, kill, start, wait }
 import ./clients {
-  complete_draft, declare, deposit, log_in, prose, sign_up, start_draft, status_of, wait_for_check,
+  complete_draft, declare, deposit, id_of, log_in, prose, sign_up, start_draft, status_of,
+  wait_for_check,
 }
 
 with scenarios
@@ -188,5 +189,58 @@ test "whatever fails, a submission is kept and checked, and a copy of it is held
     }
 
     expect paths.map(path => status_of(ann, path)).sorted() == ["held", "published"]
+  })
+}
+
+test "a report pairs each passage's excerpts, with offsets into both texts" {
+  with_server(() => {
+    (head, ann, bo) = (log_in("head"), sign_up("ann"), sign_up("bo"))
+    source_excerpt = "ጤፍ በኢትዮጵያ ውስጥ በስፋት የሚመረት፣ የእህል ዓይነት ነው"
+    copied_excerpt = "ጤፍ፡በኢትዮጵያ፡ውስጥ፡በስፋት፡የሚመረት፡የእህል፡ዓይነት፡ነው"
+    source = deposit(ann, "መግቢያ። {source_excerpt}። ሌላ")
+    copied = deposit(bo, "One two: {copied_excerpt}።")
+
+    report = head.get("{copied}/report")
+    expect report.json_at("overlap")
+      == `{"finding":"shared_passages","percent":80,"counted_words":10,"shared_words":8,"borrowed_words":8}`
+    expect report.text_at("sources.0.deposit.title") == "Thesis of ann"
+    expect report.int_at("passages.size") == 1
+    expect report.text_at("passages.0.source_id") == id_of(source)
+    for (side, start, excerpt) in [
+      ("in_deposit", 9, copied_excerpt),
+      ("in_source", 16, source_excerpt),
+    ] {
+      expect report.text_at("passages.0.{side}.excerpt") == excerpt
+      expect report.int_at("passages.0.{side}.start") == start
+      expect report.int_at("passages.0.{side}.end") == start + excerpt.size
+    }
+  })
+}
+
+test "a student's own thesis sent again is a likely resubmission" {
+  with_server(() => {
+    ann = sign_up("ann")
+    _ = deposit(ann, prose("teff", 80))
+    again = ann.get(deposit(ann, prose("teff", 80) + prose("corrections", 20)))
+    expect again.text_at("status") == "held"
+    expect again.text_at("overlap.finding") == "likely_resubmission"
+  })
+}
+
+test "a report is for its depositor and the librarians, and hides a source that isn't published" {
+  with_server(() => {
+    (head, ann, bo, cy) = (log_in("head"), sign_up("ann"), sign_up("bo"), sign_up("cy"))
+    published = deposit(ann, prose("teff", 20))
+    expect bo.get("{published}/report").status() == 403
+      and not bo.get(published).contains("overlap")
+    expect ann.get("{start_draft(ann)}/report").text_at("error") == "not_checked"
+    expect head.get(start_draft(ann)).status() == 404
+
+    held = deposit(bo, prose("teff", 20) + prose("coffee", 20))
+    copied = deposit(cy, prose("coffee", 20))
+    expect head.get("{copied}/report").contains(id_of(held))
+    own = cy.get("{copied}/report")
+    expect own.int_at("passages.0.words") == 20
+    for secret in [id_of(held), "Thesis of bo", "in_source"] { expect not own.contains(secret) }
   })
 }

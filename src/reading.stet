@@ -1,23 +1,31 @@
 // The routes that show deposits and download them.
 import error
 import server/attachments
-import server/http { IfSignedIn, Request, Response }
+import server/http { IfSignedIn, Request, Response, SignedIn }
 import server/verbs { Verbs }
 import ./access
+import ./report_views { ReportView }
 import ./state { database }
 import ./views { DepositView }
 
 pub fn add_routes(edit router: http.Router<Text>) {
   router.read("GET /deposits/:id", show)
+  router.read("GET /deposits/:id/report", show_report)
   router.read("GET /deposits/:id/text", send_text)
   router.stream("GET /deposits/:id/document", send_document)
 }
 
 fn show(asker: IfSignedIn<Text>, request: Request, id: Str) -> DepositView {
-  database.read(
-    request,
-    state => views.of_deposit(id, access.find(state, access.visitor(asker), id)),
-  )
+  viewer = access.visitor(asker)
+  database.read(request, state => views.of_deposit(viewer, id, access.find(state, viewer, id)))
+}
+
+fn show_report(caller: SignedIn<Text>, request: Request, id: Str) -> ReportView {
+  viewer = access.member(caller)
+  database.read(request, state => {
+    (deposit, report) = access.find_report(state, viewer, id)
+    report_views.of_report(state, viewer, deposit.owner, report)
+  })
 }
 
 fn send_text(asker: IfSignedIn<Text>, request: Request, id: Str) -> Response {

@@ -31,6 +31,11 @@ pub type State {
 
 pub State is store.Tables
 
+// The deposit that a report names as a source.
+pub fn State.source(self, id: Str) -> Deposit {
+  @deposits.get(id) else panic("submissions are kept")
+}
+
 pub const database = saved_state.Database<State>.new()
 
 pub State is saved_state.Stored {

@@ -1,8 +1,18 @@
 // What clients are shown of a deposit.
 import json { Json }
+import ./access { Viewer }
 import ./deposit { Deposit, Status }
+import ./overlap { Finding, Overlap }
 
 data DocumentView { name: Text, bytes: Int, sha256: Text }
+
+pub data OverlapView {
+  finding: Finding,
+  percent: Int,  // rounded down, so that it reaches 15 only if the overlap is heavy
+  counted_words: Int,
+  shared_words: Int,
+  borrowed_words: Int,
+}
 
 pub data DepositView is Json {
   id: Text,
@@ -12,9 +22,10 @@ pub data DepositView is Json {
   submitted_at: Moment?,
   word_count: Int?,
   document: DocumentView?,
+  overlap: OverlapView?,
 }
 
-pub fn of_deposit(id: Str, deposit: Deposit) -> DepositView {
+pub fn of_deposit(viewer: Viewer, id: Str, deposit: Deposit) -> DepositView {
   DepositView {
     id,
     title: deposit.title,
@@ -27,5 +38,16 @@ pub fn of_deposit(id: Str, deposit: Deposit) -> DepositView {
       bytes: document.file.blob.size,
       sha256: document.file.sha256,
     }),
+    overlap: if viewer.may_inspect(deposit) { deposit.overlap.map(of_overlap) } else { none },
+  }
+}
+
+pub fn of_overlap(overlap: Overlap) -> OverlapView {
+  OverlapView {
+    finding: overlap.finding(),
+    percent: if overlap.words == 0 { 0 } else { overlap.shared * 100 / overlap.words },
+    counted_words: overlap.words,
+    shared_words: overlap.shared,
+    borrowed_words: overlap.borrowed,
   }
 }

@@ -1,0 +1,68 @@
+// What clients are shown of a report.
+import json { Json }
+import ./access { Viewer }
+import ./deposit { Status }
+import ./report { Excerpt, Passage, Report, Share }
+import ./state { State }
+import ./views { OverlapView }
+
+// `start` and `end` are byte offsets into the UTF-8 text. If `is_cut`, the excerpt is just the
+// beginning of what's between them.
+data ExcerptView { start: Int, end: Int, excerpt: Text, is_cut: Bool }
+
+// What's optional in these two is left out if the viewer may not see the source.
+data PassageView { words: Int, in_deposit: ExcerptView, source_id: Text?, in_source: ExcerptView? }
+data SourceView { shared_words: Int, is_own: Bool, deposit: SourceDeposit? }
+
+data SourceDeposit { id: Text, title: Text, author: Text, status: Status }
+
+pub data ReportView is Json {
+  overlap: OverlapView,
+  sources: List<SourceView>,
+  passage_count: Int,
+  passages: List<PassageView>,
+}
+
+// `owner` is the member whose deposit the report is about.
+pub fn of_report(state: State, viewer: Viewer, owner: Str, report: Report) -> ReportView {
+  ReportView {
+    overlap: views.of_overlap(report.overlap),
+    sources: report.shares.map(share => of_share(state, viewer, owner, share)),
+    passage_count: report.passage_count,
+    passages: report.passages.map(passage => {
+      of_passage(passage, shows_source: viewer.may_see(state.source(passage.source_id)))
+    }),
+  }
+}
+
+fn of_share(state: State, viewer: Viewer, owner: Str, share: Share) -> SourceView {
+  source = state.source(share.source_id)
+  SourceView {
+    shared_words: share.words,
+    is_own: source.owner == owner,
+    deposit: if viewer.may_see(source) {
+      SourceDeposit {
+        id: share.source_id,
+        title: source.title,
+        author: source.author,
+        status: source.status,
+      }
+    } else {
+      none
+    },
+  }
+}
+
+fn of_passage(passage: Passage, shows_source: Bool) -> PassageView {
+  PassageView {
+    words: passage.words,
+    in_deposit: of_excerpt(passage.in_deposit),
+    source_id: if shows_source { passage.source_id } else { none },
+    in_source: if shows_source { of_excerpt(passage.in_source) } else { none },
+  }
+}
+
+fn of_excerpt(excerpt: Excerpt) -> ExcerptView {
+  Excerpt { start, end, text } = excerpt
+  ExcerptView { start, end, excerpt: text, is_cut: text.size < end - start }
+}
