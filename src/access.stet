@@ -60,6 +60,12 @@ pub fn own_draft(state: State, tx: Tx, id: Str) -> Deposit {
   deposit
 }
 
+// Returns a deposit that the change may approve or reject.
+pub fn for_decision(state: State, tx: Tx, id: Str) -> Deposit {
+  require_librarian(tx)
+  find(state, writer(tx), id)
+}
+
 pub fn require_librarian(tx: Tx) {
   if tx.role < roles.librarian { fail error.forbidden() }
 }

@@ -49,3 +49,9 @@ pub fn prose(topic: Str, count: Size) -> Text {
 }
 
 pub fn id_of(path: Str) -> Text { path.trim_prefix("/deposits/") }
+
+pub fn approve(librarian: TestClient, path: Str) -> Reply { librarian.post("{path}/approve", "") }
+
+pub fn reject(librarian: TestClient, path: Str) -> Reply {
+  librarian.post("{path}/reject", `{"reason":"Chapter 2 is copied."}`)
+}

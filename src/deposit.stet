@@ -15,6 +15,9 @@ pub type Status = draft | checking | held | published | rejected
 // Submissions are numbered from 1, and each is compared with those that have a lower number.
 pub data Submission { number: Int, at: Moment }
 
+// A librarian's approval or rejection. A rejection has a reason.
+pub data Decision { librarian: Text, at: Moment, reason: Label? }
+
 // `owner` is the id of the member who made the deposit. `word_count` is none until it has a text,
 // and `overlap` until it has been checked.
 pub data Deposit {
@@ -26,10 +29,13 @@ pub data Deposit {
   status: Status = :draft,
   submission: Submission? = none,
   overlap: Overlap? = none,
+  decision: Decision? = none,
 }
   where (status is :draft) == (submission is none)
     and (status is :draft | :checking) == (overlap is none)
     and (status is :draft or (word_count is not none and document is not none))
+
+pub fn Deposit.is_clear(self) -> Bool { @overlap is some(overlap) and overlap.finding() is :clear }
 
 pub fn Deposit.is_complete(self) -> Bool { @word_count is not none and @document is not none }
 

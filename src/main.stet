@@ -15,6 +15,7 @@ import ./accounts
 import ./declarations
 import ./drafts
 import ./reading
+import ./review
 import ./roles
 import ./screening
 import ./state { database }
@@ -24,6 +25,7 @@ fn add_routes(edit router: http.Router<Text>) {
   declarations.add_routes(edit router)
   drafts.add_routes(edit router)
   reading.add_routes(edit router)
+  review.add_routes(edit router)
   screening.add_worker(edit router)
   router.health("/healthz", () => true)
 }

@@ -1,9 +1,9 @@
 // These tests run the real server on a simulated network, disk and clock.
 import tasks
-import server/scenarios { anonymous, kill, start, wait }
+import server/scenarios { TestClient, anonymous, kill, start, wait }
 import ./clients {
-  complete_draft, declare, deposit, id_of, log_in, prose, sign_up, start_draft, status_of,
-  wait_for_check,
+  approve, complete_draft, declare, deposit, id_of, log_in, prose, reject, sign_up, start_draft,
+  status_of, wait_for_check,
 }
 
 with scenarios
@@ -242,5 +242,58 @@ test "a report is for its depositor and the librarians, and hides a source that 
     own = cy.get("{copied}/report")
     expect own.int_at("passages.0.words") == 20
     for secret in [id_of(held), "Thesis of bo", "in_source"] { expect not own.contains(secret) }
+  })
+}
+
+// Returns the path of a deposit that's held, because the student has sent the same text before.
+fn held_deposit(student: TestClient) -> Text {
+  text = prose(student.name, 20)
+  _ = deposit(student, text)
+  deposit(student, text)
+}
+
+test "a librarian's approval makes a held deposit downloadable" {
+  with_server(() => {
+    (head, ann) = (log_in("head"), sign_up("ann"))
+    path = held_deposit(ann)
+    expect approve(ann, path).status() == 403
+    expect approve(head, path).text_at("status") == "published"
+    expect anonymous().get("{path}/document").body == "%PDF of ann"
+    expect not anonymous().get(path).contains("decision")
+    expect approve(head, path).text_at("error") == "not_held"
+  })
+}
+
+test "only a librarian can reject a deposit, and the student is told why" {
+  with_server(() => {
+    (head, ann) = (log_in("head"), sign_up("ann"))
+    path = held_deposit(ann)
+    expect reject(ann, path).status() == 403 and reject(anonymous(), path).status() == 401
+    expect reject(head, path).text_at("status") == "rejected"
+    expect ann.get(path).text_at("decision.reason") == "Chapter 2 is copied."
+    expect approve(head, path).text_at("error") == "not_held"
+    expect reject(head, path).text_at("error") == "not_rejectable"
+  })
+}
+
+test "a published deposit that's rejected is withdrawn, and sending it again doesn't publish it" {
+  with_server(() => {
+    ann = sign_up("ann")
+    path = deposit(ann, prose("teff", 20))
+    expect reject(log_in("head"), path).status() == 200
+    expect anonymous().get("{path}/document").status() == 404
+    expect status_of(ann, deposit(ann, prose("teff", 20))) == "held"
+  })
+}
+
+test "an approval that races with a rejection never undoes it" {
+  with_server(() => {
+    (head, ann) = (log_in("head"), sign_up("ann"))
+    path = held_deposit(ann)
+    replies = simulate(only: [], () => {
+      tasks.map_index(2, i => if i == 0 { reject(head, path) } else { approve(head, path) })
+    })
+
+    expect replies[0].status() == 200 and status_of(ann, path) == "rejected"
   })
 }

@@ -54,37 +54,64 @@ pub State is saved_state.Stored {
       last_indexed: _,
     } = after
 
-    true_owner = deposits.all_new_values(before.deposits, row => row.owner, id => id == tx.user_id)
-    tx.guard_rule("a deposit belongs to the member who made it", true_owner)
+    is_by_librarian = tx.role >= roles.librarian
 
-    only_own_drafts = deposits.all_old_rows(
+    true_owner = deposits.all_new_values(before.deposits, row => row.owner, id => id == tx.user_id)
+    kept_true_owner = tx.keeps_rule("a deposit belongs to the member who made it", true_owner)
+    proved require kept_true_owner
+
+    own_drafts = deposits.all_old_rows(
       before.deposits,
       row => row.status is not :draft or row.owner == tx.user_id,
     )
-    tx.guard_rule("only its owner can change a draft", only_own_drafts)
+    kept_own_drafts = tx.keeps_rule("only its owner can change a draft", own_drafts)
+    proved require kept_own_drafts
 
-    only_own_texts = texts.all_changes(before.texts, (id, _, _) => {
+    own_texts = texts.all_changes(before.texts, (id, _, _) => {
       before.deposits.get(id) is some(row) and row.status is :draft and row.owner == tx.user_id
     })
 
-    tx.guard_rule("only a draft's owner can change its text", only_own_texts)
+    kept_own_texts = tx.keeps_rule("only a draft's owner can change its text", own_texts)
+    proved require kept_own_texts
 
-    submissions_kept = deposits.all_changes(before.deposits, (_, old_row, new_row) => {
+    submissions = deposits.all_changes(before.deposits, (_, old_row, new_row) => {
       was = old_row else return true
       was.status is :draft or (new_row is some(now) and now.is_same_submission(was))
     })
 
-    tx.guard_rule("a submitted thesis is never changed or removed", submissions_kept)
+    kept_submissions = tx.keeps_rule("a submitted thesis is never changed or removed", submissions)
+    proved require kept_submissions
 
-    heavy_is_held = deposits.all_changes(before.deposits, (_, _, new_row) => {
-      new_row?.status != some(:published)
-        or (new_row?.overlap is some(overlap) and overlap.finding() is :clear)
+    approvals = deposits.all_changes(before.deposits, (_, _, new_row) => {
+      now = new_row else return true
+      now.status is not :published or now.is_clear() or is_by_librarian
     })
 
-    tx.guard_rule("a deposit with heavy overlap isn't published", heavy_is_held)
+    kept_approvals =
+      tx.keeps_rule("only a librarian can publish a deposit with heavy overlap", approvals)
+    proved require kept_approvals
 
-    by_librarian =
-      declarations.all_changes(before.declarations, (_, _, _) => tx.role >= roles.librarian)
-    tx.guard_rule("only a librarian can change the declarations", by_librarian)
+    holds = deposits.all_changes(before.deposits, (_, _, new_row) => {
+      not (new_row is some(now) and now.status is :held and now.is_clear())
+    })
+
+    kept_holds = tx.keeps_rule("only heavy overlap holds a deposit", holds)
+    proved require kept_holds
+
+    rejections = deposits.all_new_values(
+      before.deposits,
+      row => row.status,
+      status => status is not :rejected or is_by_librarian,
+    )
+    kept_rejections = tx.keeps_rule("only a librarian can reject a deposit", rejections)
+    proved require kept_rejections
+
+    finality = deposits.all_old_rows(before.deposits, row => row.status is not :rejected)
+    kept_finality = tx.keeps_rule("a rejection is final", finality)
+    proved require kept_finality
+
+    wording = declarations.all_changes(before.declarations, (_, _, _) => is_by_librarian)
+    kept_wording = tx.keeps_rule("only a librarian can change the declarations", wording)
+    proved require kept_wording
   }
 }

@@ -60,9 +60,27 @@ test "nobody can change or remove a submitted thesis" {
   expect not is_allowed(who, row, state => state.texts.remove("1"))
 }
 
-test "a deposit with heavy overlap isn't published" {
-  shared: Size = each(14, 15)
-  checked = submitted(:published, shared)
-  expect is_allowed("", submitted(:checking), state => state.deposits.put("1", checked))
-    == (shared == 14)
+// Returns whether the rules let `user_id` replace one row with another.
+fn may_change(user_id: Str, from: Deposit, to: Deposit) -> Bool {
+  is_allowed(user_id, from, state => state.deposits.put("1", to))
+}
+
+test "only a librarian can publish a deposit with heavy overlap" {
+  (who, from) = (each("ann", "", "librarian"), submitted(each(:checking, :held)))
+  expect may_change(who, from, submitted(:published, shared: 15)) == (who == "librarian")
+  expect may_change("", from, submitted(:published, shared: 14))
+}
+
+test "only heavy overlap holds a deposit" {
+  expect may_change("", submitted(:checking), submitted(:held, shared: 15))
+  expect not may_change("", submitted(:checking), submitted(:held, shared: 14))
+}
+
+test "only a librarian can reject a deposit" {
+  (who, from) = (each("ann", "", "librarian"), submitted(each(:held, :published)))
+  expect may_change(who, from, submitted(:rejected)) == (who == "librarian")
+}
+
+test "a rejection is final" {
+  expect not may_change("librarian", submitted(:rejected), submitted(:published))
 }

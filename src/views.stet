@@ -1,7 +1,7 @@
 // What clients are shown of a deposit.
 import json { Json }
 import ./access { Viewer }
-import ./deposit { Deposit, Status }
+import ./deposit { Decision, Deposit, Status }
 import ./overlap { Finding, Overlap }
 
 data DocumentView { name: Text, bytes: Int, sha256: Text }
@@ -14,6 +14,9 @@ pub data OverlapView {
   borrowed_words: Int,
 }
 
+data DecisionView { librarian_id: Text, at: Moment, reason: Text? }
+
+// The overlap and the decision are left out for the public.
 pub data DepositView is Json {
   id: Text,
   title: Text,
@@ -23,9 +26,11 @@ pub data DepositView is Json {
   word_count: Int?,
   document: DocumentView?,
   overlap: OverlapView?,
+  decision: DecisionView?,
 }
 
 pub fn of_deposit(viewer: Viewer, id: Str, deposit: Deposit) -> DepositView {
+  may_inspect = viewer.may_inspect(deposit)
   DepositView {
     id,
     title: deposit.title,
@@ -38,7 +43,8 @@ pub fn of_deposit(viewer: Viewer, id: Str, deposit: Deposit) -> DepositView {
       bytes: document.file.blob.size,
       sha256: document.file.sha256,
     }),
-    overlap: if viewer.may_inspect(deposit) { deposit.overlap.map(of_overlap) } else { none },
+    overlap: if may_inspect { deposit.overlap.map(of_overlap) } else { none },
+    decision: if may_inspect { deposit.decision.map(of_decision) } else { none },
   }
 }
 
@@ -50,4 +56,8 @@ pub fn of_overlap(overlap: Overlap) -> OverlapView {
     shared_words: overlap.shared,
     borrowed_words: overlap.borrowed,
   }
+}
+
+fn of_decision(decision: Decision) -> DecisionView {
+  DecisionView { librarian_id: decision.librarian, at: decision.at, reason: decision.reason }
 }
