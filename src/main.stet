@@ -14,6 +14,7 @@ import server/saved_state_disk
 import ./accounts
 import ./declarations
 import ./drafts
+import ./lists
 import ./reading
 import ./review
 import ./roles
@@ -24,6 +25,7 @@ fn add_routes(edit router: http.Router<Text>) {
   accounts.add_routes(edit router)
   declarations.add_routes(edit router)
   drafts.add_routes(edit router)
+  lists.add_routes(edit router)
   reading.add_routes(edit router)
   review.add_routes(edit router)
   screening.add_worker(edit router)

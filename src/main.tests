@@ -1,6 +1,6 @@
 // These tests run the real server on a simulated network, disk and clock.
 import tasks
-import server/scenarios { TestClient, anonymous, kill, start, wait }
+import server/scenarios { Reply, TestClient, anonymous, kill, start, wait }
 import ./clients {
   approve, complete_draft, declare, deposit, id_of, log_in, prose, reject, sign_up, start_draft,
   status_of, wait_for_check,
@@ -295,5 +295,40 @@ test "an approval that races with a rejection never undoes it" {
     })
 
     expect replies[0].status() == 200 and status_of(ann, path) == "rejected"
+  })
+}
+
+// Returns the paths of the deposits on a page.
+fn listed(page: Reply) -> List<Text> {
+  count = Size(page.int_at("deposits.size"))
+  List.filled_by(count, i => "/deposits/{page.text_at("deposits.{i}.id")}")
+}
+
+test "the review queue separates likely resubmissions from shared passages" {
+  with_server(() => {
+    (head, ann, bo) = (log_in("head"), sign_up("ann"), sign_up("bo"))
+    again = held_deposit(ann)
+    copied = deposit(bo, prose("ann", 20))
+    expect listed(head.get("/reviews")) == [again, copied]
+    expect listed(head.get("/reviews?finding=likely_resubmission")) == [again]
+    expect listed(head.get("/reviews?finding=shared_passages")) == [copied]
+    expect ann.get("/reviews").status() == 403
+
+    expect approve(head, again).status() == 200 and reject(head, copied).status() == 200
+    expect listed(head.get("/reviews{each("", "?finding=shared_passages")}")) == []
+  })
+}
+
+test "the catalog has only what's published, and a student's list only their own" {
+  with_server(() => {
+    (ann, bo) = (sign_up("ann"), sign_up("bo"))
+    (older, newer) = (deposit(ann, prose("teff", 20)), deposit(ann, prose("coffee", 20)))
+    (held, draft) = (deposit(bo, prose("teff", 20)), start_draft(bo))
+    expect listed(bo.get("/theses")) == [newer, older]
+    expect listed(bo.get("/deposits")).sorted() == [held, draft].sorted()
+
+    first_page = anonymous().get("/theses?limit=1")
+    expect listed(first_page) == [newer]
+    expect listed(anonymous().get("/theses?from={first_page.text_at("next")}")) == [older]
   })
 }

@@ -9,12 +9,22 @@ import ./words { Words }
 pub type Declaration = Text
   where it.size <= 10_000 and Words.of(it).count() > 0, "must have a word, and at most 10,000 bytes"
 
-pub data DepositIndexes { owner: store.Index<Text>, number: store.Index<Int> }
+pub data DepositIndexes {
+  owner: store.Index<Text>,
+  number: store.Index<Int>,
+  status: store.Index<(Text, Int)>,   // by status, and then by number
+  held_as: store.Index<(Text, Int)>,  // the held deposits by finding, and then by number
+}
 
 pub DepositIndexes is store.Indexes<Text, Deposit> {
   fn add_keys(edit self, _id: Text, deposit: Deposit) {
     @owner.add(deposit.owner)
-    if deposit.submission is some(submission) { @number.add_unique(submission.number) }
+    number = deposit.submission?.number else return
+    @number.add_unique(number)
+    @status.add((deposit.status.name, number))
+    if deposit.status is :held and deposit.overlap is some(overlap) {
+      @held_as.add((overlap.finding().name, number))
+    }
   }
 }
 
