@@ -4,6 +4,7 @@ import json { Json }
 import server/http { Anyone, Created, Reply, Request, Response, Staff }
 import server/verbs { Verbs }
 import ./access
+import ./screening
 import ./state { database, Declaration }
 
 const max_declarations = 200
@@ -36,6 +37,7 @@ fn add(caller: Staff<Text>, request: Request, new: NewDeclaration) -> Response {
 
     id = tx.new_id()
     state.declarations.insert(id, new.text)
+    screening.request_rechecks(edit tx, id)
     Created(DeclarationView { id, text: new.text }).respond()
   })
 }

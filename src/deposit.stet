@@ -37,6 +37,9 @@ pub data Deposit {
 
 pub fn Deposit.is_clear(self) -> Bool { @overlap is some(overlap) and overlap.finding() is :clear }
 
+// Whether a check may still publish or hold it.
+pub fn Deposit.is_undecided(self) -> Bool { @status is :checking | :held }
+
 pub fn Deposit.is_complete(self) -> Bool { @word_count is not none and @document is not none }
 
 // Whether this is the same thesis, submitted by the same member at the same place in the order.
@@ -49,7 +52,7 @@ pub fn Deposit.is_same_submission(self, other: Deposit) -> Bool {
 }
 
 pub fn Deposit.record_check(edit self, overlap: Overlap) {
-  require @status is :checking
+  require @is_undecided()
   claim @status == if overlap.finding() is :clear { Status.published } else { Status.held }
 
   status: Status = if overlap.finding() is :clear { :published } else { :held }

@@ -28,7 +28,7 @@ fn add_routes(edit router: http.Router<Text>) {
   lists.add_routes(edit router)
   reading.add_routes(edit router)
   review.add_routes(edit router)
-  screening.add_worker(edit router)
+  screening.add_workers(edit router)
   router.health("/healthz", () => true)
 }
 

@@ -332,3 +332,50 @@ test "the catalog has only what's published, and a student's list only their own
     expect listed(anonymous().get("/theses?from={first_page.text_at("next")}")) == [older]
   })
 }
+
+test "a new declaration releases the deposits that were held only for its wording" {
+  with_server(() => {
+    (head, ann, bo, pledge) = (log_in("head"), sign_up("ann"), sign_up("bo"), prose("pledge", 30))
+    _ = deposit(ann, pledge + prose("teff", 20))
+    paths = ["coffee", "teff", "enset"].map(topic => deposit(bo, pledge + prose(topic, 20)))
+    expect reject(head, paths[2]).status() == 200
+    expect paths.map(path => status_of(bo, path)) == ["held", "held", "rejected"]
+
+    expect declare(head, pledge).status() == 201
+    wait(1m)
+    expect paths.map(path => status_of(bo, path)) == ["published", "held", "rejected"]
+    expect bo.get("{paths[1]}/report").int_at("passages.0.words") == 20
+  })
+}
+
+test "once a declaration is withdrawn, its wording counts again" {
+  with_server(() => {
+    (head, ann, bo, pledge) = (log_in("head"), sign_up("ann"), sign_up("bo"), prose("pledge", 30))
+    id = declare(head, pledge).text_at("id")
+    _ = deposit(ann, pledge)
+    expect head.delete("/declarations/{id}").status() == 204
+    expect status_of(bo, deposit(bo, pledge)) == "held"
+  })
+}
+
+test "a declaration still frees a deposit that's being checked, and never undoes a rejection" {
+  with_server(() => {
+    (head, ann, bo) = (log_in("head"), sign_up("ann"), sign_up("bo"))
+    held = held_deposit(ann)
+    draft = complete_draft(bo, prose("ann", 20))
+    replies = simulate(only: [], () => {
+      sent = tasks.map_index(3, i => match i {
+        0 => bo.post("{draft}/submit", "")
+        1 => declare(head, prose("ann", 20))
+        else => reject(head, held)
+      })
+
+      wait(1s)
+      sent
+    })
+
+    wait(1m)
+    expect replies.map(reply => reply.status()) == [202, 201, 200]
+    expect status_of(bo, draft) == "published" and status_of(ann, held) == "rejected"
+  })
+}

@@ -30,13 +30,13 @@ pub fn of_report(state: State, viewer: Viewer, owner: Str, report: Report) -> Re
     sources: report.shares.map(share => of_share(state, viewer, owner, share)),
     passage_count: report.passage_count,
     passages: report.passages.map(passage => {
-      of_passage(passage, shows_source: viewer.may_see(state.source(passage.source_id)))
+      of_passage(passage, shows_source: viewer.may_see(state.submitted(passage.source_id)))
     }),
   }
 }
 
 fn of_share(state: State, viewer: Viewer, owner: Str, share: Share) -> SourceView {
-  source = state.source(share.source_id)
+  source = state.submitted(share.source_id)
   SourceView {
     shared_words: share.words,
     is_own: source.owner == owner,

@@ -5,6 +5,7 @@ import server/jobs
 import server/rules
 import server/saved_state { Tx }
 import server/store
+import ./deposit { Status }
 import ./holdings
 import ./report { Report }
 import ./state { database, State }
@@ -13,10 +14,15 @@ import ./state { database, State }
 data Checks {}
 Checks is jobs.Queue { name = "checks" }
 
-// Other writers wait for each change, so a long text is indexed in several.
-const runs_per_change = 10_000
+// A job here asks for a new check of every undecided deposit. Its value is a new declaration's id.
+data Rechecks {}
+Rechecks is jobs.Queue { name = "rechecks" }
 
-pub fn add_worker(edit router: http.Router<Text>) {
+// Other writers wait for each change, so long work is split among several.
+const runs_per_change = 10_000
+const jobs_per_change = 1_000
+
+pub fn add_workers(edit router: http.Router<Text>) {
   options = jobs.Options {
     give_up: :not_ever,
     max_concurrent: 1,
@@ -25,12 +31,34 @@ pub fn add_worker(edit router: http.Router<Text>) {
   }
 
   router.background(() => Checks {}.run(database, :exact, check, save, options))
+  router.background(() => Rechecks {}.run_calls(database, :exact, _ => recheck_all(), options))
 }
 
-pub fn request_check(edit tx: Tx, id: Str) { Checks {}.add(edit tx, id, id) }
+// If a deposit has one job, that may have read the declarations already. If it has two, the second
+// hasn't begun.
+pub fn request_check(edit tx: Tx, id: Str) {
+  if Checks {}.count_for(tx, id) < 2 { Checks {}.add(edit tx, id, id) }
+}
 
-fn check(job: jobs.Job<Text>) -> Report {
-  deposit = database.state().deposits.get(job.value) else panic("submissions are kept")
+// A deposit may be held for nothing but the wording of a new declaration.
+pub fn request_rechecks(edit tx: Tx, declaration_id: Str) {
+  Rechecks {}.add(edit tx, "declarations", declaration_id)
+}
+
+fn recheck_all() {
+  ids = read_at_length(state => [Status.checking, Status.held].flat_map(status => {
+    state.deposits.all_by(it => it.status).under(status.name).keys()
+  }))
+
+  for batch in ids.chunks(jobs_per_change) {
+    database.change(rules.no_caller(), (_, tx) => for id in batch { request_check(edit tx, id) })
+  }
+}
+
+// Returns none if there's no longer anything to decide.
+fn check(job: jobs.Job<Text>) -> Report? {
+  deposit = database.state().submitted(job.value)
+  if not deposit.is_undecided() { return none }
   submission = deposit.submission else panic("only submissions are checked")
 
   // After a failure, jobs may run in another order, so each one first indexes all that came before.
@@ -52,7 +80,12 @@ fn index_next() {
 // Reads the State while requests go on being served.
 fn read_at_length<T: Copy + Owned>(f: fn(State) -> T) -> T { store.read_state(database.state(), f) }
 
-fn save(edit state: State, edit _tx: Tx, id: Str, report: Report) {
-  _ = state.deposits.update(id, deposit => deposit.record_check(report.overlap))
+fn save(edit state: State, edit _tx: Tx, id: Str, checked: Report?) {
+  report = checked else return
+  var deposit = state.submitted(id)
+  if not deposit.is_undecided() { return }  // A librarian decided during the check.
+
+  deposit.record_check(report.overlap)
+  state.deposits.put(id, deposit)
   state.reports.put(id, report)
 }

@@ -41,8 +41,8 @@ pub type State {
 
 pub State is store.Tables
 
-// The deposit that a report names as a source.
-pub fn State.source(self, id: Str) -> Deposit {
+// The deposit that a report or a job names.
+pub fn State.submitted(self, id: Str) -> Deposit {
   @deposits.get(id) else panic("submissions are kept")
 }
 
