@@ -1,5 +1,7 @@
 // These tests run the real server on a simulated network, disk and clock.
 import tasks
+import server/access_test { Customer }
+import server/request_search
 import server/scenarios { Reply, TestClient, anonymous, kill, start, wait }
 import ./clients {
   approve, complete_draft, declare, deposit, id_of, log_in, prose, reject, sign_up, start_draft,
@@ -378,4 +380,49 @@ test "a declaration still frees a deposit that's being checked, and never undoes
     expect replies.map(reply => reply.status()) == [202, 201, 200]
     expect status_of(bo, draft) == "published" and status_of(ann, held) == "rejected"
   })
+}
+
+fn with_holdings(scene: fn()) {
+  with_server(() => {
+    head = log_in("head")
+    _ = declare(head, "This thesis is my own work.")
+    _ = deposit(head, prose("teff", 20))
+    scene()
+  })
+}
+
+// One student, with a draft, a held deposit and a rejected one. None is published, so nobody else
+// may see any of them. The next two tests find the routes by themselves.
+fn set_up_customer(name: Str) -> Customer {
+  (head, student, spare) = (log_in("head"), sign_up(name), log_in(name))
+  text = prose("teff", 20) + name
+  _ = complete_draft(student, text)
+  _ = deposit(student, text)
+  _ = reject(head, deposit(student, text))
+  Customer {
+    people: [student],
+    staff: [head],
+    staff_only: [
+      "/reviews",
+      "/librarians/*",
+      "POST DELETE /declarations/*",
+      "/deposits/:id/approve",
+      "/deposits/:id/reject",
+    ],
+    leavers: [(spare, spare.new_request("POST", "/logout", ""))],
+  }
+}
+
+test "each route keeps students apart" {
+  set_time_limit(5m)
+  access_test.run(with_holdings, set_up_customer, [
+    :shared_reply("GET /declarations"),
+    :shared_reply("GET /theses"),
+    :shared_table("reports"),  // One student's report names another's deposit as a source.
+  ])
+}
+
+// This fails if a generated request breaks a rule in state.stet, panics or gets a 500.
+test "no sequence of requests breaks a rule" (seed: request_search.Seed) {
+  request_search.run(with_holdings, seed, set_up_customer)
 }
