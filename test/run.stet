@@ -1,0 +1,106 @@
+// Runs the built server on the largest text and document that it accepts, and kills it during a
+// check. It's given the program's path in PROGRAM, a free port in PORT, and its address in URL.
+import exec
+import json { Json }
+import random
+import settings
+import tasks
+import web
+
+data Login is Json { name: Text, password: Text }
+data Joined is Json { token: Text }
+data NewDeposit is Json { title: Text, author: Text }
+data Deposit is Json { id: Text, status: Text }
+
+const max_text_bytes = 4 << 20
+const max_words = 500_000
+const max_document_bytes = 100 << 20
+
+fn ensure(holds: Bool, what: Str) {
+  if not holds { panic("expected that {what}") }
+}
+
+// Starts the server, and waits until it says that it's ready.
+fn start() -> exec.Child {
+  program = settings.program("PROGRAM") else panic("PROGRAM isn't set")
+  options = exec.Start { output: :pipe, error: :inherit, overrides: exec.any_environment() }
+  :started(server) = exec.start(program, options) else panic("the server didn't start")
+  ensure(Exec.stream(server, :output)?.next() is not none, "the server starts")
+  server
+}
+
+fn upload(api: web.Client, id: Str, part: Str, bytes: [u8]) {
+  request = web.Request { method: "PUT", body: :bytes("application/octet-stream", bytes) }
+  _ = api.request("/deposits/{id}/{part}", request)
+}
+
+// Returns the deposit's id.
+fn submit(api: web.Client, text: Str, document: [u8]) -> Text {
+  id = api.post_json<Deposit>("/deposits", json.encode(NewDeposit {
+    title: "Teff",
+    author: "Ann",
+  })).id
+
+  upload(api, id, "text", text)
+  upload(api, id, "document", document)
+  _ = api.post("/deposits/{id}/submit", :empty)
+  id
+}
+
+fn status_once_checked(api: web.Client, id: Str) -> Text {
+  for _ in 0..3_000 {
+    status = api.get_json<Deposit>("/deposits/{id}").status
+    if status != "checking" { return status }
+    _ = tasks.sleep(100ms)
+  }
+
+  panic("the check didn't finish")
+}
+
+// No word comes twice, so this has the most runs to index.
+fn largest_text() -> Text {
+  words = List.filled_by(max_words, i => i.zero_pad(7)).join(" ")
+  words + ".".repeat(max_text_bytes - words.size)
+}
+
+// With just four different words, two of these have the most passages in common.
+fn repetitive_text(seed: u64) -> Text {
+  var rng = random.new(seed)
+  words = ["ሀ", "ለ", "መ", "ሰ"]
+  List.filled_by(max_words, _ => words[rng.below(4)]).join("፡")
+}
+
+fn main() {
+  url = settings.url("URL") else panic("URL isn't set")
+  var api = web.Client { site: web.site(url), timeout: 2m }, server = start()
+  login = Login { name: "ann", password: "a long password" }
+  api.auth = web.bearer_from_secret(api.post_json<Joined>("/join", json.encode(login)).token, url)
+
+  (text, document) = (largest_text(), List.filled_by(max_document_bytes, i => u8(i % 251)))
+  original = submit(api, text, document)
+  again = submit(api, text, "%PDF")
+  _ = exec.stop(server, :kill, 0s)
+  server = start()
+
+  ensure(status_once_checked(api, original) == "published", "the original is published")
+  ensure(status_once_checked(api, again) == "held", "its copy is held")
+  download =
+    api.request("/deposits/{original}/document", web.Request { max_body: max_document_bytes })
+  ensure(download.body == document, "the document is whole")
+  ensure(api.get("/deposits/{original}/text").text() == text, "the text is whole")
+
+  report = api.get("/deposits/{again}/report").json()
+  ensure(report.at("overlap").at("finding").text() == "likely_resubmission", "it's a resubmission")
+  ensure(report.at("passages").item(0).at("words").int() == max_words, "it's one passage")
+
+  ensure(
+    status_once_checked(api, submit(api, repetitive_text(1), "%PDF")) == "published",
+    "it's new",
+  )
+  alike = submit(api, repetitive_text(2), "%PDF")
+  ensure(status_once_checked(api, alike) == "held", "the second repetitive text is held")
+  crowded = api.get("/deposits/{alike}/report").json()
+  ensure(crowded.at("passage_count").int() > 100_000, "it has very many passages")
+
+  ensure(exec.stop(server, :term, 20s) is :exited(0), "the server stops cleanly")
+}
