@@ -12,6 +12,8 @@
   published. A corrected version therefore waits for a librarian.
 - **Does the text belong to the document?** Nothing checks that. A librarian can reject a published
   deposit whose text turns out to be another.
+- **Who is a student?** Anyone who can reach the server can sign up, and nobody can reset a forgotten
+  password. The spec names no university sign-in to use.
 
 ## Rules that must always hold
 1. A passage that's reported really is in both texts, at the stated positions, apart from spacing and
@@ -22,3 +24,20 @@
 5. A deposit with heavy overlap isn't downloadable until a librarian approves it, even if its source
    arrived a moment before. Until then only its depositor and the librarians can see it.
 6. Once I've submitted a thesis, it's never lost or changed, and it gets checked.
+
+## Other rules
+- Standard wording is any 8 words in a row from a declaration, or the whole of a shorter declaration,
+  in any letter case. It ends a passage, and it's left out of the total that the percentage is of.
+- A new declaration has every held deposit checked again, and any that's then clear is published.
+  Withdrawing one affects only later checks.
+- Every earlier submission is a source, whether it's published, held or rejected. A draft never is.
+- Each run of words is traced to its five oldest sources, so a later one may be missing from a report,
+  or show fewer shared words than it has. The overlap is the same either way.
+- A report lists its 1,000 longest passages, and `passage_count` says how many there are. An excerpt
+  stops at 2,000 bytes and then has `is_cut`, but its offsets cover the whole passage.
+- A student's report leaves out the name, offsets and excerpt of a source that they may not see.
+- An apostrophe or a hyphen separates words, so "ta'e" is two. So do invisible formatting characters.
+- Checks run one at a time, so a deposit may stay `checking` behind others.
+- A student may have 20 deposits, counting drafts, and a librarian any number. There may be 200
+  declarations, of 10,000 bytes each. A title, author, file name or reason may have 1,000 bytes.
+- A librarian may decide on a deposit of their own. The latest decision is recorded with their id.
