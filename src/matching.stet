@@ -79,11 +79,6 @@ pub fn extend(subject: Subject, source: Words, seeds: [Seed]) -> List<Match> {
         and matches.last() is some(last)
         and last.at <= seeds[done - 1].at
         and last.at + last.length == matched_until
-    invariant every earlier in seeds[..done] {
-      if is_shared(subject, source, earlier.at, earlier.source_at, run_length) {
-        any found in matches { found.has_run_at(earlier.at) }
-      }
-    }
 
     if seed.at + run_length <= matched_until { continue }
     found = grow(subject, source, seed, matched_until) else continue

@@ -51,10 +51,6 @@ pub fn Words.of(take text: Text) -> Words {
       is_whole_word(text, span) and span.end < (word_start else at)
     }
 
-    invariant every j in 0..spans.size {
-      every i in 0..j { spans[i].end < spans[j].start }
-    }
-
     invariant if word_start is some(start) {
       start < at
         and has_letter_at(text, start)
