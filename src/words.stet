@@ -82,5 +82,9 @@ pub fn Words.count(self) -> Size { @spans.size }
 pub fn Words.word(self, position: Size) -> [u8] {
   require position < @count()
 
+  // The claims about passages compare words through this function, so it has one of its own.
+  claim result.size == @spans[position].end - @spans[position].start
+  claim every i in 0..result.size { result[i] == @text.bytes[@spans[position].start + i] }
+
   @text.bytes[@spans[position].start..@spans[position].end]
 }
