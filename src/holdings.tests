@@ -45,19 +45,29 @@ test "a student isn't charged with borrowing from someone who copied them" {
   expect compare(state, 4).overlap.finding() == :shared_passages
 }
 
+test "a copy in other letter case isn't found, though standard wording is" {
+  var state = State {}
+  state.declarations.insert("1", "Ŝi ΛΈΞΙΣ Слово")
+  submit(edit state, "ann", chapter)
+  submit(edit state, "bo", "ŝI λέξις СЛОВО {chapter.upper_ascii()}")
+  expect compare(state, 2).overlap == Overlap { words: 10, shared: 0, borrowed: 0 }
+}
+
 // The rest of this file compares the real thing with a slow model, which uses none of its code. A
 // text is made of pieces of a short cycle of words, so that texts often match, in many places.
 type Small = Int where 0 <= it <= 13
 type Spacing = space | wordspace | full_stop
-data Piece { from: Small, length: Small, spacing: Spacing }
+type Casing = lower | capitals
+data Piece { from: Small, length: Small, spacing: Spacing, casing: Casing }
 data Sample { is_by_ann: Bool, pieces: List<Piece> }
 
 const cycle: List<Text> = "ጤፍ a b ነው a c ምርት a b d e ፲ f a".words().map(word => copy word)
 
 fn words_of(pieces: [Piece]) -> List<Text> {
-  pieces.flat_map(
-    piece => List.filled_by(piece.length, i => copy cycle[(piece.from + i) % cycle.size])
-  )
+  pieces.flat_map(piece => List.filled_by(piece.length, i => {
+    word = cycle[(piece.from + i) % cycle.size]
+    if piece.casing is :capitals { word.upper_ascii() } else { word.lower_ascii() }
+  }))
 }
 
 fn text_of(pieces: [Piece]) -> Text {
@@ -91,13 +101,19 @@ fn has_run(words: [Text], run: [Text]) -> Bool {
   " {words.join(" ")} ".contains(" {run.join(" ")} ")
 }
 
-fn model_overlap(ours: Sample, earlier: [Sample], declarations: [List<Text>]) -> Overlap {
-  words = words_of(ours.pieces)
-  is_standard = List.filled_by(words.size, position => declarations.any(declaration => {
+// Says of each word whether it's standard wording, which it is in any letter case.
+fn model_standard(words: [Text], declarations: [Piece]) -> List<Bool> {
+  lowered = words.map(word => word.lower_ascii())
+  declared = declarations.map(piece => words_of([Piece { ..piece, casing: :lower }]))
+  List.filled_by(words.size, position => declared.any(declaration => {
     length = min(declaration.size, 8)
-    is_in_run(words.size, position, length, at => has_run(declaration, words[at..at + length]))
+    is_in_run(words.size, position, length, at => has_run(declaration, lowered[at..at + length]))
   }))
+}
 
+fn model_overlap(ours: Sample, earlier: [Sample], declarations: [Piece]) -> Overlap {
+  words = words_of(ours.pieces)
+  is_standard = model_standard(words, declarations)
   sources = earlier.map(sample => (sample.is_by_ann, words_of(sample.pieces)))
   var shared: Size = 0, borrowed: Size = 0
   for position in 0..words.size {
@@ -114,14 +130,11 @@ fn model_overlap(ours: Sample, earlier: [Sample], declarations: [List<Text>]) ->
   Overlap { words: is_standard.count(mark => not mark), shared, borrowed }
 }
 
-test "reports agree with a model, and their passages are in both texts" (
-  samples: List<Sample>,
-  declared: Piece?,
-) {
-  var state = State {}, declarations = List<List<Text>>()
-  if declared is some(piece) and piece.length > 0 {
-    state.declarations.insert("1", text_of([piece]))
-    declarations.push(words_of([piece]))
+// Submits the samples in order, and checks each one's report.
+fn expect_model_reports(samples: [Sample], declarations: [Piece]) {
+  var state = State {}
+  for i, piece in declarations {
+    if piece.length > 0 { state.declarations.insert("{i}", text_of([piece])) }
   }
 
   texts = samples.map(sample => text_of(sample.pieces))
@@ -140,4 +153,14 @@ test "reports agree with a model, and their passages are in both texts" (
       expect ours.size == passage.words
     }
   }
+}
+
+type Declarations = List<Piece> where it.size <= 3
+
+test "reports agree with a model, and their passages are in both texts" (
+  samples: List<Sample>,
+  declarations: Declarations,
+) {
+  // Several declarations often leave little to match, so this tries fewer of them too.
+  for count in 0..=declarations.size { expect_model_reports(samples, declarations[..count]) }
 }

@@ -44,3 +44,51 @@ test "a declaration is standard wherever it stands" (
   subject = wording.mark(Words.of(spelled(before + declaration + after)))
   expect subject.is_standard[before.size..before.size + declaration.size].all(mark => mark)
 }
+
+// Words that are often alike, in another case or when they're run together.
+table Spelling | text: Str | lowered: Str {
+  a            | "a"       | "a"
+  capital_a    | "A"       | "a"
+  double_a     | "aA"      | "aa"
+  e            | "é"       | "é"
+  capital_e    | "É"       | "é"
+}
+
+// Some of a declaration's words, followed by one of the student's own.
+data Quotation { declaration: u8, from: u8, length: u8, next: Spelling }
+
+fn written(words: [Spelling]) -> Text { words.map(word => word.text).join("፡") }
+
+// Whether the word at `position` is among 8 in a row from the declaration, or all of a shorter one.
+fn is_quoted(words: [Spelling], position: Int, declaration: [Spelling]) -> Bool {
+  length = min(declaration.size, 8)
+  lowered = words.map(word => word.lowered)
+  declared = declaration.map(word => word.lowered)
+  for at in max(0, position - length + 1)..=min(position, words.size - length) {
+    for from in 0..=declaration.size - length {
+      if lowered[at..at + length] == declared[from..from + length] { return true }
+    }
+  }
+
+  false
+}
+
+test "just the words that a slow model finds are marked" (
+  declarations: List<List<Spelling>>,
+  quotations: List<Quotation>,
+) {
+  var words = List<Spelling>()
+  for quotation in quotations {
+    if declarations.get(Int(quotation.declaration) % max(declarations.size, 1)) is some(quoted) {
+      rest = quoted[Int(quotation.from) % (quoted.size + 1)..]
+      words.extend(rest.first_items(Size(Int(quotation.length) % 12)))
+    }
+
+    words.push(quotation.next)
+  }
+
+  subject = StandardWording.of(declarations.map(written)).mark(Words.of(written(words)))
+  expect subject.is_standard == List.filled_by(words.size, position => {
+    declarations.any(declaration => is_quoted(words, position, declaration))
+  })
+}
