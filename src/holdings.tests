@@ -1,6 +1,7 @@
 import server/attachments
 import ./deposit { Deposit, Document, Submission }
 import ./overlap { Overlap }
+import ./report { Passage, Share }
 
 // Submits and indexes a text. Its id is its number.
 fn submit(edit state: State, owner: Str, text: Str) {
@@ -111,23 +112,95 @@ fn model_standard(words: [Text], declarations: [Piece]) -> List<Bool> {
   }))
 }
 
-fn model_overlap(ours: Sample, earlier: [Sample], declarations: [Piece]) -> Overlap {
-  words = words_of(ours.pieces)
-  is_standard = model_standard(words, declarations)
-  sources = earlier.map(sample => (sample.is_by_ann, words_of(sample.pieces)))
-  var shared: Size = 0, borrowed: Size = 0
-  for position in 0..words.size {
-    oldest = sources.first_where(source => is_in_run(words.size, position, 8, at => {
-      not is_standard[at..at + 8].has(true) and has_run(source.1, words[at..at + 8])
-    }))
+// Of each of a text's words: whether a source has it, in a run with no standard wording, and
+// whether it's among the five oldest sources of such a run, so that the report has to show it.
+data ModelSource { has: List<Bool>, is_traced: List<Bool> }
 
-    if oldest is some((is_by_ann, _)) {
-      shared += 1
-      if is_by_ann != ours.is_by_ann { borrowed += 1 }
-    }
+fn model_sources(words: [Text], is_standard: [Bool], earlier: [Sample]) -> List<ModelSource> {
+  sources = earlier.map(sample => words_of(sample.pieces))
+  holders = List.filled_by(Size(max(words.size - 7, 0)), at => {
+    List.filled_by(sources.size, source => source).filter(source => {
+      not is_standard[at..at + 8].has(true) and has_run(sources[source], words[at..at + 8])
+    })
+  })
+
+  List.filled_by(sources.size, source => ModelSource {
+    has: List.filled_by(words.size, position => {
+      is_in_run(words.size, position, 8, at => holders[at].has(source))
+    }),
+    is_traced: List.filled_by(words.size, position => {
+      is_in_run(words.size, position, 8, at => holders[at].first_items(5).has(source))
+    }),
+  })
+}
+
+fn model_overlap(
+  ours: Sample,
+  is_standard: [Bool],
+  earlier: [Sample],
+  sources: [ModelSource],
+) -> Overlap {
+  var shared: Size = 0, borrowed: Size = 0
+  for position in 0..is_standard.size {
+    oldest = sources.find_where(source => source.has[position]) else continue
+    shared += 1
+    if earlier[oldest].is_by_ann != ours.is_by_ann { borrowed += 1 }
   }
 
   Overlap { words: is_standard.count(mark => not mark), shared, borrowed }
+}
+
+// Says of each of a text's words whether it's in one of these passages, going by their offsets.
+fn covered_by(passages: [Passage], text: Str) -> List<Bool> {
+  var is_covered = List.filled(unspaced(text).size, false)
+  for passage in passages {
+    at = unspaced(text[..passage.in_deposit.start]).size
+    for position in at..at + passage.words { is_covered[position] = true }
+  }
+
+  is_covered
+}
+
+fn expect_real(passage: Passage, text: Str, source: Str) {
+  ours = text[passage.in_deposit.start..passage.in_deposit.end]
+  theirs = source[passage.in_source.start..passage.in_source.end]
+  expect unspaced(ours) == unspaced(theirs) and unspaced(ours).size == passage.words
+  expect passage.in_deposit.text == ours.first_bytes(2_000)
+  expect passage.in_source.text == theirs.first_bytes(2_000)
+}
+
+fn expect_model_report(found: Report, ours: Sample, earlier: [Sample], declarations: [Piece]) {
+  (words, text) = (words_of(ours.pieces), text_of(ours.pieces))
+  is_standard = model_standard(words, declarations)
+  sources = model_sources(words, is_standard, earlier)
+  expect found.overlap == model_overlap(ours, is_standard, earlier, sources)
+  expect found.passages.size == min(found.passage_count, 1_000)
+  expect found.passages.map(passage => -passage.words).is_sorted()
+
+  is_all_listed = found.passage_count <= 1_000
+  if is_all_listed {
+    expect covered_by(found.passages, text)
+      == List.filled_by(words.size, position => sources.any(source => source.has[position]))
+  }
+
+  var shares = List<Share>(), passages_seen = 0
+  for i, source in sources {
+    (id, source_text) = ("{i + 1}", text_of(earlier[i].pieces))
+    passages = found.passages.filter(passage => passage.source_id == id)
+    for passage in passages { expect_real(passage, text, source_text) }
+    passages_seen += passages.size
+
+    share = found.shares.first_where(share => share.source_id == id)?.words else 0
+    expect source.is_traced.count(mark => mark) <= share <= source.has.count(mark => mark)
+    if is_all_listed {
+      expect share == covered_by(passages, text).count(mark => mark)
+    }
+
+    if share > 0 { shares.push(Share { source_id: id, words: share }) }
+  }
+
+  // The report has nothing from any other source, and has the oldest first.
+  expect found.shares == shares and found.passages.size == passages_seen
 }
 
 // Submits the samples in order, and checks each one's report.
@@ -137,21 +210,12 @@ fn expect_model_reports(samples: [Sample], declarations: [Piece]) {
     if piece.length > 0 { state.declarations.insert("{i}", text_of([piece])) }
   }
 
-  texts = samples.map(sample => text_of(sample.pieces))
-  for i, sample in samples {
-    submit(edit state, if sample.is_by_ann { "ann" } else { "bo" }, texts[i])
+  for sample in samples {
+    submit(edit state, if sample.is_by_ann { "ann" } else { "bo" }, text_of(sample.pieces))
   }
 
   for i, sample in samples {
-    found = compare(state, i + 1)
-    expect found.overlap == model_overlap(sample, samples[..i], declarations)
-    expect found.shares.all(share => share.words <= found.overlap.shared)
-    for passage in found.passages {
-      source = texts[(passage.source_id.to_int() else panic("ids are numbers")) - 1]
-      ours = unspaced(texts[i][passage.in_deposit.start..passage.in_deposit.end])
-      expect ours == unspaced(source[passage.in_source.start..passage.in_source.end])
-      expect ours.size == passage.words
-    }
+    expect_model_report(compare(state, i + 1), sample, samples[..i], declarations)
   }
 }
 
@@ -163,4 +227,25 @@ test "reports agree with a model, and their passages are in both texts" (
 ) {
   // Several declarations often leave little to match, so this tries fewer of them too.
   for count in 0..=declarations.size { expect_model_reports(samples, declarations[..count]) }
+}
+
+// Generated samples seldom give a run more than five sources.
+test "reports agree with the model when many theses have the same runs" {
+  whole = Piece { from: 0, length: 13, spacing: :space, casing: :lower }
+  samples = List.filled_by(9, i => Sample {
+    is_by_ann: i % 2 == 0,
+    pieces: [Piece { ..whole, from: Small(i % 3) }, Piece { ..whole, from: Small(i + 4) }],
+  })
+
+  expect_model_reports(samples, [])
+}
+
+test "past 1,000 passages, a report still has the model's overlap and shares" {
+  source = Sample {
+    is_by_ann: true,
+    pieces: [Piece { from: 0, length: 8, spacing: :space, casing: :lower }],
+  }
+
+  repeats = Sample { is_by_ann: false, pieces: List.filled(201, source.pieces[0]) }
+  expect_model_reports(List.filled(5, source) + [repeats], [])
 }
