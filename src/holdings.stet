@@ -45,7 +45,8 @@ pub fn compare(state: State, number: Int) -> Report {
   require state.last_indexed >= number - 1
 
   Thesis { owner, words, .. } = submission(state, number)
-  subject = StandardWording.of(state.declarations.all().values()).mark(words)
+  subject =
+    StandardWording.of(state.declarations.all().values().map(text => Words.of(text))).mark(words)
   var seeds = find_seeds(state, subject, number), comparison = Comparison(subject)
   for source_number in seeds.keys().sorted() {
     var source_seeds = seeds.swap_remove(source_number) else panic("it's one of the keys")

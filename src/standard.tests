@@ -1,6 +1,10 @@
+fn marked(text: Str, declarations: [Text]) -> Subject {
+  StandardWording.of(declarations.map(declaration => Words.of(declaration))).mark(Words.of(text))
+}
+
 // Returns the words of `text` that aren't standard wording.
 fn own_words(text: Str, declarations: [Text]) -> Text {
-  subject = StandardWording.of(declarations).mark(Words.of(text))
+  subject = marked(text, declarations)
   var kept = List<Str>()
   for position, span in subject.words.spans {
     if not subject.is_standard[position] { kept.push(text[span.start..span.end]) }
@@ -40,8 +44,8 @@ test "a declaration is standard wherever it stands" (
   after: List<Word>,
   others: List<List<Word>>,
 ) {
-  wording = StandardWording.of(others.map(other => spelled(other)) + [spelled(declaration)])
-  subject = wording.mark(Words.of(spelled(before + declaration + after)))
+  declarations = others.map(other => spelled(other)) + [spelled(declaration)]
+  subject = marked(spelled(before + declaration + after), declarations)
   expect subject.is_standard[before.size..before.size + declaration.size].all(mark => mark)
 }
 
@@ -87,7 +91,7 @@ test "just the words that a slow model finds are marked" (
     words.push(quotation.next)
   }
 
-  subject = StandardWording.of(declarations.map(written)).mark(Words.of(written(words)))
+  subject = marked(written(words), declarations.map(written))
   expect subject.is_standard == List.filled_by(words.size, position => {
     declarations.any(declaration => is_quoted(words, position, declaration))
   })
