@@ -46,6 +46,16 @@ pub spec fn is_shared(
     }
 }
 
+// Each match starts no earlier than the one before it, and ends later.
+pub spec fn are_in_order(matches: [Match]) -> Bool {
+  every j in 0..matches.size {
+    every i in 0..j {
+      matches[i].at <= matches[j].at
+        and matches[i].at + matches[i].length < matches[j].at + matches[j].length
+    }
+  }
+}
+
 fn agree(subject: Subject, source: Words, at: Size, source_at: Size) -> Bool {
   at < subject.words.count()
     and source_at < source.count()
@@ -72,8 +82,12 @@ pub fn extend(subject: Subject, source: Words, seeds: [Seed]) -> List<Match> {
     }
   }
 
+  claim are_in_order(result)
+
   var matches = List<Match>(), matched_until = 0
   for done, seed in seeds {
+    invariant are_in_order(matches)
+    invariant every earlier in matches { earlier.at + earlier.length <= matched_until }
     invariant matched_until == 0
       or done > 0
         and matches.last() is some(last)
@@ -95,6 +109,7 @@ fn grow(subject: Subject, source: Words, seed: Seed, earliest: Int) -> Match? {
   claim (result is not none) == is_shared(subject, source, seed.at, seed.source_at, run_length)
   claim if result is some(found) {
     found.has_run_at(seed.at)
+      and found.at >= min(seed.at, earliest)
       and is_shared(subject, source, found.at, found.source_at, found.length)
   }
 

@@ -1,4 +1,6 @@
 // Compares a deposit with its sources, and builds the report that a librarian reads.
+part proofs/report
+
 import ./matching { is_shared, Match, run_length, Seed, Subject }
 import ./overlap { Overlap, Tally }
 import ./words { Words }
@@ -47,6 +49,27 @@ spec fn Passage.is_real(self, subject: Subject, source: Source) -> Bool {
   }
 }
 
+// Going by its offsets, the passage has the deposit's word at `position`.
+spec fn Passage.has_word(self, words: Words, position: Int) -> Bool {
+  words.spans.get(position) is some(span)
+    and @in_deposit.start <= span.start
+    and span.end <= @in_deposit.end
+}
+
+spec fn is_listed(passages: [Passage], words: Words, position: Int) -> Bool {
+  any passage in passages { passage.has_word(words, position) }
+}
+
+// The report's totals are those of the subject. Unless it has too many passages to list, its shared
+// words are just those in its passages, and each counts once.
+pub spec fn Report.adds_up(self, subject: Subject) -> Bool {
+  @overlap.words == subject.is_standard.count(mark => not mark)
+    and @passages.size == min(@passage_count, 1_000)
+    and (@passage_count > 1_000
+      or @overlap.shared == range_list(0, subject.words.count())
+        .count(position => is_listed(@passages, subject.words, position)))
+}
+
 fn Excerpt.of(words: Words, at: Size, length: Size) -> Excerpt {
   require length > 0 and at + length <= words.count()
   claim result.shows(words, at, length)
@@ -59,6 +82,9 @@ fn Passage.of(subject: Subject, source: Source, found: Match) -> Passage {
   proved require found.length >= run_length
   proved require is_shared(subject, source.words, found.at, found.source_at, found.length)
   claim result.is_real(subject, source)
+  claim every position in 0..subject.words.count() {
+    result.has_word(subject.words, position) == found.covers(position)
+  }
 
   Passage {
     source_id: source.id,
@@ -81,6 +107,13 @@ pub type Comparison {
   claim every position in 0..@tally.is_shared.size {
     not (@tally.is_shared[position] and @subject.is_standard[position])
   }
+  claim @passages.size == min(@passage_count, 1_000)
+  // The passages have all the shared words and no others, as long as all of them are listed.
+  claim if @passage_count <= 1_000 {
+    every position in 0..@tally.is_shared.size {
+      @tally.is_shared[position] == is_listed(@passages, @subject.words, position)
+    }
+  }
 
 pub fn Comparison.new(take subject: Subject) -> Comparison {
   claim result.tally.shared == 0 and result.passages.is_empty()
@@ -95,37 +128,119 @@ pub fn Comparison.add(edit self, source: Source, seeds: [Seed]) {
     (old @passages).has(passage) or passage.is_real(@subject, source)
   }
 
-  var matches = matching.extend(@subject, source.words, seeds)
+  // The tally gains just the words of this source's matches, and its share has each of them once.
+  claim if matching.extend(@subject, source.words, seeds) returns matches {
+    @passage_count == old @passage_count + matches.size
+      and (every position in 0..@tally.is_shared.size {
+        @tally.is_shared[position]
+          == ((old @tally.is_shared)[position] or any found in matches { found.covers(position) })
+      })
+      and if matches.is_empty() {
+        @shares == old @shares
+      } else {
+        @shares.size == old @shares.size + 1
+          and (old @shares).is_prefix_of(@shares)
+          and @shares.last() is some(share)
+          and share.source_id == source.id
+          and share.words == covered_count(matches, 0, @subject.words.count())
+      }
+  }
+
+  matches = matching.extend(@subject, source.words, seeds)
   if matches.is_empty() { return }
 
   @tally.add(matches, source.is_own)
   @shares.push(Share { source_id: source.id, words: words_in(matches) })
   @passage_count += matches.size
+  add_longest(edit @passages, passages_of(@subject, source, matches))
+}
 
-  matches.sort_by(found => -found.length)
-  for found in matches.first_items(max_listed_passages) {
-    @passages.push(Passage.of(@subject, source, found))
+// Returns the passages of the longest matches.
+fn passages_of(subject: Subject, source: Source, take matches: List<Match>) -> List<Passage> {
+  proved require every found in matches {
+    found.length >= run_length
+      and is_shared(subject, source.words, found.at, found.source_at, found.length)
   }
 
-  @passages.sort_by(passage => -passage.words)
-  @passages.truncate(max_listed_passages)
+  claim result.size == min(old matches.size, 1_000)
+  claim every passage in result { passage.is_real(subject, source) }
+  claim if old matches.size <= 1_000 {
+    every position in 0..subject.words.count() {
+      is_listed(result, subject.words, position)
+        == any found in old matches { found.covers(position) }
+    }
+  }
+
+  matches.sort_by(found => -found.length)
+  var passages = List<Passage>()
+  longest = matches.first_items(max_listed_passages)
+  for done, found in longest {
+    invariant passages.size == done
+    invariant every position in 0..subject.words.count() {
+      is_listed(passages, subject.words, position)
+        == any earlier in longest[..done] { earlier.covers(position) }
+    }
+
+    passages.push(Passage.of(subject, source, found))
+  }
+
+  passages
+}
+
+// Adds more passages, and keeps the longest.
+fn add_longest(edit passages: List<Passage>, take more: List<Passage>) {
+  claim passages.size == min(old passages.size + old more.size, 1_000)
+  claim every passage in passages { (old passages).has(passage) or (old more).has(passage) }
+  claim if old passages.size + old more.size <= 1_000 {
+    every passage in old passages + old more { passages.has(passage) }
+  }
+
+  passages.append(more)
+  passages.sort_by(passage => -passage.words)
+  passages.truncate(max_listed_passages)
+}
+
+// How many of the positions in `from..until` are in any of the matches.
+spec fn covered_count(matches: [Match], from: Int, until: Int) -> Int {
+  range_list(from, until).count(position => matches.any(found => found.covers(position)))
 }
 
 // Counts the words in one source's matches, which are in order but may overlap.
 fn words_in(matches: [Match]) -> Size {
+  proved require matching.are_in_order(matches)
+  claim every end: Size {
+    if every found in matches { found.at + found.length <= end } {
+      result == covered_count(matches, 0, end)
+    }
+  }
+
   var total: Size = 0, counted_until = 0
-  for found in matches {
+  for done, found in matches {
+    invariant counted_until
+      == if done == 0 { 0 } else { matches[done - 1].at + matches[done - 1].length }
+    invariant total == covered_count(matches[..done], 0, counted_until)
+
+    proof count_with_next(matches, done, counted_until)
     total += found.at + found.length - max(found.at, counted_until)
     counted_until = found.at + found.length
+  }
+
+  prove every end: Size {
+    if every found in matches { found.at + found.length <= end } {
+      total == covered_count(matches, 0, end)
+    }
+  } by {
+    count_splits(matches, 0, counted_until, end)
+    count_of_gap(matches, counted_until, end)
   }
 
   total
 }
 
 pub fn Comparison.report(self) -> Report {
-  claim result.passages == @passages
+  claim result.passages == @passages and result.shares == @shares
+  claim result.adds_up(@subject)
   claim result.overlap.shared == @tally.is_shared.count(mark => mark)
-  claim result.overlap.words == @subject.is_standard.count(mark => not mark)
 
   // Standard wording alone never causes a hold.
   claim if result.overlap.finding() is not :clear {
