@@ -1,7 +1,7 @@
 import server/attachments
-import ./deposit { Deposit, Document, Submission }
+import ./deposit { Document, Submission }
 import ./overlap { Overlap }
-import ./report { Passage, Share }
+import ./report { Share }
 
 // Submits and indexes a text. Its id is its number.
 fn submit(edit state: State, owner: Str, text: Str) {
@@ -29,21 +29,21 @@ test "a text is compared with earlier ones, and not with itself or later ones" {
   var state = State {}
   submit(edit state, "ann", "{chapter} {chapter}")
   submit(edit state, "bo", "x {chapter}")
-  expect compare(state, 1).overlap == Overlap { words: 20, shared: 0, borrowed: 0 }
-  expect compare(state, 2).overlap == Overlap { words: 11, shared: 10, borrowed: 10 }
+  expect compare(state, "1").overlap == Overlap { words: 20, shared: 0, borrowed: 0 }
+  expect compare(state, "2").overlap == Overlap { words: 11, shared: 10, borrowed: 10 }
 }
 
 test "a passage that many theses have is traced to the oldest five" {
   var state = State {}
   for _ in 0..8 { submit(edit state, "ann", chapter) }
-  expect compare(state, 8).shares.map(share => copy share.source_id) == ["1", "2", "3", "4", "5"]
+  expect compare(state, "8").shares.map(share => copy share.source_id) == ["1", "2", "3", "4", "5"]
 }
 
 test "a student isn't charged with borrowing from someone who copied them" {
   var state = State {}
   for owner in ["ann", "bo", "ann", "bo"] { submit(edit state, owner, chapter) }
-  expect compare(state, 3).overlap.finding() == :likely_resubmission
-  expect compare(state, 4).overlap.finding() == :shared_passages
+  expect compare(state, "3").overlap.finding() == :likely_resubmission
+  expect compare(state, "4").overlap.finding() == :shared_passages
 }
 
 test "a copy in other letter case isn't found, though standard wording is" {
@@ -51,7 +51,7 @@ test "a copy in other letter case isn't found, though standard wording is" {
   state.declarations.insert("1", "Ŝi ΛΈΞΙΣ Слово")
   submit(edit state, "ann", chapter)
   submit(edit state, "bo", "ŝI λέξις СЛОВО {chapter.upper_ascii()}")
-  expect compare(state, 2).overlap == Overlap { words: 10, shared: 0, borrowed: 0 }
+  expect compare(state, "2").overlap == Overlap { words: 10, shared: 0, borrowed: 0 }
 }
 
 // The rest of this file compares the real thing with a slow model, which uses none of its code. A
@@ -215,7 +215,7 @@ fn expect_model_reports(samples: [Sample], declarations: [Piece]) {
   }
 
   for i, sample in samples {
-    expect_model_report(compare(state, i + 1), sample, samples[..i], declarations)
+    expect_model_report(compare(state, "{i + 1}"), sample, samples[..i], declarations)
   }
 }
 

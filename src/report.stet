@@ -41,7 +41,7 @@ spec fn Excerpt.shows(self, words: Words, at: Int, length: Int) -> Bool {
 }
 
 // Both excerpts show the same words, none of which is standard wording.
-spec fn Passage.is_real(self, subject: Subject, source: Source) -> Bool {
+pub spec fn Passage.is_real(self, subject: Subject, source: Source) -> Bool {
   @source_id == source.id and @words >= run_length and any found: Match {
     is_shared(subject, source.words, found.at, found.source_at, @words)
       and @in_deposit.shows(subject.words, found.at, @words)
@@ -96,10 +96,10 @@ fn Passage.of(subject: Subject, source: Source, found: Match) -> Passage {
 
 // A comparison that's under way. It takes one source at a time, so that only one is in memory.
 pub type Comparison {
-  subject: Subject,
+  pub readonly subject: Subject,
   tally: Tally,
   shares: List<Share> = [],
-  passages: List<Passage> = [],
+  pub readonly passages: List<Passage> = [],
   passage_count: Size = 0,
 }
   claim @tally.is_shared.size == @subject.words.count()
@@ -116,6 +116,7 @@ pub type Comparison {
   }
 
 pub fn Comparison.new(take subject: Subject) -> Comparison {
+  claim result.subject == old subject
   claim result.tally.shared == 0 and result.passages.is_empty()
 
   Comparison { tally: Tally(subject.words.count()), subject }

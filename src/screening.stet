@@ -63,7 +63,7 @@ fn check(job: jobs.Job<Text>) -> Report? {
 
   // After a failure, jobs may run in another order, so each one first indexes all that came before.
   while database.state().last_indexed < submission.number { index_next() }
-  read_at_length(state => holdings.compare(state, submission.number))
+  read_at_length(state => holdings.compare(state, job.value))
 }
 
 // If this is cut short, it's done again from the start.
