@@ -47,6 +47,7 @@ pub fn Deposit.is_same_submission(self, other: Deposit) -> Bool {
   @owner == other.owner
     and @title == other.title
     and @author == other.author
+    and @word_count == other.word_count
     and @document == other.document
     and @submission == other.submission
 }

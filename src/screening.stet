@@ -8,7 +8,7 @@ import server/store
 import ./deposit { Status }
 import ./holdings
 import ./report { Report }
-import ./state { database, State }
+import ./state { checker, database, State }
 
 // A job's value and its owner are both the deposit's id, so jobs usually go in the order they came.
 data Checks {}
@@ -30,7 +30,14 @@ pub fn add_workers(edit router: http.Router<Text>) {
     limits: tasks.Limits { cpu: :total(30m), memory: 1 << 30 },
   }
 
-  router.background(() => Checks {}.run(database, :exact, check, save, options))
+  database.background(
+    edit router,
+    operator => Checks {}.run(database, :exact, check, (state, tx, id, report) => {
+      tx.act_for(operator, checker)
+      save(edit state, id, report)
+    }, options),
+  )
+
   router.background(() => Rechecks {}.run_calls(database, :exact, _ => recheck_all(), options))
 }
 
@@ -80,7 +87,7 @@ fn index_next() {
 // Reads the State while requests go on being served.
 fn read_at_length<T: Copy + Owned>(f: fn(State) -> T) -> T { store.read_state(database.state(), f) }
 
-fn save(edit state: State, edit _tx: Tx, id: Str, checked: Report?) {
+fn save(edit state: State, id: Str, checked: Report?) {
   report = checked else return
   var deposit = state.submitted(id)
   if not deposit.is_undecided() { return }  // A librarian decided during the check.

@@ -1,7 +1,7 @@
 // The stored data, and the rules that every change to it has to follow.
 import server/saved_state { Tx }
 import server/store
-import ./deposit { Deposit }
+import ./deposit { Deposit, Status }
 import ./report { Report }
 import ./roles
 import ./words { Words }
@@ -46,6 +46,25 @@ pub fn State.submitted(self, id: Str) -> Deposit {
   @deposits.get(id) else panic("submissions are kept")
 }
 
+fn State.is_undecided(self, id: Str) -> Bool {
+  @deposits.get(id) is some(row) and row.is_undecided()
+}
+
+// Whether one change may take a deposit from one status to another. None is no deposit.
+fn may_follow(from: Status?, to: Status?) -> Bool {
+  match (from, to) {
+    (none, some(:draft))
+      | (some(:draft), none | some(:checking))
+      | (some(:checking), some(:held | :published))
+      | (some(:held), some(:published | :rejected))
+      | (some(:published), some(:rejected)) => true
+    else => from == to
+  }
+}
+
+// Who the background check acts for. No member has this id, and no route can act for it.
+pub const checker = "the overlap check"
+
 pub const database = saved_state.Database<State>.new()
 
 pub State is saved_state.Stored {
@@ -54,17 +73,11 @@ pub State is saved_state.Stored {
   keeps_files = true
 
   fn rules(before: State, after: State, edit tx: Tx) {
-    State {
-      deposits,
-      texts,
-      reports: _,
-      declarations,
-      last_submitted: _,
-      runs: _,
-      last_indexed: _,
-    } = after
+    State { deposits, texts, reports, declarations, last_submitted: _, runs: _, last_indexed: _ } =
+      after
 
     is_by_librarian = tx.role >= roles.librarian
+    is_by_check = tx.user_id == checker
 
     true_owner = deposits.all_new_values(before.deposits, row => row.owner, id => id == tx.user_id)
     kept_true_owner = tx.keeps_rule("a deposit belongs to the member who made it", true_owner)
@@ -92,6 +105,40 @@ pub State is saved_state.Stored {
     kept_submissions = tx.keeps_rule("a submitted thesis is never changed or removed", submissions)
     proved require kept_submissions
 
+    finality = deposits.all_old_rows(before.deposits, row => row.status is not :rejected)
+    kept_finality = tx.keeps_rule("a rejection is final", finality)
+    proved require kept_finality
+
+    steps = deposits.all_changes(before.deposits, (_, old_row, new_row) => {
+      may_follow(old_row?.status, new_row?.status)
+    })
+
+    kept_steps = tx.keeps_rule("a deposit goes through its steps in order", steps)
+    proved require kept_steps
+
+    // The rules on publishing trust the recorded overlap, so these two say where it comes from.
+    findings = deposits.all_changes(before.deposits, (id, old_row, new_row) => {
+      old_row?.overlap == new_row?.overlap or (is_by_check and before.is_undecided(id))
+    })
+      and reports.all_changes(before.reports, (id, _, _) => is_by_check and before.is_undecided(id))
+
+    kept_findings = tx.keeps_rule(
+      "only the check of an undecided deposit records its overlap and report",
+      findings,
+    )
+    proved require kept_findings
+
+    in_step = deposits.all_changes(before.deposits, (id, old_row, new_row) => {
+      old_row?.overlap == new_row?.overlap or reports.get(id)?.overlap == new_row?.overlap
+    })
+      and reports.all_changes(
+        before.reports,
+        (id, _, report) => report?.overlap == deposits.get(id)?.overlap,
+      )
+
+    kept_in_step = tx.keeps_rule("a deposit's overlap is that of its report", in_step)
+    proved require kept_in_step
+
     approvals = deposits.all_changes(before.deposits, (_, _, new_row) => {
       now = new_row else return true
       now.status is not :published or now.is_clear() or is_by_librarian
@@ -116,9 +163,16 @@ pub State is saved_state.Stored {
     kept_rejections = tx.keeps_rule("only a librarian can reject a deposit", rejections)
     proved require kept_rejections
 
-    finality = deposits.all_old_rows(before.deposits, row => row.status is not :rejected)
-    kept_finality = tx.keeps_rule("a rejection is final", finality)
-    proved require kept_finality
+    decisions = deposits.all_changes(before.deposits, (_, old_row, new_row) => {
+      now = new_row else return true
+      is_decided = now.decision != old_row?.decision
+        or now.status is :rejected
+        or (now.status is :published and not now.is_clear())
+      not is_decided or (is_by_librarian and now.decision?.librarian == tx.user_id)
+    })
+
+    kept_decisions = tx.keeps_rule("a decision names the librarian who made it", decisions)
+    proved require kept_decisions
 
     wording = declarations.all_changes(before.declarations, (_, _, _) => is_by_librarian)
     kept_wording = tx.keeps_rule("only a librarian can change the declarations", wording)

@@ -1,10 +1,15 @@
 // These tests break each rule in `State.rules` on purpose. The routes never do, so nothing else
 // would notice if a rule were weakened or removed.
 import server/attachments
-import ./deposit { Document, Status, Submission }
+import ./deposit { Decision, Document, Submission }
 import ./overlap { Overlap }
 
 fn draft() -> Deposit { Deposit { owner: "ann", title: "Teff", author: "Ann" } }
+
+fn report_of(shared: Size) -> Report {
+  overlap = Overlap { words: 100, shared, borrowed: shared }
+  Report { overlap, shares: [], passages: [], passage_count: 0 }
+}
 
 fn submitted(status: Status, shared: Size = 100) -> Deposit {
   Deposit {
@@ -13,74 +18,170 @@ fn submitted(status: Status, shared: Size = 100) -> Deposit {
     document: Document { name: "teff.pdf", file: attachments.fake_file("teff") },
     status,
     submission: Submission { number: 1, at: Moment.epoch() },
-    overlap: if status is :checking {
-      none
-    } else {
-      Overlap { words: 100, shared, borrowed: shared }
-    },
+    overlap: if status is :checking { none } else { report_of(shared).overlap },
   }
 }
 
-// Returns whether the rules let `user_id` make this edit to a State that has `row` as deposit "1".
-fn is_allowed(user_id: Str, row: Deposit, make_edit: fn(edit State)) -> Bool {
+fn decided(status: Status, librarian: Str) -> Deposit {
+  Deposit {
+    ..submitted(status),
+    decision: Decision { librarian, at: Moment.epoch(), reason: none },
+  }
+}
+
+// Everyone that a change can be for. "" is a public route, or a job other than the check.
+fn anyone() -> Text { each("ann", "bo", "", "librarian", checker) }
+
+// Saves deposit "1", with the report that goes with it.
+fn save(edit state: State, row: Deposit) {
+  state.deposits.put("1", row)
+  if row.overlap is some(overlap) { state.reports.put("1", report_of(overlap.shared)) }
+}
+
+// Returns the first rule that `user_id` breaks by this edit to a State that has `row` as deposit
+// "1", or "" if the edit is allowed.
+fn broken_rule(user_id: Str, row: Deposit, make_edit: fn(edit State)) -> Text {
   var before = State {}
-  before.deposits.insert("1", row)
+  save(edit before, row)
   before.texts.insert("1", "teff")
   role = if user_id == "librarian" { roles.librarian } else { roles.student }
   var after = copy before, tx = saved_state.fake_tx(user_id, Moment.epoch(), role)
   make_edit(edit after)
   saved_state.run_rules(before, after, edit tx)
-  tx.broken_rule is none
+  if tx.broken_rule is some(rule) { "{rule.text()}" } else { "" }
+}
+
+fn broken_by_change(user_id: Str, from: Deposit, to: Deposit) -> Text {
+  broken_rule(user_id, from, state => save(edit state, to))
+}
+
+fn unless(is_allowed: Bool, rule: Str) -> Text {
+  if is_allowed { "" } else { rule }
 }
 
 test "a deposit belongs to the member who made it" {
-  who = each("ann", "bo")
-  expect is_allowed(who, draft(), state => state.deposits.insert("2", draft())) == (who == "ann")
+  who = anyone()
+  expect broken_rule(who, draft(), state => state.deposits.insert("2", draft()))
+    == unless(who == "ann", "a deposit belongs to the member who made it")
 }
 
 test "only its owner can change a draft or its text" {
-  who = each("ann", "bo")
-  expect is_allowed(who, draft(), state => state.deposits.remove("1")) == (who == "ann")
-  expect is_allowed(who, draft(), state => state.texts.put("1", "barley")) == (who == "ann")
+  who = anyone()
+  expect broken_rule(who, draft(), state => state.deposits.remove("1"))
+    == unless(who == "ann", "only its owner can change a draft")
+  expect broken_rule(who, draft(), state => state.texts.put("1", "barley"))
+    == unless(who == "ann", "only a draft's owner can change its text")
 }
 
 test "only a librarian can change the declarations" {
-  who = each("ann", "", "librarian")
-  is_added = is_allowed(who, draft(), state => state.declarations.insert("1", "my own work"))
-  expect is_added == (who == "librarian")
+  who = anyone()
+  expect broken_rule(who, draft(), state => state.declarations.insert("1", "my own work"))
+    == unless(who == "librarian", "only a librarian can change the declarations")
 }
 
 test "nobody can change or remove a submitted thesis" {
-  (who, row) = (each("ann", "", "librarian"), submitted(:checking))
+  (who, row) = (anyone(), submitted(:checking))
   document = Document { name: "teff.pdf", file: attachments.fake_file("barley") }
-  expect not is_allowed(who, row, state => state.deposits.remove("1"))
-  expect not is_allowed(who, row, state => state.deposits.put("1", draft()))
-  expect not is_allowed(who, row, state => state.deposits.put("1", Deposit { ..row, document }))
-  expect not is_allowed(who, row, state => state.texts.put("1", "barley"))
-  expect not is_allowed(who, row, state => state.texts.remove("1"))
+  for rule in [
+    broken_rule(who, row, state => state.deposits.remove("1")),
+    broken_by_change(who, row, draft()),
+    broken_by_change(who, row, Deposit { ..row, document }),
+    broken_by_change(who, row, Deposit { ..row, title: "Barley" }),
+    broken_by_change(who, row, Deposit { ..row, author: "Bo" }),
+    broken_by_change(who, row, Deposit { ..row, word_count: 1 }),
+    broken_by_change(who, row, Deposit {
+      ..row,
+      submission: Submission { number: 0, at: Moment.epoch() },
+    }),
+  ] {
+    expect rule == "a submitted thesis is never changed or removed"
+  }
+
+  for rule in [
+    broken_rule(who, row, state => state.texts.put("1", "barley")),
+    broken_rule(who, row, state => state.texts.remove("1")),
+  ] {
+    expect rule == "only a draft's owner can change its text"
+  }
 }
 
-// Returns whether the rules let `user_id` replace one row with another.
-fn may_change(user_id: Str, from: Deposit, to: Deposit) -> Bool {
-  is_allowed(user_id, from, state => state.deposits.put("1", to))
+test "a deposit goes through its steps in order" {
+  for rule in [
+    broken_rule("ann", draft(), state => state.deposits.insert("2", submitted(:checking))),
+    broken_by_change("ann", draft(), submitted(:published, shared: 0)),
+    broken_by_change(anyone(), submitted(:held), submitted(:checking)),
+    broken_by_change(checker, submitted(:published), submitted(:held)),
+    broken_by_change("librarian", submitted(:checking), decided(:rejected, "librarian")),
+  ] {
+    expect rule == "a deposit goes through its steps in order"
+  }
+}
+
+const only_the_check = "only the check of an undecided deposit records its overlap and report"
+
+test "only the check records an overlap, so nobody can publish by rewriting one" {
+  (who, from) = (anyone(), submitted(each(:checking, :held)))
+  cleared = submitted(:published, shared: 14)
+  expect broken_by_change(who, from, cleared) == unless(who == checker, only_the_check)
+  if who != checker {
+    expect broken_rule(who, from, state => state.deposits.put("1", cleared)) == only_the_check
+  }
+}
+
+test "only the check changes a report, and only until its deposit is decided" {
+  (who, status) = (anyone(), each(Status.held, :published, :rejected))
+  report = Report { ..report_of(100), passage_count: 7 }
+  expect broken_rule(who, submitted(status), state => state.reports.put("1", report))
+    == unless(who == checker and status is :held, only_the_check)
+  expect broken_by_change(checker, submitted(:published), submitted(:published, shared: 0))
+    == only_the_check
+}
+
+test "a deposit's overlap is that of its report" {
+  (held, cleared) = (submitted(:held), submitted(:published, shared: 14))
+  for rule in [
+    broken_rule(checker, submitted(:checking), state => state.deposits.put("1", held)),
+    broken_rule(checker, submitted(:checking), state => state.reports.put("1", report_of(100))),
+    broken_rule(checker, held, state => state.deposits.put("1", cleared)),
+    broken_rule(checker, held, state => state.reports.put("1", report_of(14))),
+    broken_rule(checker, held, state => state.reports.remove("1")),
+  ] {
+    expect rule == "a deposit's overlap is that of its report"
+  }
 }
 
 test "only a librarian can publish a deposit with heavy overlap" {
-  (who, from) = (each("ann", "", "librarian"), submitted(each(:checking, :held)))
-  expect may_change(who, from, submitted(:published, shared: 15)) == (who == "librarian")
-  expect may_change("", from, submitted(:published, shared: 14))
+  (who, rule) = (anyone(), "only a librarian can publish a deposit with heavy overlap")
+  expect broken_by_change(who, submitted(:held), decided(:published, who))
+    == unless(who == "librarian", rule)
+  from = submitted(each(:checking, :held))
+  expect broken_by_change(checker, from, submitted(:published, shared: 15)) == rule
 }
 
 test "only heavy overlap holds a deposit" {
-  expect may_change("", submitted(:checking), submitted(:held, shared: 15))
-  expect not may_change("", submitted(:checking), submitted(:held, shared: 14))
+  expect broken_by_change(checker, submitted(:checking), submitted(:held, shared: 15)) == ""
+  expect broken_by_change(checker, submitted(:checking), submitted(:held, shared: 14))
+    == "only heavy overlap holds a deposit"
 }
 
 test "only a librarian can reject a deposit" {
-  (who, from) = (each("ann", "", "librarian"), submitted(each(:held, :published)))
-  expect may_change(who, from, submitted(:rejected)) == (who == "librarian")
+  (who, from) = (anyone(), submitted(each(:held, :published)))
+  expect broken_by_change(who, from, decided(:rejected, who))
+    == unless(who == "librarian", "only a librarian can reject a deposit")
+}
+
+test "a decision names the librarian who made it" {
+  (held, status) = (submitted(:held), each(Status.published, :rejected))
+  for rule in [
+    broken_by_change("librarian", held, submitted(status)),
+    broken_by_change("librarian", held, decided(status, "another")),
+    broken_by_change("ann", held, decided(:held, "ann")),
+  ] {
+    expect rule == "a decision names the librarian who made it"
+  }
 }
 
 test "a rejection is final" {
-  expect not may_change("librarian", submitted(:rejected), submitted(:published))
+  expect broken_by_change(anyone(), submitted(:rejected), submitted(:published))
+    == "a rejection is final"
 }
