@@ -47,6 +47,8 @@ pub fn request_check(edit tx: Tx, id: Str) {
   if Checks {}.count_for(tx, id) < 2 { Checks {}.add(edit tx, id, id) }
 }
 
+pub fn is_queued(tx: Tx, id: Str) -> Bool { Checks {}.count_for(tx, id) > 0 }
+
 // A deposit may be held for nothing but the wording of a new declaration.
 pub fn request_rechecks(edit tx: Tx, declaration_id: Str) {
   Rechecks {}.add(edit tx, "declarations", declaration_id)

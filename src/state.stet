@@ -4,6 +4,7 @@ import server/store
 import ./deposit { Deposit, Status }
 import ./report { Report }
 import ./roles
+import ./screening
 import ./words { Words }
 
 pub type Declaration = Text
@@ -73,7 +74,7 @@ pub State is saved_state.Stored {
   keeps_files = true
 
   fn rules(before: State, after: State, edit tx: Tx) {
-    State { deposits, texts, reports, declarations, last_submitted: _, runs: _, last_indexed: _ } =
+    State { deposits, texts, reports, declarations, last_submitted, runs: _, last_indexed: _ } =
       after
 
     is_by_librarian = tx.role >= roles.librarian
@@ -115,6 +116,37 @@ pub State is saved_state.Stored {
 
     kept_steps = tx.keeps_rule("a deposit goes through its steps in order", steps)
     proved require kept_steps
+
+    // Only a deposit that has a word count can be submitted, so every submission has its text.
+    counted = deposits.all_changes(before.deposits, (id, old_row, new_row) => {
+      old_row?.word_count == new_row?.word_count
+        or texts.has(id) == (new_row?.word_count is not none)
+    })
+      and texts.all_changes(
+        before.texts,
+        (id, _, text) => (text is none) == (deposits.get(id)?.word_count is none),
+      )
+
+    kept_counted = tx.keeps_rule("a deposit has a text just if it has a word count", counted)
+    proved require kept_counted
+
+    // A submission is compared with lower numbers only, so a late one mustn't get a low number. A
+    // gap would stop the indexing for good.
+    added = deposits.total_change(before.deposits, row => Int(row.submission is not none))
+    numbering = added <= 1
+      and added == i128(last_submitted) - i128(before.last_submitted)
+      and deposits.all_changes(before.deposits, (_, old_row, new_row) => {
+        old_row?.submission == new_row?.submission or new_row?.submission?.number == last_submitted
+      })
+
+    kept_numbering = tx.keeps_rule("each submission takes the next number", numbering)
+    proved require kept_numbering
+
+    queued = deposits.all_changes(before.deposits, (id, old_row, new_row) => {
+      old_row?.submission == new_row?.submission or screening.is_queued(tx, id)
+    })
+
+    tx.guard_rule("a submission is saved with the job that will check it", queued)
 
     // The rules on publishing trust the recorded overlap, so these two say where it comes from.
     findings = deposits.all_changes(before.deposits, (id, old_row, new_row) => {

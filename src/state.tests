@@ -6,6 +6,8 @@ import ./overlap { Overlap }
 
 fn draft() -> Deposit { Deposit { owner: "ann", title: "Teff", author: "Ann" } }
 
+fn draft_with_text() -> Deposit { Deposit { ..draft(), word_count: 100 } }
+
 fn report_of(shared: Size) -> Report {
   overlap = Overlap { words: 100, shared, borrowed: shared }
   Report { overlap, shares: [], passages: [], passage_count: 0 }
@@ -41,12 +43,17 @@ fn save(edit state: State, row: Deposit) {
 // Returns the first rule that `user_id` breaks by this edit to a State that has `row` as deposit
 // "1", or "" if the edit is allowed.
 fn broken_rule(user_id: Str, row: Deposit, make_edit: fn(edit State)) -> Text {
+  broken_rule_with_tx(user_id, row, (state, _) => make_edit(edit state))
+}
+
+fn broken_rule_with_tx(user_id: Str, row: Deposit, make_edit: fn(edit State, edit Tx)) -> Text {
   var before = State {}
   save(edit before, row)
-  before.texts.insert("1", "teff")
+  if row.word_count is not none { before.texts.insert("1", "teff") }
+  before.last_submitted = row.submission?.number else 0
   role = if user_id == "librarian" { roles.librarian } else { roles.student }
   var after = copy before, tx = saved_state.fake_tx(user_id, Moment.epoch(), role)
-  make_edit(edit after)
+  make_edit(edit after, edit tx)
   saved_state.run_rules(before, after, edit tx)
   if tx.broken_rule is some(rule) { "{rule.text()}" } else { "" }
 }
@@ -69,7 +76,7 @@ test "only its owner can change a draft or its text" {
   who = anyone()
   expect broken_rule(who, draft(), state => state.deposits.remove("1"))
     == unless(who == "ann", "only its owner can change a draft")
-  expect broken_rule(who, draft(), state => state.texts.put("1", "barley"))
+  expect broken_rule(who, draft_with_text(), state => state.texts.put("1", "barley"))
     == unless(who == "ann", "only a draft's owner can change its text")
 }
 
@@ -108,13 +115,49 @@ test "nobody can change or remove a submitted thesis" {
 test "a deposit goes through its steps in order" {
   for rule in [
     broken_rule("ann", draft(), state => state.deposits.insert("2", submitted(:checking))),
-    broken_by_change("ann", draft(), submitted(:published, shared: 0)),
+    broken_by_change("ann", draft_with_text(), submitted(:published, shared: 0)),
     broken_by_change(anyone(), submitted(:held), submitted(:checking)),
     broken_by_change(checker, submitted(:published), submitted(:held)),
     broken_by_change("librarian", submitted(:checking), decided(:rejected, "librarian")),
   ] {
     expect rule == "a deposit goes through its steps in order"
   }
+}
+
+test "a deposit has a text just if it has a word count" {
+  for rule in [
+    broken_by_change("ann", draft(), draft_with_text()),
+    broken_by_change("ann", draft(), submitted(:checking)),
+    broken_rule("ann", draft(), state => state.texts.put("1", "teff")),
+    broken_rule("ann", draft_with_text(), state => state.texts.remove("1")),
+    broken_rule("ann", draft_with_text(), state => state.deposits.remove("1")),
+  ] {
+    expect rule == "a deposit has a text just if it has a word count"
+  }
+}
+
+// Submits the first deposit, under `number`.
+fn broken_by_submitting(number: Int, last_submitted: Int, is_queued: Bool = true) -> Text {
+  broken_rule_with_tx("ann", draft_with_text(), (state, tx) => {
+    submission = Submission { number, at: Moment.epoch() }
+    state.deposits.put("1", Deposit { ..submitted(:checking), submission })
+    state.last_submitted = last_submitted
+    if is_queued { screening.request_check(edit tx, "1") }
+  })
+}
+
+test "each submission takes the next number" {
+  (number, last_submitted, rule) =
+    (each(0, 1, 2), each(0, 1, 2), "each submission takes the next number")
+  expect broken_by_submitting(number, last_submitted)
+    == unless(number == 1 and last_submitted == 1, rule)
+  expect broken_rule(anyone(), submitted(:checking), state => state.last_submitted = last_submitted)
+    == unless(last_submitted == 1, rule)
+}
+
+test "a submission is saved with the job that will check it" {
+  expect broken_by_submitting(1, 1, is_queued: false)
+    == "a submission is saved with the job that will check it"
 }
 
 const only_the_check = "only the check of an undecided deposit records its overlap and report"
