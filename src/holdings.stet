@@ -18,6 +18,10 @@ pub data Run { hash: u64, at: Size }
 // with the same hash are in the text's order. The hashes are stored, so don't change how they're
 // made.
 fn runs_in(words: Words) -> List<Run> {
+  claim every at in 0..words.count() - 7 {
+    any run in result { run.at == at }
+  }
+
   var word_hashes = List<u8>(), runs = List<Run>()
   for position in 0..words.count() { word_hashes.put_le64(xxh.xxh64(words.word(position))) }
   for at in 0..=words.count() - run_length {
@@ -31,13 +35,25 @@ fn runs_in(words: Words) -> List<Run> {
 // Returns the first place of each distinct run in a submission. Standard wording is included,
 // because a librarian may withdraw a declaration later.
 pub fn runs_to_index(state: State, number: Int) -> List<Run> {
-  var runs = runs_in(stored_words(state, numbered(state, number).0))
+  distinct_runs(stored_words(state, numbered(state, number).0))
+}
+
+fn distinct_runs(words: Words) -> List<Run> {
+  claim if runs_in(words) returns all {
+    every run in all {
+      any kept in result { kept.hash == run.hash }
+    }
+  }
+
+  var runs = runs_in(words)
   runs.dedup_by(run => run.hash)
   runs
 }
 
 // It's safe to add the same runs again.
 pub fn index(edit state: State, number: Int, runs: [Run]) {
+  claim every run in runs { state.runs.row((run.hash, number)) is not none }
+
   for run in runs { state.runs.put((run.hash, number), run.at) }
 }
 

@@ -23,6 +23,10 @@ fn submit(edit state: State, owner: Str, text: Str) {
   state.last_indexed = number
 }
 
+// With other hashes, every thesis in a stored index would silently stop being a source.
+expect runs_in(Words.of("ጤፍ፡b c d e f g h i"))
+  == [Run { hash: 12008010214341761683, at: 1 }, Run { hash: 17325778301281164242, at: 0 }]
+
 const chapter = "a b c d e f g h i j"
 
 test "a text is compared with earlier ones, and not with itself or later ones" {

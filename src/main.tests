@@ -153,6 +153,18 @@ test "standard wording doesn't cause a hold, or hide one" {
   })
 }
 
+test "every part of a thesis is found, though it's indexed in several changes" {
+  with_server(() => {
+    (ann, bo) = (sign_up("ann"), sign_up("bo"))
+    _ = deposit(ann, prose("teff", 24_000))
+
+    // With its runs in reverse order, no match can grow, so each needs its own row of the index.
+    runs = List.filled_by(3_000, run => List.filled_by(8, i => "teff{run * 8 + i}").join(" "))
+    copied = deposit(bo, runs.reversed().join(" "))
+    expect bo.get(copied).int_at("overlap.shared_words") == 24_000
+  })
+}
+
 test "a draft is no source" {
   with_server(() => {
     (ann, bo) = (sign_up("ann"), sign_up("bo"))

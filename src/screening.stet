@@ -1,12 +1,13 @@
 // The background job that checks each submission, and then publishes it or holds it for review.
+import error
 import tasks
 import server/http
 import server/jobs
 import server/rules
-import server/saved_state { Tx }
+import server/saved_state { Operator, Tx }
 import server/store
 import ./deposit { Status }
-import ./holdings
+import ./holdings { Run }
 import ./report { Report }
 import ./state { checker, database, State }
 
@@ -30,15 +31,21 @@ pub fn add_workers(edit router: http.Router<Text>) {
     limits: tasks.Limits { cpu: :total(30m), memory: 1 << 30 },
   }
 
-  database.background(
-    edit router,
-    operator => Checks {}.run(database, :exact, check, (state, tx, id, report) => {
+  database.background(edit router, operator => run_checks(operator, options))
+  router.background(() => Rechecks {}.run_calls(database, :exact, _ => recheck_all(), options))
+}
+
+fn run_checks(operator: Operator, options: jobs.Options) {
+  Checks {}.run(
+    database,
+    :exact,
+    job => check(operator, job.value),
+    (state, tx, id, report) => {
       tx.act_for(operator, checker)
       save(edit state, id, report)
-    }, options),
+    },
+    options,
   )
-
-  router.background(() => Rechecks {}.run_calls(database, :exact, _ => recheck_all(), options))
 }
 
 // If a deposit has one job, that may have read the declarations already. If it has two, the second
@@ -65,25 +72,67 @@ fn recheck_all() {
 }
 
 // Returns none if there's no longer anything to decide.
-fn check(job: jobs.Job<Text>) -> Report? {
-  deposit = database.state().submitted(job.value)
+fn check(operator: Operator, id: Str) -> Report? {
+  claim if succeeds and result is some(report) { holdings.compare(_, id) returned report }
+
+  deposit = database.state().submitted(id)
   if not deposit.is_undecided() { return none }
-  submission = deposit.submission else panic("only submissions are checked")
 
   // After a failure, jobs may run in another order, so each one first indexes all that came before.
-  while database.state().last_indexed < submission.number { index_next() }
-  read_at_length(state => holdings.compare(state, job.value))
+  while not database.state().has_indexed(deposit) { index_next(operator) }
+  read_at_length(state => holdings.compare(state, id))
 }
 
 // If this is cut short, it's done again from the start.
-fn index_next() {
-  number = database.state().last_indexed + 1
-  runs = read_at_length(state => holdings.runs_to_index(state, number))
-  for batch in runs.chunks(runs_per_change) {
-    database.change(rules.no_caller(), (state, _) => holdings.index(edit state, number, batch))
+fn index_next(operator: Operator) {
+  // A submission counts as indexed only once every one of its runs has been saved.
+  claim before finish_indexing(_, finished) {
+    any holdings.runs_to_index(_, listed) returned all {
+      listed == finished and every run in all {
+        any save_runs(_, saved, batch) returned _ { saved == finished and batch.has(run) }
+      }
+    }
   }
 
-  database.change(rules.no_caller(), (state, _) => state.last_indexed = number)
+  number = database.state().last_indexed + 1
+  runs = read_at_length(state => holdings.runs_to_index(state, number))
+  var done: Size = 0
+  while done < runs.size {
+    invariant done <= runs.size and every i in 0..done {
+      any save_runs(_, saved, batch) returned _ { saved == number and batch.has(runs[i]) }
+    }
+
+    part = runs[done..].first_items(runs_per_change)
+    save_runs(operator, number, part)
+    done += part.size
+  }
+
+  finish_indexing(operator, number)
+}
+
+fn save_runs(operator: Operator, number: Int, runs: [Run]) {
+  claim if succeeds { holdings.index(_, number, runs) returned _ }
+
+  database.change(rules.no_caller(), (state, tx) => {
+    tx.act_for(operator, checker)
+    require_next(state, number)
+    holdings.index(edit state, number, runs)
+  })
+}
+
+fn finish_indexing(operator: Operator, number: Int) {
+  database.change(rules.no_caller(), (state, tx) => {
+    tx.act_for(operator, checker)
+    require_next(state, number)
+    state.last_indexed = number
+  })
+}
+
+// Checks run one at a time. If two ever overlapped, the slower one would be tried again.
+fn require_next(state: State, number: Int) {
+  if state.last_indexed != number - 1 or number > state.last_submitted {
+    fail error.other("this isn't the next submission to index")
+  }
 }
 
 // Reads the State while requests go on being served.
@@ -93,6 +142,7 @@ fn save(edit state: State, id: Str, checked: Report?) {
   report = checked else return
   var deposit = state.submitted(id)
   if not deposit.is_undecided() { return }  // A librarian decided during the check.
+  if not state.has_indexed(deposit) { panic("a check indexes its deposit first") }
 
   deposit.record_check(report.overlap)
   state.deposits.put(id, deposit)

@@ -47,6 +47,11 @@ pub fn State.submitted(self, id: Str) -> Deposit {
   @deposits.get(id) else panic("submissions are kept")
 }
 
+// Whether the deposit is in the index, with every submission before it.
+pub fn State.has_indexed(self, deposit: Deposit) -> Bool {
+  deposit.submission is some(submission) and submission.number <= @last_indexed
+}
+
 fn State.is_undecided(self, id: Str) -> Bool {
   @deposits.get(id) is some(row) and row.is_undecided()
 }
@@ -74,8 +79,7 @@ pub State is saved_state.Stored {
   keeps_files = true
 
   fn rules(before: State, after: State, edit tx: Tx) {
-    State { deposits, texts, reports, declarations, last_submitted, runs: _, last_indexed: _ } =
-      after
+    State { deposits, texts, reports, declarations, last_submitted, runs, last_indexed } = after
 
     is_by_librarian = tx.role >= roles.librarian
     is_by_check = tx.user_id == checker
@@ -205,6 +209,27 @@ pub State is saved_state.Stored {
 
     kept_decisions = tx.keeps_rule("a decision names the librarian who made it", decisions)
     proved require kept_decisions
+
+    // What's in the index stays there, since nothing would notice that a source had dropped out.
+    next = i128(before.last_indexed) + 1
+    is_indexing = is_by_check and next <= before.last_submitted
+    indexing = (last_indexed == before.last_indexed or (is_indexing and last_indexed == next))
+      and runs.all_changes(
+        before.runs,
+        ((_, number), _, at) => is_indexing and number == next and at is not none,
+      )
+
+    kept_indexing =
+      tx.keeps_rule("the index only grows, as the check adds the next submission", indexing)
+    proved require kept_indexing
+
+    // So a copy can't be cleared while its source is still waiting to be indexed.
+    indexed = deposits.all_changes(before.deposits, (_, old_row, new_row) => {
+      old_row?.overlap == new_row?.overlap or (new_row is some(now) and before.has_indexed(now))
+    })
+
+    kept_indexed = tx.keeps_rule("a deposit is checked only once it's in the index", indexed)
+    proved require kept_indexed
 
     wording = declarations.all_changes(before.declarations, (_, _, _) => is_by_librarian)
     kept_wording = tx.keeps_rule("only a librarian can change the declarations", wording)

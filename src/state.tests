@@ -40,17 +40,22 @@ fn save(edit state: State, row: Deposit) {
   if row.overlap is some(overlap) { state.reports.put("1", report_of(overlap.shared)) }
 }
 
-// Returns the first rule that `user_id` breaks by this edit to a State that has `row` as deposit
-// "1", or "" if the edit is allowed.
-fn broken_rule(user_id: Str, row: Deposit, make_edit: fn(edit State)) -> Text {
-  broken_rule_with_tx(user_id, row, (state, _) => make_edit(edit state))
+// A State that has `row` as deposit "1", which is indexed if it has been submitted.
+fn state_with(row: Deposit) -> State {
+  var state = State {}
+  save(edit state, row)
+  if row.word_count is not none { state.texts.insert("1", "teff") }
+  state.last_submitted = row.submission?.number else 0
+  state.last_indexed = state.last_submitted
+  state
 }
 
-fn broken_rule_with_tx(user_id: Str, row: Deposit, make_edit: fn(edit State, edit Tx)) -> Text {
-  var before = State {}
-  save(edit before, row)
-  if row.word_count is not none { before.texts.insert("1", "teff") }
-  before.last_submitted = row.submission?.number else 0
+// Returns the first rule that `user_id` breaks by this edit, or "" if it's allowed.
+fn broken_rule(user_id: Str, row: Deposit, make_edit: fn(edit State)) -> Text {
+  broken_rule_in(state_with(row), user_id, (state, _) => make_edit(edit state))
+}
+
+fn broken_rule_in(before: State, user_id: Str, make_edit: fn(edit State, edit Tx)) -> Text {
   role = if user_id == "librarian" { roles.librarian } else { roles.student }
   var after = copy before, tx = saved_state.fake_tx(user_id, Moment.epoch(), role)
   make_edit(edit after, edit tx)
@@ -138,7 +143,7 @@ test "a deposit has a text just if it has a word count" {
 
 // Submits the first deposit, under `number`.
 fn broken_by_submitting(number: Int, last_submitted: Int, is_queued: Bool = true) -> Text {
-  broken_rule_with_tx("ann", draft_with_text(), (state, tx) => {
+  broken_rule_in(state_with(draft_with_text()), "ann", (state, tx) => {
     submission = Submission { number, at: Moment.epoch() }
     state.deposits.put("1", Deposit { ..submitted(:checking), submission })
     state.last_submitted = last_submitted
@@ -227,4 +232,31 @@ test "a decision names the librarian who made it" {
 test "a rejection is final" {
   expect broken_by_change(anyone(), submitted(:rejected), submitted(:published))
     == "a rejection is final"
+}
+
+// Of three submissions, the first is indexed, and the second has one of its runs there.
+fn broken_by_indexing(user_id: Str, make_edit: fn(edit State)) -> Text {
+  var before = State { last_submitted: 3, last_indexed: 1 }
+  for number in 1..=2 { before.runs.insert((7, number), 0) }
+  broken_rule_in(before, user_id, (state, _) => make_edit(edit state))
+}
+
+test "the index only grows, as the check adds the next submission" {
+  (who, number, rule) =
+    (anyone(), each(0..=3), "the index only grows, as the check adds the next submission")
+  is_next = who == checker and number == 2
+  expect broken_by_indexing(who, state => state.runs.put((7, number), 5)) == unless(is_next, rule)
+  expect broken_by_indexing(who, state => state.last_indexed = number)
+    == unless(is_next or number == 1, rule)
+  expect broken_by_indexing(who, state => state.runs.remove((7, each(1, 2)))) == rule
+  expect broken_rule(checker, submitted(:checking), state => state.last_indexed = 2) == rule
+}
+
+test "a deposit is checked only once it's in the index" {
+  before = State { ..state_with(submitted(:checking)), last_indexed: 0 }
+  expect broken_rule_in(
+    before,
+    checker,
+    (state, _) => save(edit state, submitted(:published, shared: 0)),
+  ) == "a deposit is checked only once it's in the index"
 }
