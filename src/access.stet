@@ -21,6 +21,16 @@ pub fn member(caller: http.SignedIn<Text>) -> Viewer { Viewer { id: caller.id, r
 // Who a change is for.
 pub fn writer(tx: Tx) -> Viewer { Viewer { id: tx.user_id, role: tx.role } }
 
+// The claims about privacy are in these terms. They don't call `may_inspect` or `may_see`, so that
+// a slip in those can't change the rule too.
+pub spec fn is_outsider(viewer: Viewer, deposit: Deposit) -> Bool {
+  viewer.id != deposit.owner and (viewer.role < roles.librarian or deposit.status is :draft)
+}
+
+pub spec fn is_hidden_from(deposit: Deposit, viewer: Viewer) -> Bool {
+  deposit.status is not :published and is_outsider(viewer, deposit)
+}
+
 // Whether the viewer may see how a deposit's check went.
 pub fn Viewer.may_inspect(self, deposit: Deposit) -> Bool {
   @id == deposit.owner or (@role >= roles.librarian and deposit.status is not :draft)
@@ -32,6 +42,8 @@ pub fn Viewer.may_see(self, deposit: Deposit) -> Bool {
 
 // A deposit that the viewer may not see gets 404, as if it didn't exist.
 pub fn find(state: State, viewer: Viewer, id: Str) -> Deposit {
+  claim succeeds == (state.deposits.row(id) is some(row) and not is_hidden_from(row, viewer))
+  claim if succeeds { state.deposits.row(id) == result }
   claim if succeeds and viewer.id != result.owner and viewer.role < roles.librarian {
     result.status is :published
   }
@@ -42,6 +54,14 @@ pub fn find(state: State, viewer: Viewer, id: Str) -> Deposit {
 }
 
 pub fn find_report(state: State, viewer: Viewer, id: Str) -> (Deposit, Report) {
+  claim succeeds
+    == (state.deposits.row(id) is some(row)
+      and not is_outsider(viewer, row)
+      and state.reports.row(id) is not none)
+  claim if succeeds {
+    state.deposits.row(id) == result.0 and state.reports.row(id) == result.1
+  }
+
   deposit = find(state, viewer, id)
   if not viewer.may_inspect(deposit) { fail error.forbidden() }
   report = state.reports.get(id)

@@ -6,7 +6,7 @@ import server/verbs { Verbs }
 import ./access { Viewer }
 import ./deposit { Deposit, Status }
 import ./overlap { Finding }
-import ./state { database }
+import ./state { database, State }
 import ./views { DepositView }
 
 pub fn add_routes(edit router: http.Router<Text>) {
@@ -23,6 +23,16 @@ data HeldPaging is http.Query { from: Text = "", limit: PageSize = 50, finding: 
 
 data DepositList is Json { deposits: List<DepositView>, next: Text? }
 
+// Each item is the viewer's view of a stored deposit that isn't hidden from them.
+spec fn DepositList.is_fit_for(self, state: State, viewer: Viewer) -> Bool {
+  every item in @deposits {
+    state.deposits.row(item.id) is some(row)
+      and not access.is_hidden_from(row, viewer)
+      and item.status == row.status
+      and (not access.is_outsider(viewer, row) or (item.overlap is none and item.decision is none))
+  }
+}
+
 fn DepositList.of(take page: store.Page<DepositView>) -> DepositList {
   DepositList { deposits: page.items, next: page.next }
 }
@@ -34,35 +44,47 @@ fn view_if_visible(viewer: Viewer, id: Str, deposit: Deposit) -> DepositView? {
 // The catalog, newest first.
 fn list_published(asker: IfSignedIn<Text>, request: Request, paging: Paging) -> DepositList {
   viewer = access.visitor(asker)
-  database.read(request, state => {
-    rows = state.deposits.all_by(it => it.status).under(Status.published.name).reversed()
-    DepositList.of(
-      rows.page(paging.from, paging.limit, (id, row) => view_if_visible(viewer, id, row))
-    )
-  })
+  database.read(request, state => published_page(state, viewer, paging))
+}
+
+fn published_page(state: State, viewer: Viewer, paging: Paging) -> DepositList {
+  claim result.is_fit_for(state, viewer)
+
+  rows = state.deposits.all_by(it => it.status).under(Status.published.name).reversed()
+  DepositList.of(
+    rows.page(paging.from, paging.limit, (id, row) => view_if_visible(viewer, id, row))
+  )
 }
 
 fn list_own(caller: SignedIn<Text>, request: Request, paging: Paging) -> DepositList {
   viewer = access.member(caller)
-  database.read(request, state => {
-    rows = state.deposits.all_with_key(it => it.owner, caller.id)
-    DepositList.of(
-      rows.page(paging.from, paging.limit, (id, row) => view_if_visible(viewer, id, row))
-    )
-  })
+  database.read(request, state => own_page(state, viewer, caller.id, paging))
+}
+
+fn own_page(state: State, viewer: Viewer, owner: Str, paging: Paging) -> DepositList {
+  claim result.is_fit_for(state, viewer)
+
+  rows = state.deposits.all_with_key(it => it.owner, owner)
+  DepositList.of(
+    rows.page(paging.from, paging.limit, (id, row) => view_if_visible(viewer, id, row))
+  )
 }
 
 // The deposits that wait for review, oldest first.
 fn list_held(caller: Staff<Text>, request: Request, paging: HeldPaging) -> DepositList {
   viewer = access.member(http.caller_of_staff(caller))
-  database.read(request, state => {
-    rows = match paging.finding {
-      some(finding) => state.deposits.all_by(it => it.held_as).under(finding.name)
-      none => state.deposits.all_by(it => it.status).under(Status.held.name)
-    }
+  database.read(request, state => held_page(state, viewer, paging))
+}
 
-    DepositList.of(
-      rows.page(paging.from, paging.limit, (id, row) => view_if_visible(viewer, id, row))
-    )
-  })
+fn held_page(state: State, viewer: Viewer, paging: HeldPaging) -> DepositList {
+  claim result.is_fit_for(state, viewer)
+
+  rows = match paging.finding {
+    some(finding) => state.deposits.all_by(it => it.held_as).under(finding.name)
+    none => state.deposits.all_by(it => it.status).under(Status.held.name)
+  }
+
+  DepositList.of(
+    rows.page(paging.from, paging.limit, (id, row) => view_if_visible(viewer, id, row))
+  )
 }

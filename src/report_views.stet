@@ -23,8 +23,47 @@ pub data ReportView is Json {
   passages: List<PassageView>,
 }
 
+spec fn is_source_hidden(state: State, viewer: Viewer, id: Str) -> Bool {
+  state.deposits.row(id) is some(source) and access.is_hidden_from(source, viewer)
+}
+
+spec fn ExcerptView.shows(self, excerpt: Excerpt) -> Bool {
+  @start == excerpt.start
+    and @end == excerpt.end
+    and @excerpt == excerpt.text
+    and @is_cut == (excerpt.start + excerpt.text.size < excerpt.end)
+}
+
+// The view has the stored passage, less the source's side if that's hidden from the viewer now.
+spec fn PassageView.shows(self, passage: Passage, is_hidden: Bool) -> Bool {
+  @words == passage.words
+    and @in_deposit.shows(passage.in_deposit)
+    and if is_hidden {
+      @source_id is none and @in_source is none
+    } else {
+      @source_id == passage.source_id
+        and @in_source is some(excerpt)
+        and excerpt.shows(passage.in_source)
+    }
+}
+
+spec fn SourceView.shows(self, share: Share, is_hidden: Bool) -> Bool {
+  @shared_words == share.words
+    and if is_hidden { @deposit is none } else { @deposit?.id == share.source_id }
+}
+
 // `owner` is the member whose deposit the report is about.
 pub fn of_report(state: State, viewer: Viewer, owner: Str, report: Report) -> ReportView {
+  claim result.overlap == views.of_overlap(report.overlap)
+    and result.passage_count == report.passage_count
+  claim result.passages.size == report.passages.size and every i, passage in report.passages {
+    result.passages[i].shows(passage, is_source_hidden(state, viewer, passage.source_id))
+  }
+
+  claim result.sources.size == report.shares.size and every i, share in report.shares {
+    result.sources[i].shows(share, is_source_hidden(state, viewer, share.source_id))
+  }
+
   ReportView {
     overlap: views.of_overlap(report.overlap),
     sources: report.shares.map(share => of_share(state, viewer, owner, share)),

@@ -30,6 +30,11 @@ pub data DepositView is Json {
 }
 
 pub fn of_deposit(viewer: Viewer, id: Str, deposit: Deposit) -> DepositView {
+  claim result.id == id and result.status == deposit.status
+  claim if access.is_outsider(viewer, deposit) {
+    result.overlap is none and result.decision is none
+  }
+
   may_inspect = viewer.may_inspect(deposit)
   DepositView {
     id,
@@ -49,6 +54,9 @@ pub fn of_deposit(viewer: Viewer, id: Str, deposit: Deposit) -> DepositView {
 }
 
 pub fn of_overlap(overlap: Overlap) -> OverlapView {
+  claim result.counted_words == overlap.words and result.shared_words == overlap.shared
+  claim (result.finding is :clear) == (result.percent < 15)
+
   OverlapView {
     finding: overlap.finding(),
     percent: if overlap.words == 0 { 0 } else { overlap.shared * 100 / overlap.words },
