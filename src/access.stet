@@ -24,8 +24,10 @@ pub fn writer(tx: Tx) -> Viewer { Viewer { id: tx.user_id, role: tx.role } }
 // The claims about privacy are in these terms. They don't call `may_inspect` or `may_see`, so that
 // a slip in those can't change the rule too.
 pub spec fn is_outsider(viewer: Viewer, deposit: Deposit) -> Bool {
-  viewer.id != deposit.owner and (viewer.role < roles.librarian or deposit.status is :draft)
+  viewer.id != deposit.owner and (not viewer.is_librarian() or deposit.status is :draft)
 }
+
+pub spec fn Viewer.is_librarian(self) -> Bool { @role >= roles.librarian }
 
 pub spec fn is_hidden_from(deposit: Deposit, viewer: Viewer) -> Bool {
   deposit.status is not :published and is_outsider(viewer, deposit)

@@ -15,6 +15,7 @@ import ./accounts
 import ./declarations
 import ./drafts
 import ./lists
+import ./privacy
 import ./reading
 import ./review
 import ./roles
