@@ -37,6 +37,8 @@
   stops at 2,000 bytes and then has `is_cut`, but its offsets cover the whole passage.
 - A student's report leaves out the name, offsets and excerpt of a source that they may not see.
 - An apostrophe or a hyphen separates words, so "ta'e" is two. So do invisible formatting characters.
+- The catalog is in the order of `submitted_at`, so an approved deposit takes its place by when it
+  was submitted.
 - Checks run one at a time, so a deposit may stay `checking` behind others.
 - A student may have 20 deposits, counting drafts, and a librarian any number. There may be 200
   declarations, of 10,000 bytes each. A title, author, file name or reason may have 1,000 bytes.

@@ -50,7 +50,7 @@ fn list_published(asker: IfSignedIn<Text>, request: Request, paging: Paging) -> 
 fn published_page(state: State, viewer: Viewer, paging: Paging) -> DepositList {
   claim result.is_fit_for(state, viewer)
 
-  rows = state.deposits.all_by(it => it.status).under(Status.published.name).reversed()
+  rows = state.deposits.all_by(it => it.catalog).reversed()
   DepositList.of(
     rows.page(paging.from, paging.limit, (id, row) => view_if_visible(viewer, id, row))
   )

@@ -10,7 +10,7 @@ import ./clients {
 
 with scenarios
 
-fn with_server(scene: fn()) {
+pub fn with_server(scene: fn()) {
   scenarios.run(main, settings: ["LIBRARIAN_NAME=head", "LIBRARIAN_PASSWORD=head password"], scene)
 }
 

@@ -1,7 +1,7 @@
 // The stored data, and the rules that every change to it has to follow.
 import server/saved_state { Tx }
 import server/store
-import ./deposit { Deposit, Status }
+import ./deposit { Deposit, Status, Submission }
 import ./report { Report }
 import ./roles
 import ./screening
@@ -15,14 +15,18 @@ pub data DepositIndexes {
   number: store.Index<Int>,
   status: store.Index<(Text, Int)>,   // by status, and then by number
   held_as: store.Index<(Text, Int)>,  // the held deposits by finding, and then by number
+  // The published deposits, by when they were submitted. A page's cursor has its index key, so a
+  // number here would let anyone count the hidden submissions.
+  catalog: store.Index<Moment>,
 }
 
 pub DepositIndexes is store.Indexes<Text, Deposit> {
   fn add_keys(edit self, _id: Text, deposit: Deposit) {
     @owner.add(deposit.owner)
-    number = deposit.submission?.number else return
+    Submission { number, at } = deposit.submission else return
     @number.add_unique(number)
     @status.add((deposit.status.name, number))
+    if deposit.status is :published { @catalog.add(at) }
     if deposit.status is :held and deposit.overlap is some(overlap) {
       @held_as.add((overlap.finding().name, number))
     }

@@ -1,7 +1,7 @@
 // These tests break each rule in `State.rules` on purpose. The routes never do, so nothing else
 // would notice if a rule were weakened or removed.
 import server/attachments
-import ./deposit { Decision, Document, Submission }
+import ./deposit { Decision, Document }
 import ./overlap { Overlap }
 
 fn draft() -> Deposit { Deposit { owner: "ann", title: "Teff", author: "Ann" } }
