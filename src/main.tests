@@ -404,7 +404,7 @@ fn with_holdings(scene: fn()) {
 }
 
 // One student, with a draft, a held deposit and a rejected one. None is published, so nobody else
-// may see any of them. The next two tests find the routes by themselves.
+// may see any of them. The tests below find the routes by themselves.
 fn set_up_customer(name: Str) -> Customer {
   (head, student, spare) = (log_in("head"), sign_up(name), log_in(name))
   text = prose("teff", 20) + name
@@ -429,9 +429,24 @@ test "each route keeps students apart" {
   set_time_limit(5m)
   access_test.run(with_holdings, set_up_customer, [
     :shared_reply("GET /declarations"),
-    :shared_reply("GET /theses"),
-    :shared_table("reports"),  // One student's report names another's deposit as a source.
+    // One student's report names another's deposit as a source. The next test covers this table.
+    :shared_table("reports"),
   ])
+}
+
+// A run is traced to its five oldest sources, so here no report names another student's deposit.
+// That leaves the reports little to give away, so reading them is left to the test above.
+fn with_five_sources(scene: fn()) {
+  with_holdings(() => {
+    head = log_in("head")
+    for _ in 0..4 { _ = deposit(head, prose("teff", 20)) }
+    scene()
+  })
+}
+
+test "no route lets a student change another's report" {
+  set_time_limit(5m)
+  access_test.run(with_five_sources, set_up_customer, [:shared_reply("GET /declarations")])
 }
 
 // This fails if a generated request breaks a rule in state.stet, panics or gets a 500.
