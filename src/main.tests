@@ -1,4 +1,5 @@
 // These tests run the real server on a simulated network, disk and clock.
+import json
 import tasks
 import server/access_test { Customer }
 import server/request_search
@@ -257,6 +258,43 @@ test "a report is for its depositor and the librarians, and hides a source that 
     expect own.int_at("passages.0.words") == 20
     for secret in [id_of(held), "Thesis of bo", "in_source"] { expect not own.contains(secret) }
   })
+}
+
+test "a report shows a source only while it's published, whatever it was when the report was made" {
+  with_server(() => {
+    (head, ann, bo, cy) = (log_in("head"), sign_up("ann"), sign_up("bo"), sign_up("cy"))
+    published = deposit(ann, prose("teff", 20))
+    held = deposit(bo, prose("teff", 20) + prose("coffee", 20))
+    report = "{deposit(cy, prose("teff", 10) + prose("coffee", 20))}/report"
+    expect shown_sources(cy.get(report)) == [published]
+
+    expect approve(head, held).status() == 200
+    expect shown_sources(cy.get(report)) == [published, held]
+    expect reject(head, published).status() == 200
+    expect shown_sources(cy.get(report)) == [held]
+    expect reject(head, held).status() == 200
+    for secret in [id_of(published), id_of(held), "Thesis of", "in_source", "rejected"] {
+      expect not cy.get(report).contains(secret)
+    }
+
+    expect cy.get(report).int_at("overlap.shared_words") == 30
+    expect shown_sources(head.get(report)) == [published, held]
+  })
+}
+
+// Returns the paths of the sources that a report names, which its passages have to name too.
+fn shown_sources(reply: Reply) -> List<Text> {
+  report = json.parse(reply.body)
+  ids = report.at("sources").items().filter_map(source => source.at("deposit").at("id").opt_text())
+  var quoted = Set<Text>()
+  for passage in report.at("passages").items() {
+    id = passage.at("source_id").opt_text()
+    expect (id is none) == (passage.at("in_source").at("excerpt").opt_text() is none)
+    if id is some(named) { quoted.add(named) }
+  }
+
+  expect quoted == Set.of(ids)
+  ids.map(id => "/deposits/{id}")
 }
 
 // Returns the path of a deposit that's held, because the student has sent the same text before.

@@ -34,3 +34,23 @@ test "others can't tell that there's an unpublished deposit, even from the catal
     for outsider in [bo, anonymous()] { try_other_writes(outsider, hidden.text_at("id")) }
   })
 }
+
+// The source is published when Bo's report is made, so the stored report has its excerpt.
+test "once a source is rejected, a student's report doesn't depend on what else it says" {
+  set_time_limit(5m)
+  two_worlds.run(with_server, worlds => {
+    (head, ann, bo) = (log_in("head"), sign_up("ann"), sign_up("bo"))
+    source = worlds.secretly_either(
+      owner: ann,
+      outsiders: [bo, anonymous()],
+      () => ann.get(deposit(ann, prose("teff", 20) + prose("enset", 9))),
+      () => ann.get(deposit(ann, prose("barley", 5) + prose("teff", 20).replace(" ", "፡"))),
+    )
+
+    copied = deposit(bo, prose("teff", 20))
+    expect source.text_at("status") == "published"
+    expect reject(head, "/deposits/{source.text_at("id")}").status() == 200
+    expect bo.get("{copied}/report").int_at("passages.0.words") == 20
+    for outsider in [bo, anonymous()] { try_other_writes(outsider, source.text_at("id")) }
+  })
+}
