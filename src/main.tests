@@ -432,6 +432,25 @@ test "a declaration still frees a deposit that's being checked, and never undoes
   })
 }
 
+test "whatever fails, a declaration that was saved frees the deposit that's held for its wording" {
+  set_time_limit(5m)
+  with_server(() => {
+    (head, ann) = (log_in("head"), sign_up("ann"))
+    held = held_deposit(ann)
+    reply = simulate(() => {
+      sent = declare(head, prose("ann", 20))
+      wait(1s)
+      sent
+    })
+
+    wait(10m)
+    is_saved = anonymous().get("/declarations").int_at("declarations.size") > 0
+    if reply.end is :status(201) { expect is_saved }
+    expect status_of(ann, held) == if is_saved { "published" } else { "held" }
+    expect ann.get("{held}/report").int_at("overlap.shared_words") == if is_saved { 0 } else { 20 }
+  })
+}
+
 fn with_holdings(scene: fn()) {
   with_server(() => {
     head = log_in("head")
