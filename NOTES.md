@@ -10,6 +10,9 @@
   one. It's held as shared passages.
 - **Is a rejected deposit still compared with?** Here it is, so that sending it again doesn't get it
   published. A corrected version therefore waits for a librarian.
+- **May a student learn that an unpublished deposit has their words?** Here they may, since their
+  report shows their own side of every passage, and how many sources there are. So someone who guesses
+  8 words of a held or rejected thesis can confirm them, though not whose they are.
 - **Does the text belong to the document?** Nothing checks that. A librarian can reject a published
   deposit whose text turns out to be another.
 - **Who is a student?** Anyone who can reach the server can sign up, and nobody can reset a forgotten

@@ -63,29 +63,68 @@ into the UTF-8 text**, and `end` is just past the last word.
 
 ## How sure it is
 
-Proved:
-- A text's words are its whole runs of characters between separators. Which characters are separators
-  is only tested.
-- Each passage that a comparison records has the same words in both texts, whatever the index says.
-  Its offsets are those of its first and last words, and its excerpts quote the texts there.
-- A word counts once, however many sources match it.
-- Words that are marked as standard wording are never counted. A finding other than `clear` takes at
-  least 15% of the other words, and no deposit is held without one. Recognizing the wording is only
-  tested.
-- No route or job can reject a deposit, or publish one whose recorded overlap is heavy, unless a
-  librarian asked. None can change or remove a submitted thesis, or touch another member's draft.
-  These are checked at every write as well.
-- The lookup behind showing and downloading gives someone who's neither the owner nor a librarian
-  only a published deposit. That every route uses it is only tested.
+The numbers are those of the rules in NOTES.md. The proofs assume that the library's store works as
+its authors say. What's proved of "any change" holds for every route and job, and is checked at each
+write as well. It says nothing of rows that were saved before the rule was added.
 
-Only tested:
-- That the index finds every shared word and credits it to its oldest source, against a slow model.
-- That a comparison is given the right texts, and that its report is stored and sent as it was made.
-- That a submission is kept and checked through crashes, power losses, a full disk and races.
-- The largest text and document, on the built server.
+**1. Passages are real**
+- Proved: each passage that a comparison reports has the same 8 or more words in the deposit's stored
+  text and in that of an earlier submission, whatever the index says. Its offsets are those of its
+  first and last words, and its excerpts quote the texts there. A report's view has the stored
+  passages, with the same offsets and excerpts.
+- Proved: a text's words are its whole runs of characters between separators.
+- Only tested: which characters are separators, that the job saves the report that the comparison
+  made, and the JSON that's sent.
+
+**2. A word counts once**
+- Proved: the shared words are counted once each, however many sources match them. If a report has at
+  most 1,000 passages, they're just the words in its passages. A source's own count has each word of
+  its matches once.
+- Only tested, against a slow model: that the index finds every shared word, that each source's count
+  has all the words that are traced to it, and that a word is credited to its oldest source. That
+  credit is what tells a resubmission from shared passages.
+
+**3. Standard wording causes no hold**
+- Proved: a comparison marks just the words that are in a phrase of a stored declaration, in any
+  letter case, and that includes all of a declaration that's quoted whole. Marked words are in no
+  passage, and are left out of the total. A finding other than `clear` takes a passage, and 15% of the
+  other words.
+- Proved of any change: a deposit is held only if its recorded overlap is heavy.
+- Only tested: that a new declaration has held deposits checked again, even through races and crashes.
+
+**4. Only a librarian rejects**
+- Proved of any change: only a librarian can reject a deposit, the decision names them, and it's final.
+- Only tested: who gets the librarian's role, and that a librarian's valid decision is accepted.
+
+**5. Heavy overlap waits, and stays private**
+- Proved of any change: only a librarian can publish a deposit whose recorded overlap is heavy. Only
+  the check can record an overlap or a report, only while the deposit is undecided, and the two agree.
+  package.stet lets no module but src/screening act as the check.
+- Proved of any change: each submission takes the next number, the index takes them in that order and
+  loses no row, and a deposit gets its overlap only once it counts as indexed. It's also proved that
+  the job counts a submission as indexed only after saving all the runs that it listed.
+- Proved: asking for a hidden deposit, or its text, document or report, is refused just as if it
+  didn't exist. For a student or a guest, none of those four replies depends on a hidden deposit's
+  details, text or report, or on its excerpt in their own report, even if it was published when that
+  was made. Nor can outsiders tell from them how a published deposit's check went. A deposit that isn't
+  hidden is always found.
+- Proved: the three lists have no hidden deposit, and show outsiders no overlap or decision.
+- Only tested: that the listed runs are the right ones, that each route passes the real caller to the
+  proved functions, that the lists are complete, and that their cursors and the replies to writes give
+  nothing away.
+- Not hidden: a student's report shows which of their own words some unpublished deposit has. Nothing
+  checks what the time that a reply or a check takes gives away.
+
+**6. A submission is kept and checked**
+- Proved of any change: a submitted thesis has a text, and neither that nor its title, author, owner or
+  the record of its document is ever changed or removed. Only its owner can touch a draft.
+- Checked at each write, but not proved: a submission is saved with the job that will check it.
+- Only tested: that the document's file is kept and the check finishes, through crashes, power losses,
+  a full disk and races, and for the largest text and document on the built server.
 
 ## The code
 
 src/words, standard, matching, overlap and report compare texts, and know nothing of the server.
 src/holdings has the index, and src/screening the job that runs each check. src/state has the stored
-data and its rules, and src/access says who may do what. The rest is routes and their replies.
+data and its rules, and src/access says who may do what. src/privacy and src/proofs/ have only proofs.
+The rest is routes and their replies.
