@@ -86,7 +86,6 @@ pub fn extend(subject: Subject, source: Words, seeds: [Seed]) -> List<Match> {
 
   var matches = List<Match>(), matched_until = 0
   for done, seed in seeds {
-    invariant are_in_order(matches)
     invariant every earlier in matches { earlier.at + earlier.length <= matched_until }
     invariant matched_until == 0
       or done > 0

@@ -176,7 +176,6 @@ fn passages_of(subject: Subject, source: Source, take matches: List<Match>) -> L
   var passages = List<Passage>()
   longest = matches.first_items(max_listed_passages)
   for done, found in longest {
-    invariant passages.size == done
     invariant every position in 0..subject.words.count() {
       is_listed(passages, subject.words, position)
         == any earlier in longest[..done] { earlier.covers(position) }
@@ -217,6 +216,7 @@ fn words_in(matches: [Match]) -> Size {
 
   var total: Size = 0, counted_until = 0
   for done, found in matches {
+    // The matches end in order, so the one before this has reached furthest.
     invariant counted_until
       == if done == 0 { 0 } else { matches[done - 1].at + matches[done - 1].length }
     invariant total == covered_count(matches[..done], 0, counted_until)
@@ -232,7 +232,6 @@ fn words_in(matches: [Match]) -> Size {
     }
   } by {
     count_splits(matches, 0, counted_until, end)
-    count_of_gap(matches, counted_until, end)
   }
 
   total

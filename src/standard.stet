@@ -55,7 +55,6 @@ pub proof fn whole_declaration_is_standard(
 
   spec from = min(position - at, declaration.count() - phrase_length(declaration))
   prove are_alike(words, at + from, declaration, from, phrase_length(declaration))
-  prove quotes(words, at + from, declaration)
 }
 
 // The phrases of some declarations, as `Folded` writes them.
@@ -70,10 +69,7 @@ pub fn StandardWording.of(declarations: [Words]) -> StandardWording {
   claim result.declarations == declarations
 
   var phrases = Set<Text>(), phrase_lengths = Set<Size>()
-  for done, declaration in declarations {
-    invariant lists_phrases(phrases, declarations[..done])
-    invariant lists_lengths(phrase_lengths, declarations[..done])
-
+  for declaration in declarations {
     length = min(declaration.count(), run_length)
     phrase_lengths.add(length)
     add_phrases(edit phrases, declaration, length)
@@ -111,7 +107,6 @@ pub fn StandardWording.mark(self, take words: Words) -> Subject {
   folded = Folded.of(words)
   var is_standard = List.filled(words.count(), false)
   for length in @phrase_lengths {
-    invariant is_standard.size == words.count()
     invariant every position in 0..words.count() {
       is_standard[position] == any done in @phrase_lengths {
         not _rest.has(done)
@@ -136,7 +131,6 @@ fn StandardWording.mark_phrases(self, folded: Folded, length: Size, edit is_stan
   }
 
   for at in 0..is_standard.size - length + 1 {
-    invariant is_standard.size == old is_standard.size
     invariant every position in 0..is_standard.size {
       is_standard[position]
         == ((old is_standard)[position]

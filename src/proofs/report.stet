@@ -5,8 +5,6 @@ proof fn count_splits(matches: [Match], from: Int, middle: Int, until: Int) {
   require from <= middle <= until
   claim covered_count(matches, from, until)
     == covered_count(matches, from, middle) + covered_count(matches, middle, until)
-
-  range_list_join(from, middle, until)
 }
 
 proof fn count_of_gap(matches: [Match], from: Int, until: Int) {
@@ -25,6 +23,7 @@ proof fn count_with_next(matches: [Match], done: Int, counted_until: Int) {
   claim covered_count(matches[..done + 1], 0, end)
     == covered_count(matches[..done], 0, counted_until) + end - start
 
+  // The count has three parts: what was counted already, any gap, and the next match's new words.
   count_splits(matches[..done + 1], 0, counted_until, end)
   count_splits(matches[..done + 1], counted_until, start, end)
   count_of_gap(matches[..done + 1], counted_until, start)
@@ -32,12 +31,4 @@ proof fn count_with_next(matches: [Match], done: Int, counted_until: Int) {
   prove every position in 0..counted_until {
     if next.covers(position) { matches[done - 1].covers(position) }
   }
-
-  prove every position in 0..counted_until {
-    matches[..done + 1].any(found => found.covers(position))
-      == matches[..done].any(found => found.covers(position))
-  }
-
-  prove covered_count(matches[..done + 1], 0, counted_until)
-    == covered_count(matches[..done], 0, counted_until)
 }

@@ -80,8 +80,6 @@ proof fn spelling_is_unique(
 proof fn first_word_is_unique(a: [u8], a_rest: [u8], b: [u8], b_rest: [u8]) {
   require not a.has(' ') and not b.has(' ')
   claim (a + [' '] + a_rest == b + [' '] + b_rest) == (a == b and a_rest == b_rest)
-
-  prove (a + [' '] + a_rest)[a.size] == ' ' and (b + [' '] + b_rest)[b.size] == ' '
 }
 
 proof fn phrase_is_quotation(words: Words, at: Int, length: Int, declaration: Words) {
