@@ -106,8 +106,8 @@ write as well. It says nothing of rows that were saved before the rule was added
 - Proved: asking for a hidden deposit, or its text, document or report, is refused just as if it
   didn't exist. For a student or a guest, none of those four replies depends on a hidden deposit's
   details, text or report, or on its excerpt in their own report, even if it was published when that
-  was made. Nor can outsiders tell from them how a published deposit's check went. A deposit that isn't
-  hidden is always found.
+  was made. Nor do the replies about a published deposit tell outsiders how its check went. A deposit
+  that isn't hidden is always found.
 - Proved: the three lists have no hidden deposit, and show outsiders no overlap or decision.
 - Only tested: that the listed runs are the right ones, that each route passes the real caller to the
   proved functions, that the lists are complete, and that their cursors and the replies to writes give
