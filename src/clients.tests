@@ -15,15 +15,16 @@ pub fn declare(librarian: TestClient, text: Str) -> Reply {
   librarian.post("/declarations", json.object().put("text", text).finish())
 }
 
-// Returns the path of a new, empty draft.
-pub fn start_draft(student: TestClient) -> Text {
-  body = json.object().put("title", "Thesis of {student.name}").put("author", student.name).finish()
+// Returns the path of a new, empty draft. Its author is the student, unless another is given.
+pub fn start_draft(student: TestClient, author: Str? = none) -> Text {
+  name = author else student.name
+  body = json.object().put("title", "Thesis of {name}").put("author", name).finish()
   "/deposits/{student.post("/deposits", body).text_at("id")}"
 }
 
 // Returns the path of a draft that's ready to submit.
-pub fn complete_draft(student: TestClient, text: Str) -> Text {
-  path = start_draft(student)
+pub fn complete_draft(student: TestClient, text: Str, author: Str? = none) -> Text {
+  path = start_draft(student, author)
   expect student.put("{path}/text", text, :text).status() == 200
   expect student.put("{path}/document?name=a.pdf", "%PDF of {student.name}", :text).status() == 200
   path
@@ -34,8 +35,8 @@ pub fn wait_for_check(student: TestClient, path: Str) {
 }
 
 // Returns the path of a deposit that has been submitted and checked.
-pub fn deposit(student: TestClient, text: Str) -> Text {
-  path = complete_draft(student, text)
+pub fn deposit(student: TestClient, text: Str, author: Str? = none) -> Text {
+  path = complete_draft(student, text, author)
   expect student.post("{path}/submit", "").status() == 202
   wait_for_check(student, path)
   path

@@ -242,6 +242,16 @@ test "a student's own thesis sent again is a likely resubmission" {
   })
 }
 
+test "a copy of another author's thesis is no resubmission, though one librarian deposited both" {
+  with_server(() => {
+    head = log_in("head")
+    _ = deposit(head, prose("teff", 80), author: "Abebe Kebede")
+    copied = deposit(head, prose("teff", 80), author: "Chaltu Tola")
+    expect head.get(copied).text_at("overlap.finding") == "shared_passages"
+    expect listed(head.get("/reviews?finding=shared_passages")) == [copied]
+  })
+}
+
 test "a report is for its depositor and the librarians, and hides a source that isn't published" {
   with_server(() => {
     (head, ann, bo, cy) = (log_in("head"), sign_up("ann"), sign_up("bo"), sign_up("cy"))
