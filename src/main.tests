@@ -252,6 +252,37 @@ test "a copy of another author's thesis is no resubmission, though one librarian
   })
 }
 
+// Who wrote a thesis, which account deposits it, and the author that it gives. A student may write
+// their name in any way, and a librarian deposits anyone's work.
+table Sending       | writer: Str | account: Str | author: Str {
+  ann_in_latin      | "Ann"       | "ann"        | "Ann Alemu"
+  ann_in_ethiopic   | "Ann"       | "ann"        | "አን ዓለሙ"
+  namesake          | "Bo"        | "bo"         | "Ann Alemu"
+  abebe             | "Abebe"     | "head"       | "Abebe Kebede"
+  abebe_in_capitals | "Abebe"     | "head"       | "ABEBE KEBEDE "
+  chaltu            | "Chaltu"    | "head"       | "Chaltu Tola"
+}
+
+test "a thesis sent twice is a resubmission just if the same person wrote both" {
+  first = each(Sending.all)
+  with_server(() => {
+    head = log_in("head")
+    people = Map.of([head, sign_up("ann"), sign_up("bo")], person => (copy person.name, person))
+    for second in Sending.all {
+      paths = [first, second].map(sending => {
+        depositor = people.get(sending.account) else panic("each account has signed in")
+        deposit(depositor, prose("topic{Int(second)}x", 20), sending.author)
+      })
+
+      (report, is_own) = (head.get("{paths[1]}/report"), first.writer == second.writer)
+      expect report.text_at("overlap.finding")
+        == if is_own { "likely_resubmission" } else { "shared_passages" }
+      expect report.int_at("overlap.borrowed_words") == if is_own { 0 } else { 20 }
+      expect report.json_at("sources.0.is_own") == "{is_own}"
+    }
+  })
+}
+
 test "a report is for its depositor and the librarians, and hides a source that isn't published" {
   with_server(() => {
     (head, ann, bo, cy) = (log_in("head"), sign_up("ann"), sign_up("bo"), sign_up("cy"))
