@@ -33,6 +33,8 @@
   in any letter case. It ends a passage, and it's left out of the total that the percentage is of.
 - A new declaration has every held deposit checked again, and any that's then clear is published.
   Withdrawing one affects only later checks.
+- A librarian may deposit other people's theses. So two of a librarian's deposits are the same
+  student's only if they give the same `author`, in any letter case.
 - Every earlier submission is a source, whether it's published, held or rejected. A draft never is.
 - Each run of words is traced to its five oldest sources, so a later one may be missing from a report,
   or show fewer shared words than it has. The overlap is the same either way.

@@ -96,5 +96,8 @@ pub fn require_head_librarian(tx: Tx) {
   if tx.role < roles.head_librarian { fail error.forbidden() }
 }
 
-// Librarians may deposit the back catalog, so they have no quota.
-pub fn has_quota(tx: Tx) -> Bool { tx.role < roles.librarian }
+// Librarians may deposit the back catalog, so what they send may be anyone's work, and they have no
+// quota.
+pub fn deposits_for_others(tx: Tx) -> Bool { tx.role >= roles.librarian }
+
+pub fn has_quota(tx: Tx) -> Bool { not deposits_for_others(tx) }

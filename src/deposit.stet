@@ -1,4 +1,5 @@
 // A deposit, and the steps that it goes through.
+import unicode
 import server/attachments
 import ./overlap { Overlap }
 
@@ -13,7 +14,8 @@ pub data Document { name: Label, file: attachments.File }
 pub type Status = draft | checking | held | published | rejected
 
 // Submissions are numbered from 1, and each is compared with those that have a lower number.
-pub data Submission { number: Int, at: Moment }
+// `is_by_librarian` is as of then, so a later change of role doesn't change whose work it is.
+pub data Submission { number: Int, at: Moment, is_by_librarian: Bool = false }
 
 // A librarian's approval or rejection. A rejection has a reason.
 pub data Decision { librarian: Text, at: Moment, reason: Label? }
@@ -41,6 +43,17 @@ pub fn Deposit.is_clear(self) -> Bool { @overlap is some(overlap) and overlap.fi
 pub fn Deposit.is_undecided(self) -> Bool { @status is :checking | :held }
 
 pub fn Deposit.is_complete(self) -> Bool { @word_count is not none and @document is not none }
+
+// Whether one person wrote both. A student deposits their own work, however they write their name.
+// A librarian deposits anyone's, so then the names have to agree too.
+pub fn Deposit.has_same_writer(self, other: Deposit) -> Bool {
+  claim if result { @owner == other.owner }
+
+  is_by_librarian =
+    @submission?.is_by_librarian == true or other.submission?.is_by_librarian == true
+  @owner == other.owner
+    and (not is_by_librarian or unicode.name_key(@author) == unicode.name_key(other.author))
+}
 
 // Whether this is the same thesis, submitted by the same member at the same place in the order.
 pub fn Deposit.is_same_submission(self, other: Deposit) -> Bool {

@@ -106,7 +106,12 @@ fn submit(caller: SignedIn<Text>, request: Request, id: Str) -> Response {
     }
 
     state.last_submitted += 1
-    submission = Submission { number: state.last_submitted, at: tx.now }
+    submission = Submission {
+      number: state.last_submitted,
+      at: tx.now,
+      is_by_librarian: access.deposits_for_others(tx),
+    }
+
     submitted = Deposit { ..draft, status: :checking, submission }
     state.deposits.put(id, submitted)
     screening.request_check(edit tx, id)

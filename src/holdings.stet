@@ -75,7 +75,7 @@ spec fn is_source(state: State, id: Str, source: Source) -> Bool {
     and text == source.words.text
     and state.deposits.row(id) is some(ours)
     and state.deposits.row(source.id) is some(theirs)
-    and source.is_own == (theirs.owner == ours.owner)
+    and source.is_own == theirs.has_same_writer(ours)
     and theirs.submission is some(earlier)
     and ours.submission is some(later)
     and earlier.number < later.number
@@ -132,7 +132,7 @@ fn source_for(state: State, id: Str, source_number: Int) -> Source {
   (source_id, source) = numbered(state, source_number)
   Source {
     id: source_id,
-    is_own: source.owner == state.submitted(id).owner,
+    is_own: source.has_same_writer(state.submitted(id)),
     words: stored_words(state, source_id),
   }
 }

@@ -49,7 +49,7 @@ pub fn deposit_for(state: State, viewer: Viewer, id: Str) -> DepositView {
 
 pub fn report_for(state: State, viewer: Viewer, id: Str) -> ReportView {
   (deposit, report) = access.find_report(state, viewer, id)
-  report_views.of_report(state, viewer, deposit.owner, report)
+  report_views.of_report(state, viewer, deposit, report)
 }
 
 pub fn text_for(state: State, viewer: Viewer, id: Str) -> Text {

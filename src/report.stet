@@ -27,7 +27,7 @@ pub data Report {
   passage_count: Size,
 }
 
-// An earlier deposit. `is_own` says whether the same member made it.
+// An earlier deposit. `is_own` says whether the same person wrote it.
 pub data Source { id: Text, is_own: Bool, words: Words }
 
 // The excerpt runs from the first of these words to the last, and quotes the text there.

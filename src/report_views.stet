@@ -1,7 +1,7 @@
 // What clients are shown of a report.
 import json { Json }
 import ./access { Viewer }
-import ./deposit { Status }
+import ./deposit { Deposit, Status }
 import ./report { Excerpt, Passage, Report, Share }
 import ./state { State }
 import ./views { OverlapView }
@@ -52,8 +52,8 @@ spec fn SourceView.shows(self, share: Share, is_hidden: Bool) -> Bool {
     and if is_hidden { @deposit is none } else { @deposit?.id == share.source_id }
 }
 
-// `owner` is the member whose deposit the report is about.
-pub fn of_report(state: State, viewer: Viewer, owner: Str, report: Report) -> ReportView {
+// `checked` is the deposit that the report is about.
+pub fn of_report(state: State, viewer: Viewer, checked: Deposit, report: Report) -> ReportView {
   claim result.overlap == views.of_overlap(report.overlap)
     and result.passage_count == report.passage_count
   claim result.passages.size == report.passages.size and every i, passage in report.passages {
@@ -66,7 +66,7 @@ pub fn of_report(state: State, viewer: Viewer, owner: Str, report: Report) -> Re
 
   ReportView {
     overlap: views.of_overlap(report.overlap),
-    sources: report.shares.map(share => of_share(state, viewer, owner, share)),
+    sources: report.shares.map(share => of_share(state, viewer, checked, share)),
     passage_count: report.passage_count,
     passages: report.passages.map(passage => {
       of_passage(passage, shows_source: viewer.may_see(state.submitted(passage.source_id)))
@@ -74,11 +74,11 @@ pub fn of_report(state: State, viewer: Viewer, owner: Str, report: Report) -> Re
   }
 }
 
-fn of_share(state: State, viewer: Viewer, owner: Str, share: Share) -> SourceView {
+fn of_share(state: State, viewer: Viewer, checked: Deposit, share: Share) -> SourceView {
   source = state.submitted(share.source_id)
   SourceView {
     shared_words: share.words,
-    is_own: source.owner == owner,
+    is_own: source.has_same_writer(checked),
     deposit: if viewer.may_see(source) {
       SourceDeposit {
         id: share.source_id,

@@ -23,7 +23,7 @@ pub data DepositIndexes {
 pub DepositIndexes is store.Indexes<Text, Deposit> {
   fn add_keys(edit self, _id: Text, deposit: Deposit) {
     @owner.add(deposit.owner)
-    Submission { number, at } = deposit.submission else return
+    Submission { number, at, .. } = deposit.submission else return
     @number.add_unique(number)
     @status.add((deposit.status.name, number))
     if deposit.status is :published { @catalog.add(at) }
