@@ -1,6 +1,6 @@
 // Uploads that are begun and never finished take room on the disk too.
-import server/scenarios { TestClient, close, write }
-import ./clients { sign_up, start_draft }
+import server/scenarios { TestClient, close, wait, write }
+import ./clients { complete_draft, log_in, sign_up, start_draft }
 import ./main { with_server }
 
 with scenarios
@@ -23,5 +23,57 @@ test "a student can't fill the disk with unfinished uploads to one draft" {
     ann = sign_up("ann")
     path = start_draft(ann)
     for i in 0..30 { expect begin_upload(ann, path, "upload {i}") == (i < 20) }
+  })
+}
+
+type Burst = Int where 1 <= it <= 20
+type Step = begin(Burst) | hang_up | start_another | discard_and_start_another
+type Steps = List<Step> where it.size <= 10
+
+test "however a student goes about it, 20 of the largest uploads may be unfinished, and no more" (
+  steps: Steps,
+) {
+  set_time_limit(5m)
+  expect_bounded(steps)
+}
+
+test "discarding a draft makes no room for more uploads, but hanging up does" {
+  expect_bounded([:discard_and_start_another, :begin(1), :hang_up, :start_another, :hang_up])
+}
+
+fn expect_bounded(steps: [Step]) {
+  with_server(() => {
+    (ann, bo) = (sign_up("ann"), sign_up("bo"))
+    var path = start_draft(ann), unfinished = List<Text>(), begun = 0
+
+    // Whatever steps are drawn, these reach the limit before them and try to pass it after them.
+    for step in [Step.begin(20)] + steps + [Step.begin(20)] {
+      match step {
+        :begin(count) => for _ in 0..count {
+          begun += 1
+          is_accepted = begin_upload(ann, path, "upload {begun}")
+          expect is_accepted == (unfinished.size < 20)
+          if is_accepted { unfinished.push("upload {begun}") }
+        }
+        :hang_up => if unfinished.pop() is some(connection) {
+          close(connection)
+          wait(100ms)
+        }
+        :start_another => path = start_draft(ann)
+        :discard_and_start_another => {
+          expect ann.delete(path).status() == 204
+          path = start_draft(ann)
+        }
+      }
+    }
+
+    _ = complete_draft(bo, "teff")  // Nobody else is held up.
+  })
+}
+
+test "a librarian may upload more of the back catalog than a student may deposit" {
+  with_server(() => {
+    head = log_in("head")
+    for i in 0..30 { expect begin_upload(head, start_draft(head), "upload {i}") }
   })
 }
