@@ -47,4 +47,5 @@
 - Checks run one at a time, so a deposit may stay `checking` behind others.
 - A student may have 20 deposits, counting drafts, and a librarian any number. There may be 200
   declarations, of 10,000 bytes each. A title, author, file name or reason may have 1,000 bytes.
+- A student's unfinished uploads may add up to 20 of the largest documents. One more gets 503.
 - A librarian may decide on a deposit of their own. The latest decision is recorded with their id.

@@ -16,6 +16,9 @@ import ./words { Words }
 
 const max_deposits_per_student = 20
 
+// A student's saved documents always fit in this. It's there to bound their unfinished uploads.
+pub const upload_quota_bytes = max_deposits_per_student * max_document_bytes
+
 pub fn add_routes(edit router: http.Router<Text>) {
   router.write("POST /deposits", create)
   router.write("DELETE /deposits/:id", discard)
@@ -87,7 +90,11 @@ fn put_document(
     max_document_bytes,
     edit out,
     database,
-    (state, tx) => access.own_draft(state, tx, id).owner,
+    (state, tx) => {
+      // This returns whose quota it counts against. Each of a librarian's deposits has its own.
+      draft = access.own_draft(state, tx, id)
+      if access.has_quota(tx) { draft.owner } else { copy id }
+    },
     (state, tx, file) => {
       error.check(file.blob.size > 0, "The document is empty.", code: "empty_document")
       document = Document { name: given.name, file }

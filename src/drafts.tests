@@ -14,7 +14,7 @@ fn begin_upload(client: TestClient, path: Str, connection: Str) -> Bool {
   reply = write(connection, "{head}\r\n%PDF", 100ms)[0]
   if reply.end is :gave_up { return true }
 
-  expect reply.body.starts_with("HTTP/1.1 503")
+  expect reply.status() == 503
   false
 }
 

@@ -46,9 +46,8 @@ fn main() {
   // Check the settings first, since opening the data may upgrade it, and that can't be undone.
   http_config.validate(host)
 
-  // The limits on a student's deposits and on a document's size already bound what they store.
   options = saved_state.Options {
-    files: attachments.Options { max_bytes_per_owner: system.no_limit },
+    files: attachments.Options { max_bytes_per_owner: drafts.upload_quota_bytes },
   }
 
   with saved_state.Store = saved_state_disk.open(database, options) {
