@@ -58,6 +58,23 @@ test "a copy in other letter case isn't found, though standard wording is" {
   expect compare(state, "2").overlap == Overlap { words: 10, shared: 0, borrowed: 0 }
 }
 
+test "two filled-in declarations, one after the other, cause no hold" {
+  var state = State {}
+  state.declarations.insert("1", "I, ______, declare that this is my work.")
+  state.declarations.insert("2", "Approved by the advisor, ______, on ______.")
+  submit(
+    edit state,
+    "ann",
+    "I, Ann, declare that this is my work. Approved by the advisor, Tola, on Monday.",
+  )
+  submit(
+    edit state,
+    "bo",
+    "I, Bo, declare that this is my work. Approved by the advisor, Girma, on Friday.",
+  )
+  expect compare(state, "2").overlap.finding() == :clear
+}
+
 // The rest of this file compares the real thing with a slow model, which uses none of its code. A
 // text is made of pieces of a short cycle of words, so that texts often match, in many places.
 type Small = Int where 0 <= it <= 13
