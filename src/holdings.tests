@@ -1,4 +1,5 @@
 import server/attachments
+import ./clients { prose }
 import ./deposit { Document, Submission }
 import ./overlap { Overlap }
 import ./report { Share }
@@ -73,6 +74,38 @@ test "two filled-in declarations, one after the other, cause no hold" {
     "I, Bo, declare that this is my work. Approved by the advisor, Girma, on Friday.",
   )
   expect compare(state, "2").overlap.finding() == :clear
+}
+
+// A form is a declaration with blanks. Each stretch of its wording is followed by one, apart from
+// the last. `is_filled` says whether students write in it, or leave it as it is.
+type StretchLength = Int where 1 <= it <= 9
+data Stretch { length: StretchLength, is_filled: Bool }
+data Form { stretches: List<Stretch>, last_length: StretchLength }
+
+fn Form.text(self, number: Int, filling: Str) -> Text {
+  var text = ""
+  for i, stretch in @stretches {
+    text.add(prose("form{number}part{i}word", stretch.length))
+    text.add(if stretch.is_filled { "{filling} " } else { "____ " })
+  }
+
+  text + prose("form{number}end", @last_length)
+}
+
+// This says nothing of how standard wording is recognized, so it doesn't share a mistake in that.
+test "two students who have only the librarians' forms in common share no words" (
+  forms: List<Form>,
+) {
+  var state = State {}
+  for number, form in forms {
+    state.declarations.insert("{number}", form.text(number, "____"))
+  }
+
+  for student in ["ann", "bo"] {
+    submit(edit state, student, List.filled_by(forms.size, i => forms[i].text(i, student)).join(""))
+  }
+
+  expect compare(state, "2").overlap.shared == 0
 }
 
 // The rest of this file compares the real thing with a slow model, which uses none of its code. A
