@@ -29,8 +29,9 @@
 6. Once I've submitted a thesis, it's never lost or changed, and it gets checked.
 
 ## Other rules
-- Standard wording is any 8 words in a row from a declaration, or the whole of a shorter declaration,
-  in any letter case. It ends a passage, and it's left out of the total that the percentage is of.
+- Standard wording is any 8 words in a row from a declaration or from two that follow each other, or
+  the whole of a shorter declaration, in any letter case. It ends a passage, and it's left out of the
+  total that the percentage is of.
 - A new declaration has every held deposit checked again, and any that's then clear is published.
   Withdrawing one affects only later checks.
 - A librarian may deposit other people's theses. So two of a librarian's deposits are the same

@@ -80,7 +80,8 @@ test "two filled-in declarations, one after the other, cause no hold" {
 // the last. `is_filled` says whether students write in it, or leave it as it is.
 type StretchLength = Int where 1 <= it <= 9
 data Stretch { length: StretchLength, is_filled: Bool }
-data Form { stretches: List<Stretch>, last_length: StretchLength }
+type Stretches = List<Stretch> where it.size <= 40  // so that it fits in a declaration
+data Form { stretches: Stretches, last_length: StretchLength }
 
 fn Form.text(self, number: Int, filling: Str) -> Text {
   var text = ""
@@ -160,10 +161,19 @@ fn has_run(words: [Text], run: [Text]) -> Bool {
 fn model_standard(words: [Text], declarations: [Piece]) -> List<Bool> {
   lowered = words.map(word => word.lower_ascii())
   declared = declarations.map(piece => words_of([Piece { ..piece, casing: :lower }]))
-  List.filled_by(words.size, position => declared.any(declaration => {
-    length = min(declaration.size, 8)
-    is_in_run(words.size, position, length, at => has_run(declaration, lowered[at..at + length]))
-  }))
+  pairs = declared.flat_map(first => declared.map(second => first + second))
+  List.filled_by(words.size, position => {
+    declared.any(declaration => {
+      length = min(declaration.size, 8)
+      is_in_run(words.size, position, length, at => has_run(declaration, lowered[at..at + length]))
+    })
+      or is_in_run(
+        words.size,
+        position,
+        8,
+        at => pairs.any(pair => has_run(pair, lowered[at..at + 8])),
+      )
+  })
 }
 
 // Of each of a text's words: whether a source has it, in a run with no standard wording, and

@@ -31,13 +31,37 @@ spec fn quotes(words: Words, at: Int, declaration: Words) -> Bool {
   }
 }
 
-// The word at `position` is standard wording.
-pub spec fn is_declared(words: Words, position: Int, declarations: [Words]) -> Bool {
+type Edge = opening | ending
+
+spec fn edge_start(declaration: Words, edge: Edge, length: Int) -> Int {
+  if edge is :opening { 0 } else { declaration.count() - length }
+}
+
+// The `length` words from `at` are the first or the last of some declaration.
+spec fn quotes_edge(words: Words, at: Int, length: Int, edge: Edge, declarations: [Words]) -> Bool {
   any declaration in declarations {
+    are_alike(words, at, declaration, edge_start(declaration, edge, length), length)
+  }
+}
+
+// The run at `at` is a seam: the end of one declaration, and then the start of the next. With a
+// filled-in blank on each side, neither part is long enough to be a phrase.
+spec fn has_seam_at(words: Words, at: Int, declarations: [Words]) -> Bool {
+  any split in 1..8 { is_seam_split(words, at, split, declarations) }
+}
+
+spec fn is_seam_split(words: Words, at: Int, split: Int, declarations: [Words]) -> Bool {
+  quotes_edge(words, at, split, :ending, declarations)
+    and quotes_edge(words, at + split, 8 - split, :opening, declarations)
+}
+
+// The word at `position` is standard wording, since it's in a phrase or a seam.
+pub spec fn is_declared(words: Words, position: Int, declarations: [Words]) -> Bool {
+  (any declaration in declarations {
     any at in 0..=position {
       position < at + phrase_length(declaration) and quotes(words, at, declaration)
     }
-  }
+  }) or any at in 0..=position { position < at + 8 and has_seam_at(words, at, declarations) }
 }
 
 // A student who puts in a whole declaration is never charged with any of it, whatever is around it.
@@ -57,13 +81,17 @@ pub proof fn whole_declaration_is_standard(
   prove are_alike(words, at + from, declaration, from, phrase_length(declaration))
 }
 
-// The phrases of some declarations, as `Folded` writes them.
+// The phrases and edges of some declarations, as `Folded` writes them.
 pub type StandardWording {
   pub readonly declarations: ProofOnly<List<Words>>,
   phrases: Set<Text>,
   phrase_lengths: Set<Size>,
+  openings: Set<Text>,
+  endings: Set<Text>,
 }
   claim lists_phrases(@phrases, @declarations) and lists_lengths(@phrase_lengths, @declarations)
+  claim lists_edges(@openings, :opening, @declarations)
+  claim lists_edges(@endings, :ending, @declarations)
 
 pub fn StandardWording.of(declarations: [Words]) -> StandardWording {
   claim result.declarations == declarations
@@ -75,7 +103,38 @@ pub fn StandardWording.of(declarations: [Words]) -> StandardWording {
     add_phrases(edit phrases, declaration, length)
   }
 
-  StandardWording { declarations: proof_only(copy declarations), phrases, phrase_lengths }
+  StandardWording {
+    declarations: proof_only(copy declarations),
+    phrases,
+    phrase_lengths,
+    openings: edges_of(declarations, :opening),
+    endings: edges_of(declarations, :ending),
+  }
+}
+
+// Returns each declaration's first or last words, at every length that's less than a run.
+fn edges_of(declarations: [Words], edge: Edge) -> Set<Text> {
+  claim lists_edges(result, edge, declarations)
+
+  var edges = Set<Text>()
+  for declaration in declarations { add_edges(edit edges, declaration, edge) }
+  edges
+}
+
+fn add_edges(edit edges: Set<Text>, declaration: Words, edge: Edge) {
+  claim every phrase: Text {
+    edges.has(phrase) == ((old edges).has(phrase) or has_edge(declaration, edge, phrase, 8))
+  }
+
+  folded = Folded.of(declaration)
+  for length in 1..min(declaration.count() + 1, run_length) {
+    invariant every phrase: Text {
+      edges.has(phrase) == ((old edges).has(phrase) or has_edge(declaration, edge, phrase, length))
+    }
+
+    at = if edge is :opening { 0 } else { declaration.count() - length }
+    edges.add(folded.phrase(at, length))
+  }
 }
 
 fn add_phrases(edit phrases: Set<Text>, declaration: Words, length: Size) {
@@ -97,7 +156,7 @@ fn add_phrases(edit phrases: Set<Text>, declaration: Words, length: Size) {
   }
 }
 
-// Marks each word that's part of a standard phrase, and no other.
+// Marks each word that's part of a standard phrase or a seam, and no other.
 pub fn StandardWording.mark(self, take words: Words) -> Subject {
   claim result.words == old words
   claim every position, is_standard in result.is_standard {
@@ -117,7 +176,47 @@ pub fn StandardWording.mark(self, take words: Words) -> Subject {
     @mark_phrases(folded, length, edit is_standard)
   }
 
+  @mark_seams(folded, edit is_standard)
   Subject(words, is_standard)
+}
+
+fn StandardWording.mark_seams(self, folded: Folded, edit is_standard: List<Bool>) {
+  require is_standard.size + 1 == folded.starts.size
+  claim is_standard.size == old is_standard.size
+  claim every position in 0..is_standard.size {
+    is_standard[position]
+      == ((old is_standard)[position]
+        or is_in_seam(folded.words, position, @declarations, is_standard.size - 7))
+  }
+
+  for at in 0..is_standard.size - run_length + 1 {
+    invariant every position in 0..is_standard.size {
+      is_standard[position]
+        == ((old is_standard)[position] or is_in_seam(folded.words, position, @declarations, at))
+    }
+
+    if @is_seam(folded, at) {
+      for position in at..at + run_length { is_standard[position] = true }
+    }
+  }
+}
+
+fn StandardWording.is_seam(self, folded: Folded, at: Size) -> Bool {
+  require at + run_length < folded.starts.size
+  claim result == has_seam_at(folded.words, at, @declarations)
+
+  for split in 1..run_length {
+    invariant every done in 1..split { not is_seam_split(folded.words, at, done, @declarations) }
+
+    proof edge_is_quotation(folded.words, at, split, :ending, @declarations)
+    proof edge_is_quotation(folded.words, at + split, 8 - split, :opening, @declarations)
+    if @endings.has(folded.phrase(at, split))
+        and @openings.has(folded.phrase(at + split, run_length - split)) {
+      return true
+    }
+  }
+
+  false
 }
 
 // Marks the phrases that have `length` words.

@@ -30,6 +30,13 @@ test "a few words from a declaration are the student's own" {
   expect own_words("Addis Ababa", ["Addis Ababa University"]) == "Addis Ababa"
 }
 
+test "8 words that run from the end of one declaration into the next are standard" {
+  forms: List<Text> = ["I, ____, did this work myself.", "It was seen by ____ today."]
+  expect own_words("I, Ann, did this work myself. IT WAS SEEN BY Bo today.", forms)
+    == "I Ann Bo today"
+  expect own_words("this work myself. It was seen by", forms) == "this work myself It was seen by"
+}
+
 test "a phrase is made of whole words" {
   expect own_words("ab c", ["a bc", "b c", "..."]) == "ab c"
 }
@@ -92,7 +99,9 @@ test "just the words that a slow model finds are marked" (
   }
 
   subject = marked(written(words), declarations.map(written))
+  pairs = declarations.flat_map(first => declarations.map(second => first + second))
+  quotable = declarations + pairs.filter(pair => pair.size >= 8)
   expect subject.is_standard == List.filled_by(words.size, position => {
-    declarations.any(declaration => is_quoted(words, position, declaration))
+    quotable.any(wording => is_quoted(words, position, wording))
   })
 }

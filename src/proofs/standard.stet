@@ -22,6 +22,27 @@ spec fn lists_lengths(lengths: Set<Size>, declarations: [Words]) -> Bool {
   every declaration in declarations { lengths.has(min(declaration.count(), 8)) }
 }
 
+// The phrase is the declaration's first or last words, and has fewer than `until` of them.
+spec fn has_edge(declaration: Words, edge: Edge, phrase: [u8], until: Int) -> Bool {
+  any length in 1..until {
+    length <= declaration.count()
+      and phrase == spelling(declaration, edge_start(declaration, edge, length), length)
+  }
+}
+
+spec fn lists_edges(edges: Set<Text>, edge: Edge, declarations: [Words]) -> Bool {
+  every phrase: Text {
+    edges.has(phrase) == any declaration in declarations { has_edge(declaration, edge, phrase, 8) }
+  }
+}
+
+// The word at `position` is in a seam that starts before `until`.
+spec fn is_in_seam(words: Words, position: Int, declarations: [Words], until: Int) -> Bool {
+  any at in 0..until {
+    at <= position < at + 8 and has_seam_at(words, at, declarations)
+  }
+}
+
 // The word at `position` is in a phrase of `length` words that starts before `until`.
 spec fn is_quoted(
   words: Words,
@@ -94,5 +115,35 @@ proof fn phrase_is_quotation(words: Words, at: Int, length: Int, declaration: Wo
       == (length == wanted and are_alike(words, at, declaration, from, length))
   } by {
     spelling_is_unique(words, at, length, declaration, from, wanted)
+  }
+}
+
+proof fn edge_is_quotation(words: Words, at: Int, length: Int, edge: Edge, declarations: [Words]) {
+  require 0 <= at and 1 <= length < 8 and at + length <= words.count()
+  require folds_without_spaces(words)
+  require every declaration in declarations { folds_without_spaces(declaration) }
+  claim quotes_edge(words, at, length, edge, declarations) == any declaration in declarations {
+    has_edge(declaration, edge, spelling(words, at, length), 8)
+  }
+
+  prove every declaration in declarations {
+    has_edge(declaration, edge, spelling(words, at, length), 8)
+      == are_alike(words, at, declaration, edge_start(declaration, edge, length), length)
+  } by {
+    prove every wanted in 1..min(declaration.count() + 1, 8) {
+      (spelling(words, at, length)
+          == spelling(declaration, edge_start(declaration, edge, wanted), wanted))
+        == (length == wanted
+          and are_alike(words, at, declaration, edge_start(declaration, edge, wanted), length))
+    } by {
+      spelling_is_unique(
+        words,
+        at,
+        length,
+        declaration,
+        edge_start(declaration, edge, wanted),
+        wanted,
+      )
+    }
   }
 }
