@@ -25,7 +25,7 @@ proof fn count_with_next(matches: [Match], done: Int, counted_until: Int) {
 
   // The count has three parts: what was counted already, any gap, and the next match's new words.
   count_splits(matches[..done + 1], 0, counted_until, end)
-  count_splits(matches[..done + 1], counted_until, start, end)
+  count_splits(matches[..done + 1], counted_until, start, end)  // the gap, and then the new words
   count_of_gap(matches[..done + 1], counted_until, start)
   prove covered_count(matches[..done + 1], start, end) == end - start
   prove every position in 0..counted_until {
