@@ -2,21 +2,35 @@
 
 ## Open questions for the owner
 - **How much overlap is heavy?** The spec doesn't say. A deposit is held at 15% of its words, which
-  is about one chapter, and a passage has at least 8 words.
+  is about one chapter, and a passage has at least 8 words. So a whole copied thesis is published if
+  it's padded to seven times its length. A number of shared words could hold a deposit as well.
 - **Does letter case count?** The spec lets a passage differ only in spacing and punctuation, so it
   does, as do spelling (ሰ and ሠ), accents and symbols such as + and <. A copy that was put in
-  capitals isn't found.
+  capitals isn't found, nor is one whose accents are stored apart from their letters.
+- **Are ʼ, ` and ´ apostrophes?** Afaan Oromo is often typed with them, but Unicode calls them a letter
+  and symbols, so here taʼe doesn't match ta'e. A copy with one in every 8 words isn't found. The same
+  goes for a soft hyphen or a zero-width space inside a word. Changing either means rebuilding the
+  index, which nothing does yet.
+- **Is what students write in a declaration's blanks standard?** Here it isn't. So the same advisor or
+  department can make a passage, with the few declared words around it. That can hold a text that has
+  little else, such as a scan's front page.
+- **How short may a declaration be?** Here one word will do. Declaring "the" breaks up most English
+  passages, and can publish held copies at once. Withdrawing it doesn't hold them again.
 - **Is the same thesis from another account a resubmission?** Here it isn't, since it may be a stolen
   one. It's held as shared passages.
 - **Is a rejected deposit still compared with?** Here it is, so that sending it again doesn't get it
   published. A corrected version therefore waits for a librarian.
 - **May a student learn that an unpublished deposit has their words?** Here they may, since their
   report shows their own side of every passage, and how many sources there are. So someone who guesses
-  8 words of a held or rejected thesis can confirm them, though not whose they are.
+  8 words of a held or rejected thesis can confirm them, though not whose they are. One deposit can
+  try 50,000 guesses at the word after 7 known ones, so with enough accounts a hidden text can be read
+  a word at a time. Hiding those passages would slow that, but the overlap would still give it away.
 - **Does the text belong to the document?** Nothing checks that. A librarian can reject a published
-  deposit whose text turns out to be another.
+  deposit whose text turns out to be another. Nor is a garbled text refused: English in UTF-16 with
+  no byte order mark is valid UTF-8, and each of its letters counts as a word.
 - **Who is a student?** Anyone who can reach the server can sign up, and nobody can reset a forgotten
-  password. The spec names no university sign-in to use.
+  password. Each account may store 2,000 MiB of documents, and nothing limits the total. The spec
+  names no university sign-in to use.
 
 ## Rules that must always hold
 1. A passage that's reported really is in both texts, at the stated positions, apart from spacing and
@@ -42,7 +56,8 @@
 - A report lists its 1,000 longest passages, and `passage_count` says how many there are. An excerpt
   stops at 2,000 bytes and then has `is_cut`, but its offsets cover the whole passage.
 - A student's report leaves out the name, offsets and excerpt of a source that they may not see.
-- An apostrophe or a hyphen separates words, so "ta'e" is two. So do invisible formatting characters.
+- An apostrophe (' or ’) or a hyphen separates words, so "ta'e" is two. So do invisible formatting
+  characters.
 - The catalog is in the order of `submitted_at`, so an approved deposit takes its place by when it
   was submitted.
 - Checks run one at a time, so a deposit may stay `checking` behind others.

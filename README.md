@@ -83,14 +83,16 @@ write as well. It says nothing of rows that were saved before the rule was added
 - Only tested, against a slow model: that the index finds every shared word, that each source's count
   has all the words that are traced to it, and that a word is credited to its oldest source. That
   credit is what tells a resubmission from shared passages.
+- Only tested: which deposits count as the same student's.
 
 **3. Standard wording causes no hold**
-- Proved: a comparison marks just the words that are in a phrase of a stored declaration, in any
-  letter case, and that includes all of a declaration that's quoted whole. Marked words are in no
-  passage, and are left out of the total. A finding other than `clear` takes a passage, and 15% of the
-  other words.
+- Proved: a comparison marks just the words that are standard wording, as NOTES.md defines it, and
+  that includes all of a declaration that's quoted whole. Marked words are in no passage, and are left
+  out of the total. A finding other than `clear` takes a passage, and 15% of the other words.
 - Proved of any change: a deposit is held only if its recorded overlap is heavy.
-- Only tested: that a new declaration has held deposits checked again, even through races and crashes.
+- Only tested: that declarations with blanks, filled in differently by two students, give them no
+  passage, and that a new declaration has held deposits checked again, even through races and crashes.
+- Not covered: what students write in the blanks counts as their own words, even if it's the same.
 
 **4. Only a librarian rejects**
 - Proved of any change: only a librarian can reject a deposit, the decision names them, and it's final.
@@ -112,8 +114,8 @@ write as well. It says nothing of rows that were saved before the rule was added
 - Only tested: that the listed runs are the right ones, that each route passes the real caller to the
   proved functions, that the lists are complete, and that their cursors and the replies to writes give
   nothing away.
-- Not hidden: a student's report shows which of their own words some unpublished deposit has. Nothing
-  checks what the time that a reply or a check takes gives away.
+- Not hidden: a student's report shows which of their own words some unpublished deposit has, so they
+  can test guesses at its text. Nothing checks what the time that a reply or a check takes gives away.
 
 **6. A submission is kept and checked**
 - Proved of any change: a submitted thesis has a text, and neither that nor its title, author, owner or
