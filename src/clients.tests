@@ -56,3 +56,30 @@ pub fn approve(librarian: TestClient, path: Str) -> Reply { librarian.post("{pat
 pub fn reject(librarian: TestClient, path: Str) -> Reply {
   librarian.post("{path}/reject", `{"reason":"Chapter 2 is copied."}`)
 }
+
+// Returns "a1 a2 … a20" for ("a", 20).
+pub fn series(letter: Str, count: Size) -> Text {
+  List.filled_by(count, i => "{letter}{i + 1}").join(" ")
+}
+
+// This has 17 words, since an apostrophe separates two.
+pub const oromo = "Qorannoon kun bu'aa qonnaa baay'ee ta'e irratti xiyyeeffata, akkasumas ga'ee dubartootaa ni ibsa."
+
+// Expects a report to have just one passage, with these offsets in the deposit and in its source.
+pub fn expect_one_passage(report: Reply, ours: (Int, Int), theirs: (Int, Int)) {
+  expect report.int_at("passages.size") == 1 and report.int_at("passage_count") == 1
+  for (side, (start, end)) in [("in_deposit", ours), ("in_source", theirs)] {
+    expect report.int_at("passages.0.{side}.start") == start
+    expect report.int_at("passages.0.{side}.end") == end
+  }
+}
+
+// Expects a librarian to see the deposit held, with each of its `words` borrowed.
+pub fn expect_whole_copy(librarian: TestClient, path: Str, words: Int) {
+  expect status_of(librarian, path) == "held"
+  report = librarian.get("{path}/report")
+  expect report.text_at("overlap.finding") == "shared_passages"
+  for count in ["counted_words", "shared_words", "borrowed_words"] {
+    expect report.int_at("overlap.{count}") == words
+  }
+}
