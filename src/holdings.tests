@@ -313,3 +313,63 @@ test "past 1,000 passages, a report still has the model's overlap and shares" {
   repeats = Sample { is_by_ann: false, pieces: List.filled(201, source.pieces[0]) }
   expect_model_reports(List.filled(5, source) + [repeats], [])
 }
+
+// The ways in which students type an apostrophe.
+table Apostrophe | text: Str {
+  straight       | "'"
+  curly          | "’"
+  modifier       | "\u{2bc}"
+  turned_comma   | "\u{2bb}"
+  grave          | "`"
+  acute          | "\u{b4}"
+}
+
+// A typist goes round and round their habits, from one text to the next.
+data Typist { apostrophes: List<Apostrophe>, typed: u8 = 0 }
+
+// Types the pieces' words with an apostrophe after each.
+fn Typist.write(edit self, pieces: [Piece]) -> Text {
+  var text = ""
+  for word in words_of(pieces) {
+    @typed = @typed +% 1
+    text.add(word)
+    text.add(
+      if @apostrophes.is_empty() { "'" } else { @apostrophes[Int(@typed) % @apostrophes.size].text }
+    )
+  }
+
+  text
+}
+
+// Returns all that each sample's report says, apart from its offsets and excerpts.
+fn results_of(
+  take typist: Typist,
+  samples: [Sample],
+  declarations: [Piece],
+) -> List<(Overlap, List<Share>, List<Size>)> {
+  var state = State {}
+  for i, piece in declarations {
+    if piece.length > 0 { state.declarations.insert("{i}", typist.write([piece])) }
+  }
+
+  for sample in samples {
+    submit(edit state, if sample.is_by_ann { "ann" } else { "bo" }, typist.write(sample.pieces))
+  }
+
+  List.filled_by(samples.size, i => {
+    found = compare(state, "{i + 1}")
+    (found.overlap, found.shares, found.passages.map(passage => passage.words))
+  })
+}
+
+// This says nothing of how words are told apart, so it doesn't share a mistake in that.
+test "how the theses and the declarations are typed changes nobody's overlap" (
+  typist: Typist,
+  samples: List<Sample>,
+  declarations: Declarations,
+) {
+  for count in 0..=declarations.size {
+    expect results_of(typist, samples, declarations[..count])
+      == results_of(Typist { apostrophes: [] }, samples, declarations[..count])
+  }
+}
