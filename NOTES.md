@@ -7,10 +7,6 @@
 - **Does letter case count?** The spec lets a passage differ only in spacing and punctuation, so it
   does, as do spelling (ሰ and ሠ), accents and symbols such as + and <. A copy that was put in
   capitals isn't found, nor is one whose accents are stored apart from their letters.
-- **Are ʼ, ` and ´ apostrophes?** Afaan Oromo is often typed with them, but Unicode calls them a letter
-  and symbols, so here taʼe doesn't match ta'e. A copy with one in every 8 words isn't found. The same
-  goes for a soft hyphen or a zero-width space inside a word. Changing either means rebuilding the
-  index, which nothing does yet.
 - **Is what students write in a declaration's blanks standard?** Here it isn't. So the same advisor or
   department can make a passage, with the few declared words around it. That can hold a text that has
   little else, such as a scan's front page.
@@ -41,6 +37,7 @@
 5. A deposit with heavy overlap isn't downloadable until a librarian approves it, even if its source
    arrived a moment before. Until then only its depositor and the librarians can see it.
 6. Once I've submitted a thesis, it's never lost or changed, and it gets checked.
+7. Which apostrophe I type never changes my overlap.
 
 ## Other rules
 - Standard wording is any 8 words in a row from a declaration or from two that follow each other, or
@@ -56,8 +53,8 @@
 - A report lists its 1,000 longest passages, and `passage_count` says how many there are. An excerpt
   stops at 2,000 bytes and then has `is_cut`, but its offsets cover the whole passage.
 - A student's report leaves out the name, offsets and excerpt of a source that they may not see.
-- An apostrophe (' or ’) or a hyphen separates words, so "ta'e" is two. So do invisible formatting
-  characters.
+- An apostrophe (', ’, ʼ, ʻ, ` or ´) or a hyphen separates words, so "ta'e" is two. So do invisible
+  formatting characters.
 - The catalog is in the order of `submitted_at`, so an approved deposit takes its place by when it
   was submitted.
 - Checks run one at a time, so a deposit may stay `checking` behind others.

@@ -5,7 +5,8 @@ import server/http { Anyone, Created, Reply, Request, Response, Staff }
 import server/verbs { Verbs }
 import ./access
 import ./screening
-import ./state { database, Declaration }
+import ./state { database }
+import ./words { Words }
 
 const max_declarations = 200
 
@@ -26,7 +27,10 @@ fn list(_: Anyone, request: Request) -> DeclarationList {
   })
 }
 
-data NewDeclaration is Json { text: Declaration }
+type Wording = Text
+  where it.size <= 10_000 and Words.of(it).count() > 0, "must have a word, and at most 10,000 bytes"
+
+data NewDeclaration is Json { text: Wording }
 
 fn add(caller: Staff<Text>, request: Request, new: NewDeclaration) -> Response {
   database.write(request, caller, (state, tx) => {

@@ -86,7 +86,7 @@ test "librarians keep a list of declarations that anyone can read" {
   with_server(() => {
     (head, ann) = (log_in("head"), sign_up("ann"))
     path = "/declarations/{declare(head, "ይህ ሥራ የራሴ ነው።").text_at("id")}"
-    expect declare(head, "።").status() == 400
+    for wordless in ["።", "\u{2bc}"] { expect declare(head, wordless).status() == 400 }
     expect anonymous().get("/declarations").text_at("declarations.0.text") == "ይህ ሥራ የራሴ ነው።"
     expect ann.delete(path).status() == 403
     expect head.delete(path).status() == 204 and head.delete(path).status() == 404

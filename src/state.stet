@@ -5,10 +5,9 @@ import ./deposit { Deposit, Status, Submission }
 import ./report { Report }
 import ./roles
 import ./screening
-import ./words { Words }
 
-pub type Declaration = Text
-  where it.size <= 10_000 and Words.of(it).count() > 0, "must have a word, and at most 10,000 bytes"
+// It may have no word, if it was saved under other rules for words. Then it marks nothing.
+pub type Declaration = Text where it.size <= 10_000
 
 pub data DepositIndexes {
   owner: store.Index<Text>,

@@ -21,6 +21,9 @@ pub type Words { pub readonly text: Text, pub readonly spans: List<Span> }
 // the wordspace ፡ is often all that there is between two words. Symbols aren't punctuation, so
 // "p < 0.05" differs from "p > 0.05".
 pub fn is_separator(character: Char) -> Bool {
+  // Students type ʻ, ʼ, ` and ´ as apostrophes, though Unicode calls them letters and symbols.
+  if character is '\u{2bb}' | '\u{2bc}' | '`' | '\u{b4}' { return true }
+
   unicode.category(character) is :space_separator | :line_separator | :paragraph_separator
     | :control | :format | :connector_punctuation | :dash_punctuation | :open_punctuation
     | :close_punctuation | :initial_punctuation | :final_punctuation | :other_punctuation

@@ -8,6 +8,7 @@ expect split("Teff, (Eragrostis tef)\r\nyield") == ["Teff", "Eragrostis", "tef",
 expect split("ይህ፡ጥናት፣የጤፍ ምርትን።፲፱፻") == ["ይህ", "ጥናት", "የጤፍ", "ምርትን", "፲፱፻"]
 expect split("«ሰላም»::ነው") == ["ሰላም", "ነው"]
 expect split("ta'e ta’e") == ["ta", "e", "ta", "e"]
+expect split("a\u{2bc}b\u{2bb}c`d\u{b4}e") == ["a", "b", "c", "d", "e"]
 expect split("p < 0.05") == ["p", "<", "0", "05"]
 expect split("\u{feff}a\u{a0}b\u{200b}c\u{c}d") == ["a", "b", "c", "d"]
 
