@@ -15,6 +15,11 @@ pub fn with_server(scene: fn()) {
   scenarios.run(main, settings: ["LIBRARIAN_NAME=head", "LIBRARIAN_PASSWORD=head password"], scene)
 }
 
+// The disk has these files, and the server hasn't started yet.
+pub fn with_files(files: [(Str, [u8])], scene: fn()) {
+  scenarios.run(main, autostart: false, files: files, scene)
+}
+
 test "a student who has signed in can start a deposit" {
   with_server(() => {
     (ann, body) = (sign_up("ann"), `{"title":"የጤፍ ምርት","author":"Ann"}`)

@@ -1,0 +1,73 @@
+// Starts the server on a data folder that the build of commit c02e4b7 wrote, under its rules for
+// words and for heavy overlap. old_data/ has that folder's files, gzipped. It has a declaration
+// that is just ʼ, and these deposits, in this order. <shy> is a soft hyphen.
+//
+//     Title          Owner  Status     Text
+//     oromo          abebe  published  `clients.oromo`, typed with ʼ
+//     chapter        abebe  published  "a" 4,000 times
+//     long           bontu  published  that chapter, and then "b" 24,000 times
+//     again          bontu  held       the same
+//     hyphen 1       abebe  published  Teff is grown widely across the high<shy>lands of Ethiopia
+//     hyphen 2 to 5  abebe  held       the same
+//     two words      bontu  held       the same, with a space for the soft hyphen
+//     draft          bontu  draft      ʼ
+//     listed         abebe  published  x1`x2`…`x10
+//     waiting        bontu  checking   x1 x2 … x10
+import gzip
+import json
+import server/scenarios { TestClient, anonymous, start, wait }
+import ./clients {
+  deposit, expect_one_passage, expect_whole_copy, id_of, log_in, oromo, sign_up, status_of,
+  wait_for_check,
+}
+import ./main { with_files }
+
+with scenarios
+
+const old_data = embed "old_data/"
+
+// The scene has to call `upgrade`.
+fn with_old_data(scene: fn()) {
+  unpacked = old_data.map(((name, packed)) => {
+    ("data/{name.trim_suffix(".gz")}", gzip.decompress(packed, max_output: 1 << 20))
+  })
+
+  files = List.filled_by(unpacked.size, i => (unpacked[i].0[..], unpacked[i].1[..]))
+  with_files(files, scene)
+}
+
+// A scene can't check a real password hash, so this adds a librarian, who can log in as "keeper".
+fn upgrade() {
+  start(["LIBRARIAN_NAME=keeper", "LIBRARIAN_PASSWORD=keeper password"])
+}
+
+// Returns the path of the published or held deposit that has this title.
+fn titled(librarian: TestClient, title: Str) -> Text {
+  for list in ["/theses", "/reviews"] {
+    page = json.parse(librarian.get(list).body)
+    for item in page.at("deposits").items() {
+      if item.at("title").text() == title { return "/deposits/{item.at("id").text()}" }
+    }
+  }
+
+  panic("the old data has that title")
+}
+
+test "a thesis from before the upgrade is a source, whichever apostrophe it has" {
+  with_old_data(() => {
+    upgrade()
+    keeper = log_in("keeper")
+    copied = deposit(sign_up("chaltu"), oromo)
+    expect_whole_copy(keeper, copied, words: 17)
+    report = keeper.get("{copied}/report")
+    expect report.text_at("sources.0.deposit.id") == id_of(titled(keeper, "oromo"))
+    expect_one_passage(report, ours: (0, 96), theirs: (0, 100))
+  })
+}
+
+test "a saved declaration that no longer has a word still opens" {
+  with_old_data(() => {
+    upgrade()
+    expect anonymous().get("/declarations").text_at("declarations.0.text") == "\u{2bc}"
+  })
+}
