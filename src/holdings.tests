@@ -5,7 +5,7 @@ import ./overlap { Overlap }
 import ./report { Share }
 
 // Submits and indexes a text. Its id is its number.
-fn submit(edit state: State, owner: Str, text: Str) {
+pub fn submit(edit state: State, owner: Str, text: Str) {
   state.last_submitted += 1
   number = state.last_submitted
   state.texts.insert("{number}", text)

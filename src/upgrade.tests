@@ -20,7 +20,9 @@ import ./clients {
   deposit, expect_one_passage, expect_whole_copy, id_of, log_in, oromo, sign_up, status_of,
   wait_for_check,
 }
+import ./holdings
 import ./main { with_files }
+import ./state { State }
 
 with scenarios
 
@@ -69,5 +71,64 @@ test "a saved declaration that no longer has a word still opens" {
   with_old_data(() => {
     upgrade()
     expect anonymous().get("/declarations").text_at("declarations.0.text") == "\u{2bc}"
+  })
+}
+
+const titles: [Str] = [
+  "oromo", "chapter", "long", "again", "hyphen 1", "hyphen 2", "hyphen 3", "hyphen 4", "hyphen 5",
+  "two words", "listed", "waiting",
+]
+
+// Expects the last deposit's report to be the one it would have if this build had indexed them all.
+fn expect_as_if_new(librarian: TestClient, paths: [Text]) {
+  var fresh = State {}
+  for path in paths {
+    holdings.submit(edit fresh, "ann", librarian.get("{path}/text").body)
+  }
+
+  expected = holdings.compare(fresh, "{paths.size}")
+  ids = Map.of_pairs(List.filled_by(paths.size, i => ("{i + 1}", id_of(paths[i]))))
+
+  report = librarian.get("{paths[paths.size - 1]}/report")
+  expect report.int_at("overlap.shared_words") == expected.overlap.shared
+  expect report.int_at("sources.size") == expected.shares.size
+  for i, share in expected.shares {
+    expect ids.get(share.source_id) == report.text_at("sources.{i}.deposit.id")
+    expect report.int_at("sources.{i}.shared_words") == share.words
+  }
+
+  expect report.int_at("passages.size") == expected.passages.size
+  for i, passage in expected.passages {
+    expect report.int_at("passages.{i}.in_source.start") == passage.in_source.start
+    expect report.int_at("passages.{i}.in_source.end") == passage.in_source.end
+  }
+}
+
+test "a copy of any earlier thesis gets the report that it would on a new server" {
+  title = each(titles)
+  with_old_data(() => {
+    upgrade()
+    wait(1m)
+    keeper = log_in("keeper")
+    earlier = titles.map(name => titled(keeper, name))
+    text = keeper.get("{titled(keeper, title)}/text").body
+    expect_as_if_new(keeper, earlier + [deposit(sign_up("chaltu"), text)])
+  })
+}
+
+// This runs many times, with a crash, a power loss, a full disk or a failed sync at each write.
+test "whatever fails during the upgrade, each later check has all the earlier theses as sources" {
+  set_time_limit(5m)
+  with_old_data(() => {
+    simulate(() => {
+      upgrade()
+      wait(1s)
+    })
+
+    keeper = log_in("keeper")
+    copied = deposit(keeper, oromo)
+    expect_whole_copy(keeper, copied, words: 17)
+    wait(10m)
+    expect_whole_copy(keeper, titled(keeper, "waiting"), words: 10)
   })
 }
