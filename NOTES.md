@@ -38,6 +38,8 @@
    arrived a moment before. Until then only its depositor and the librarians can see it.
 6. Once I've submitted a thesis, it's never lost or changed, and it gets checked.
 7. Which apostrophe I type never changes my overlap.
+8. A thesis that was deposited before an upgrade is found as a source just as if it had been deposited
+   after.
 
 ## Other rules
 - Standard wording is any 8 words in a row from a declaration or from two that follow each other, or

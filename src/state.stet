@@ -43,7 +43,13 @@ pub type State {
   pub last_indexed: Int = 0,  // The submissions up to this number have all their runs there.
 }
 
-pub State is store.Tables
+// The index depends on the rules for words. To change those, save its two fields under new names,
+// and remove the old ones. It then starts empty, and a check indexes all that came before it.
+pub State is store.Tables {
+  runs as "runs_2"
+  last_indexed as "last_indexed_2"
+  removed = ["runs", "last_indexed"]
+}
 
 // The deposit that a report or a job names.
 pub fn State.submitted(self, id: Str) -> Deposit {

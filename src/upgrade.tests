@@ -15,7 +15,7 @@
 //     waiting        bontu  checking   x1 x2 … x10
 import gzip
 import json
-import server/scenarios { TestClient, anonymous, start, wait }
+import server/scenarios { TestClient, anonymous, becomes_true, start, wait }
 import ./clients {
   deposit, expect_one_passage, expect_whole_copy, id_of, log_in, oromo, sign_up, status_of,
   wait_for_check,
@@ -125,6 +125,8 @@ test "whatever fails during the upgrade, each later check has all the earlier th
       wait(1s)
     })
 
+    // Its tasks may have been held up, so it may still be starting.
+    expect becomes_true(5m, () => anonymous().get("/healthz").end is :status(200))
     keeper = log_in("keeper")
     copied = deposit(keeper, oromo)
     expect_whole_copy(keeper, copied, words: 17)

@@ -1,4 +1,5 @@
-// Splits a text into words, in any script.
+// Splits a text into words, in any script. The stored index has to be rebuilt if what makes a word
+// changes, and state.stet says how.
 import unicode
 
 // A word's place in its text, as offsets into the UTF-8 bytes. `end` is just past the word.
