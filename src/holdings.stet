@@ -101,6 +101,10 @@ pub fn compare(state: State, id: Str) -> Report {
   // So standard wording alone never causes a hold: it takes a passage, and a passage has none.
   claim result.overlap.finding() is :clear or not result.passages.is_empty()
 
+  // No amount of other text gets a copied chapter published, or passed off as the student's own.
+  claim if result.overlap.shared >= 3_000 { result.overlap.finding() is not :clear }
+  claim if result.overlap.borrowed >= 3_000 { result.overlap.finding() is :shared_passages }
+
   number = state.submitted(id).submission?.number else panic("only submissions are compared")
   if state.last_indexed < number - 1 { panic("the earlier submissions are indexed first") }
 
