@@ -1,9 +1,6 @@
 # Notes
 
 ## Open questions for the owner
-- **How much overlap is heavy?** The spec doesn't say. A deposit is held at 15% of its words, which
-  is about one chapter, and a passage has at least 8 words. So a whole copied thesis is published if
-  it's padded to seven times its length. A number of shared words could hold a deposit as well.
 - **Does letter case count?** The spec lets a passage differ only in spacing and punctuation, so it
   does, as do spelling (ሰ and ሠ), accents and symbols such as + and <. A copy that was put in
   capitals isn't found, nor is one whose accents are stored apart from their letters.
@@ -42,6 +39,8 @@
    after.
 
 ## Other rules
+- A deposit that was checked before an upgrade keeps its status, its finding and its report, even if
+  today's rules would call its overlap heavy. A held one that's checked again goes by today's rules.
 - Standard wording is any 8 words in a row from a declaration or from two that follow each other, or
   the whole of a shorter declaration, in any letter case. It ends a passage, and it's left out of the
   total that the percentage is of.

@@ -6,9 +6,11 @@ and other punctuation as spaces, and leaves out the standard declarations that l
 
 | Finding | When | The deposit is |
 |-|-|-|
-| `clear` | Under 15% of its words are in earlier submissions | published |
-| `likely_resubmission` | At least half first appeared in the same student's deposits, and under 15% in other people's | held for review |
+| `clear` | The number of its words that are in earlier submissions isn't heavy | published |
+| `likely_resubmission` | At least half first appeared in the same student's deposits, and the number in other people's isn't heavy | held for review |
 | `shared_passages` | Otherwise | held for review |
+
+A number of words is heavy at 15% of the counted words, or at 3,000 words.
 
 ## Running it
 

@@ -1,21 +1,38 @@
 // Counts the words that a deposit shares with the holdings, and says what that amounts to.
+import bytes { Bytes }
 import ./matching { Match }
 
 // `words` is how many words a deposit has, apart from standard wording. `shared` of them are in
 // earlier deposits, and `borrowed` of those appeared first in someone else's.
-pub data Overlap { words: Size, shared: Size, borrowed: Size } where borrowed <= shared <= words
+pub data Overlap { words: Size, shared: Size, borrowed: Size, goes_by_percent_alone: Bool = false }
+  where borrowed <= shared <= words
+
+// This was saved when only a percentage could be heavy. It keeps the finding that it had.
+data OverlapV1 { words: Size, shared: Size, borrowed: Size } where borrowed <= shared <= words
+pub OverlapV1 is Bytes
+
+pub Overlap is Bytes {
+  version = 2
+  fn upgrade(take old: OverlapV1) -> Overlap {
+    OverlapV1 { words, shared, borrowed } = old
+    Overlap { words, shared, borrowed, goes_by_percent_alone: true }
+  }
+}
 
 pub type Finding = clear | likely_resubmission | shared_passages
 
 const heavy_percent = 15
+const heavy_words = 3_000
+
+spec fn Overlap.is_light(self, part: Int) -> Bool {
+  part == 0 or (part * 100 < @words * 15 and (part < 3_000 or @goes_by_percent_alone))
+}
 
 pub fn Overlap.finding(self) -> Finding {
-  claim (result is :clear) == (@shared == 0 or @shared * 100 < @words * 15)
+  claim (result is :clear) == @is_light(@shared)
 
   // Sending a borrowed chapter twice doesn't pass it off as a resubmission.
-  claim if result is :likely_resubmission {
-    @borrowed * 100 < @words * 15 and @shared * 2 >= @words
-  }
+  claim if result is :likely_resubmission { @is_light(@borrowed) and @shared * 2 >= @words }
 
   // A student who sends only what they've sent before isn't suspected of borrowing.
   claim if @words > 0 and @shared == @words and @borrowed == 0 { result is :likely_resubmission }
@@ -29,7 +46,10 @@ pub fn Overlap.finding(self) -> Finding {
   }
 }
 
-fn Overlap.is_heavy(self, part: Size) -> Bool { part > 0 and part * 100 >= @words * heavy_percent }
+fn Overlap.is_heavy(self, part: Size) -> Bool {
+  (part > 0 and part * 100 >= @words * heavy_percent)
+    or (part >= heavy_words and not @goes_by_percent_alone)
+}
 
 // Which of a deposit's words have been matched so far.
 pub type Tally {

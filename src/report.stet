@@ -239,7 +239,7 @@ fn words_in(matches: [Match]) -> Size {
 
 pub fn Comparison.report(self) -> Report {
   claim result.passages == @passages and result.shares == @shares
-  claim result.adds_up(@subject)
+  claim result.adds_up(@subject) and not result.overlap.goes_by_percent_alone
   claim result.overlap.shared == @tally.is_shared.count(mark => mark)
 
   // Standard wording alone never causes a hold.

@@ -17,8 +17,8 @@ import gzip
 import json
 import server/scenarios { TestClient, anonymous, becomes_true, start, wait }
 import ./clients {
-  deposit, expect_one_passage, expect_whole_copy, id_of, log_in, oromo, sign_up, status_of,
-  wait_for_check,
+  declare, deposit, expect_one_passage, expect_whole_copy, id_of, log_in, oromo, reject, sign_up,
+  status_of,
 }
 import ./holdings
 import ./main { with_files }
@@ -71,6 +71,46 @@ test "a saved declaration that no longer has a word still opens" {
   with_old_data(() => {
     upgrade()
     expect anonymous().get("/declarations").text_at("declarations.0.text") == "\u{2bc}"
+  })
+}
+
+fn finding_of(librarian: TestClient, path: Str) -> Text {
+  finding = librarian.get(path).text_at("overlap.finding")
+  expect librarian.get("{path}/report").text_at("overlap.finding") == finding
+  finding
+}
+
+test "a deposit that was published with 4,000 borrowed words stays clear, and can be rejected" {
+  with_old_data(() => {
+    upgrade()
+    keeper = log_in("keeper")
+    long = titled(keeper, "long")
+    expect declare(keeper, "my own work").status() == 201
+    wait(1m)
+    upgrade()
+    expect status_of(anonymous(), long) == "published" and finding_of(keeper, long) == "clear"
+    expect keeper.get("{long}/report").int_at("passages.0.words") == 4_000
+
+    expect reject(keeper, long).status() == 200
+    upgrade()
+    expect finding_of(keeper, long) == "clear"
+  })
+}
+
+test "a held deposit keeps its finding until it's checked again, and then goes by the new rules" {
+  with_old_data(() => {
+    upgrade()
+    wait(1m)
+    keeper = log_in("keeper")
+    again = titled(keeper, "again")
+    expect finding_of(keeper, again) == "likely_resubmission"
+    expect keeper.get("/reviews?finding=likely_resubmission").contains(id_of(again))
+
+    expect declare(keeper, "my own work").status() == 201
+    wait(1m)
+    upgrade()
+    expect finding_of(keeper, again) == "shared_passages"
+    expect keeper.get("/reviews?finding=shared_passages").contains(id_of(again))
   })
 }
 

@@ -55,7 +55,8 @@ pub fn of_deposit(viewer: Viewer, id: Str, deposit: Deposit) -> DepositView {
 
 pub fn of_overlap(overlap: Overlap) -> OverlapView {
   claim result.counted_words == overlap.words and result.shared_words == overlap.shared
-  claim (result.finding is :clear) == (result.percent < 15)
+  claim (result.finding is :clear)
+    == (result.percent < 15 and (overlap.shared < 3_000 or overlap.goes_by_percent_alone))
 
   OverlapView {
     finding: overlap.finding(),
