@@ -2,7 +2,10 @@
 // sends, on every route, in two worlds that differ only in a secret.
 import server/scenarios { TestClient, anonymous }
 import server/two_worlds
-import ./clients { complete_draft, deposit, log_in, prose, reject, sign_up }
+import ./clients {
+  approve, complete_draft, deposit, expect_one_passage, id_of, log_in, prose, reject, series,
+  sign_up, status_of,
+}
 import ./main { with_server }
 
 with scenarios
@@ -52,5 +55,57 @@ test "once a source is rejected, a student's report doesn't depend on what else 
     expect reject(head, "/deposits/{source.text_at("id")}").status() == 200
     expect bo.get("{copied}/report").int_at("passages.0.words") == 20
     for outsider in [bo, anonymous()] { try_other_writes(outsider, source.text_at("id")) }
+  })
+}
+
+// Abebe's thesis is published. Bontu's is held for copying it, and goes on with h1 to h20. Returns
+// their paths.
+fn published_and_held() -> (Text, Text) {
+  published = deposit(sign_up("abebe"), series("p", 20))
+  (published, deposit(sign_up("bontu"), "{series("p", 20)} {series("h", 20)}"))
+}
+
+test "a student's report doesn't point at the right guess at a held thesis's next word" {
+  with_server(() => {
+    (head, chaltu, known) = (log_in("head"), sign_up("chaltu"), series("h", 7))
+    (_, held) = published_and_held()
+    guesses = deposit(chaltu, "{known} x {known} h8 {known} y {series("c", 76)}")
+    expect status_of(chaltu, guesses) == "published"
+
+    overlap = `{"finding":"clear","percent":8,"counted_words":100}`
+    expect chaltu.get("{guesses}/report").body
+      == `{"overlap":` + overlap + `,"sources":[],"passage_count":0,"passages":[]}`
+    expect chaltu.get(guesses).json_at("overlap") == overlap
+    for list in ["/deposits", "/theses"] {
+      expect chaltu.get(list).json_at("deposits.0.overlap") == overlap
+    }
+
+    expect head.get("{guesses}/report").int_at("overlap.shared_words") == 8
+    expect_one_passage(head.get("{guesses}/report"), ours: (23, 46), theirs: (71, 94))
+
+    expect approve(head, held).status() == 200
+    report = chaltu.get("{guesses}/report")
+    expect report.text_at("sources.0.deposit.id") == id_of(held)
+    expect report.json_at("overlap") == overlap
+    expect_one_passage(report, ours: (23, 46), theirs: (71, 94))
+  })
+}
+
+test "a student's report has its published source, and not the held one beside it" {
+  with_server(() => {
+    (head, dawit) = (log_in("head"), sign_up("dawit"))
+    (published, _) = published_and_held()
+    path = deposit(dawit, "{series("p", 10)} z {series("h", 8)} {series("d", 81)}")
+    expect status_of(dawit, path) == "held"
+
+    own = dawit.get("{path}/report")
+    expect own.int_at("overlap.percent") == 18 and own.int_at("sources.size") == 1
+    expect own.text_at("sources.0.deposit.id") == id_of(published)
+    expect own.int_at("sources.0.shared_words") == 10
+    expect_one_passage(own, ours: (0, 30), theirs: (0, 30))
+
+    whole = head.get("{path}/report")
+    expect whole.int_at("sources.size") == 2
+    expect whole.int_at("passages.size") == 3 and whole.int_at("passage_count") == 3
   })
 }
