@@ -6,7 +6,7 @@ import ./access { is_hidden_from, is_outsider, Viewer }
 import ./deposit { Deposit, Document }
 import ./reading
 import ./report { Excerpt, Report }
-import ./report_views { ReportView }
+import ./report_views { is_source_hidden, ReportView }
 import ./state { State }
 import ./views { DepositView }
 
@@ -93,6 +93,39 @@ pub fn hidden_excerpt_changes_no_report(
   state.reports.put(id, report)
   after = outcome_of(state, viewer, id, :report)
   proof_only(not is_hidden_from(source, viewer) or identical(before, after))
+}
+
+// Two reports agree in what a student may know: the finding, the percent, the counted words, and
+// what was found in the sources that they may see.
+spec fn look_alike(state: State, viewer: Viewer, a: Report, b: Report) -> Bool {
+  a.overlap.finding() == b.overlap.finding()
+    and a.overlap.words == b.overlap.words
+    and a.overlap.shared * 100 / max(a.overlap.words, 1)
+      == b.overlap.shared * 100 / max(b.overlap.words, 1)
+    and a.shares.filter(share => not is_source_hidden(state, viewer, share.source_id))
+      == b.shares.filter(share => not is_source_hidden(state, viewer, share.source_id))
+    and a.passages.filter(passage => not is_source_hidden(state, viewer, passage.source_id))
+      == b.passages.filter(passage => not is_source_hidden(state, viewer, passage.source_id))
+}
+
+// Beyond that, a student can't tell which of their words hidden deposits have, or how many, or
+// whether the stored report has such a source at all.
+pub fn hidden_matches_change_no_report(
+  state: State,
+  viewer: Viewer,
+  checked: Deposit,
+  report: Report,
+  other: Report,
+) -> ProofOnly<Bool> fails nothing {
+  claim result
+
+  before = report_views.of_report(state, viewer, checked, report)
+  after = report_views.of_report(state, viewer, checked, other)
+  proof_only(
+    viewer.is_librarian()
+      or not look_alike(state, viewer, report, other)
+      or identical(before, after)
+  )
 }
 
 // The public can't tell how a published deposit's check went, or whether a librarian approved it.

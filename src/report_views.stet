@@ -23,7 +23,7 @@ pub data ReportView is Json {
   passages: List<PassageView>,
 }
 
-spec fn is_source_hidden(state: State, viewer: Viewer, id: Str) -> Bool {
+pub spec fn is_source_hidden(state: State, viewer: Viewer, id: Str) -> Bool {
   state.deposits.row(id) is some(source) and access.is_hidden_from(source, viewer)
 }
 
