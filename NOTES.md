@@ -13,11 +13,6 @@
   one. It's held as shared passages.
 - **Is a rejected deposit still compared with?** Here it is, so that sending it again doesn't get it
   published. A corrected version therefore waits for a librarian.
-- **May a student learn that an unpublished deposit has their words?** Here they may, since their
-  report shows their own side of every passage, and how many sources there are. So someone who guesses
-  8 words of a held or rejected thesis can confirm them, though not whose they are. One deposit can
-  try 50,000 guesses at the word after 7 known ones, so with enough accounts a hidden text can be read
-  a word at a time. Hiding those passages would slow that, but the overlap would still give it away.
 - **Does the text belong to the document?** Nothing checks that. A librarian can reject a published
   deposit whose text turns out to be another. Nor is a garbled text refused: English in UTF-16 with
   no byte order mark is valid UTF-8, and each of its letters counts as a word.
@@ -37,6 +32,7 @@
 7. Which apostrophe I type never changes my overlap.
 8. A thesis that was deposited before an upgrade is found as a source just as if it had been deposited
    after.
+9. A student's report never has a passage or an entry for a source that they may not see.
 
 ## Other rules
 - A deposit that was checked before an upgrade keeps its status, its finding and its report, even if
@@ -53,7 +49,9 @@
   or show fewer shared words than it has. The overlap is the same either way.
 - A report lists its 1,000 longest passages, and `passage_count` says how many there are. An excerpt
   stops at 2,000 bytes and then has `is_cut`, but its offsets cover the whole passage.
-- A student's report leaves out the name, offsets and excerpt of a source that they may not see.
+- A student's report goes by what they may see when they ask. Their `passage_count` is the number of
+  passages that they're shown, so it's at most 1,000. Their overlap has just `finding`, `percent` and
+  `counted_words`, wherever it's shown, and hidden sources count toward those.
 - An apostrophe (', ’, ʼ, ʻ, ` or ´) or a hyphen separates words, so "ta'e" is two. So do invisible
   formatting characters.
 - The catalog is in the order of `submitted_at`, so an approved deposit takes its place by when it

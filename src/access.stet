@@ -42,6 +42,10 @@ pub fn Viewer.may_see(self, deposit: Deposit) -> Bool {
   deposit.status is :published or @may_inspect(deposit)
 }
 
+// Whether the viewer may see a report's exact totals. They take in hidden sources, so they would
+// tell a student which of their guesses at a hidden text was right.
+pub fn Viewer.may_see_totals(self) -> Bool { @role >= roles.librarian }
+
 // A deposit that the viewer may not see gets 404, as if it didn't exist.
 pub fn find(state: State, viewer: Viewer, id: Str) -> Deposit {
   claim succeeds == (state.deposits.row(id) is some(row) and not is_hidden_from(row, viewer))

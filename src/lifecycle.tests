@@ -1,6 +1,7 @@
 // Runs the real server beside a plain list of deposits. The proved rules say what may never be
 // saved or shown, and a server that refused everything would keep them. This says what has to
 // happen.
+import json
 import server/scenarios { TestClient, anonymous, kill, start, wait }
 import ./clients { approve, declare, deposit, id_of, log_in, prose, reject, sign_up }
 import ./main { with_server }
@@ -109,7 +110,9 @@ fn Model.expect_shown(self, client: TestClient, person: Person?) {
 
     report = client.get("{entry.path}/report")
     if is_insider {
-      expect report.int_at("overlap.shared_words") == entry.shared
+      expect json.parse(report.body).at("overlap").at("shared_words").opt_int()
+        == if person == Person.head { entry.shared } else { none }
+      expect report.int_at("overlap.percent") == entry.shared * 100 / entry.counted
       expect report.int_at("overlap.counted_words") == entry.counted
     } else {
       expect report.status() == if person is none { 401 } else if is_public { 403 } else { 404 }

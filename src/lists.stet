@@ -30,6 +30,7 @@ spec fn DepositList.is_fit_for(self, state: State, viewer: Viewer) -> Bool {
       and not access.is_hidden_from(row, viewer)
       and item.status == row.status
       and (not access.is_outsider(viewer, row) or (item.overlap is none and item.decision is none))
+      and if item.overlap is some(overlap) { overlap.is_fit_for(viewer) }
   }
 }
 

@@ -167,7 +167,7 @@ test "every part of a thesis is found, though it's indexed in several changes" {
     // With its runs in reverse order, no match can grow, so each needs its own row of the index.
     runs = List.filled_by(3_000, run => List.filled_by(8, i => "teff{run * 8 + i}").join(" "))
     copied = deposit(bo, runs.reversed().join(" "))
-    expect bo.get(copied).int_at("overlap.shared_words") == 24_000
+    expect log_in("head").get(copied).int_at("overlap.shared_words") == 24_000
   })
 }
 
@@ -301,7 +301,7 @@ test "a report is for its depositor and the librarians, and hides a source that 
     copied = deposit(cy, prose("coffee", 20))
     expect head.get("{copied}/report").contains(id_of(held))
     own = cy.get("{copied}/report")
-    expect own.int_at("passages.0.words") == 20
+    expect own.int_at("overlap.percent") == 100 and own.int_at("passages.size") == 0
     for secret in [id_of(held), "Thesis of bo", "in_source"] { expect not own.contains(secret) }
   })
 }
@@ -323,7 +323,8 @@ test "a report shows a source only while it's published, whatever it was when th
       expect not cy.get(report).contains(secret)
     }
 
-    expect cy.get(report).int_at("overlap.shared_words") == 30
+    expect cy.get(report).int_at("overlap.percent") == 100
+    expect head.get(report).int_at("overlap.shared_words") == 30
     expect shown_sources(head.get(report)) == [published, held]
   })
 }
@@ -331,12 +332,10 @@ test "a report shows a source only while it's published, whatever it was when th
 // Returns the paths of the sources that a report names, which its passages have to name too.
 fn shown_sources(reply: Reply) -> List<Text> {
   report = json.parse(reply.body)
-  ids = report.at("sources").items().filter_map(source => source.at("deposit").at("id").opt_text())
-  var quoted = Set<Text>()
+  ids = report.at("sources").items().map(source => source.at("deposit").at("id").text())
+  quoted = Set.of(report.at("passages").items().map(passage => passage.at("source_id").text()))
   for passage in report.at("passages").items() {
-    id = passage.at("source_id").opt_text()
-    expect (id is none) == (passage.at("in_source").at("excerpt").opt_text() is none)
-    if id is some(named) { quoted.add(named) }
+    expect not passage.at("in_source").at("excerpt").text().is_empty()
   }
 
   expect quoted == Set.of(ids)
@@ -493,7 +492,7 @@ test "whatever fails, a declaration that was saved frees the deposit that's held
     is_saved = anonymous().get("/declarations").int_at("declarations.size") > 0
     if reply.end is :status(201) { expect is_saved }
     expect status_of(ann, held) == if is_saved { "published" } else { "held" }
-    expect ann.get("{held}/report").int_at("overlap.shared_words") == if is_saved { 0 } else { 20 }
+    expect head.get("{held}/report").int_at("overlap.shared_words") == if is_saved { 0 } else { 20 }
   })
 }
 
@@ -510,10 +509,14 @@ fn with_holdings(scene: fn()) {
 // may see any of them. The tests below find the routes by themselves.
 fn set_up_customer(name: Str) -> Customer {
   (head, student, spare) = (log_in("head"), sign_up(name), log_in(name))
-  text = prose("teff", 20) + name
+  text = prose("teff", 20) + prose(name, 8)
   _ = complete_draft(student, text)
-  _ = deposit(student, text)
+
+  // The held one is made first and submitted last, so that its report has a source that's theirs.
+  held = complete_draft(student, text)
   _ = reject(head, deposit(student, text))
+  _ = student.post("{held}/submit", "")
+  wait_for_check(student, held)
   Customer {
     people: [student],
     staff: [head],
@@ -538,7 +541,6 @@ test "each route keeps students apart" {
 }
 
 // A run is traced to its five oldest sources, so here no report names another student's deposit.
-// That leaves the reports little to give away, so reading them is left to the test above.
 fn with_five_sources(scene: fn()) {
   with_holdings(() => {
     head = log_in("head")

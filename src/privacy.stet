@@ -6,7 +6,7 @@ import ./access { is_hidden_from, is_outsider, Viewer }
 import ./deposit { Deposit, Document }
 import ./reading
 import ./report { Excerpt, Report }
-import ./report_views { is_source_hidden, ReportView }
+import ./report_views { open_passages, open_shares, ReportView }
 import ./state { State }
 import ./views { DepositView }
 
@@ -102,10 +102,8 @@ spec fn look_alike(state: State, viewer: Viewer, a: Report, b: Report) -> Bool {
     and a.overlap.words == b.overlap.words
     and a.overlap.shared * 100 / max(a.overlap.words, 1)
       == b.overlap.shared * 100 / max(b.overlap.words, 1)
-    and a.shares.filter(share => not is_source_hidden(state, viewer, share.source_id))
-      == b.shares.filter(share => not is_source_hidden(state, viewer, share.source_id))
-    and a.passages.filter(passage => not is_source_hidden(state, viewer, passage.source_id))
-      == b.passages.filter(passage => not is_source_hidden(state, viewer, passage.source_id))
+    and open_shares(state, viewer, a) == open_shares(state, viewer, b)
+    and open_passages(state, viewer, a) == open_passages(state, viewer, b)
 }
 
 // Beyond that, a student can't tell which of their words hidden deposits have, or how many, or

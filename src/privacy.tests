@@ -53,7 +53,7 @@ test "once a source is rejected, a student's report doesn't depend on what else 
     copied = deposit(bo, prose("teff", 20))
     expect source.text_at("status") == "published"
     expect reject(head, "/deposits/{source.text_at("id")}").status() == 200
-    expect bo.get("{copied}/report").int_at("passages.0.words") == 20
+    expect head.get("{copied}/report").int_at("passages.0.words") == 20
     for outsider in [bo, anonymous()] { try_other_writes(outsider, source.text_at("id")) }
   })
 }

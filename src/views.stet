@@ -10,8 +10,14 @@ pub data OverlapView {
   finding: Finding,
   percent: Int,  // rounded down, so that it reaches 15 only if the overlap is heavy
   counted_words: Int,
-  shared_words: Int,
-  borrowed_words: Int,
+  shared_words: Int?,  // Only a librarian is shown these two.
+  borrowed_words: Int?,
+}
+
+// The view has exact counts of what was found just if it's for a librarian.
+pub spec fn OverlapView.is_fit_for(self, viewer: Viewer) -> Bool {
+  (@shared_words is not none) == viewer.is_librarian()
+    and (@borrowed_words is not none) == viewer.is_librarian()
 }
 
 data DecisionView { librarian_id: Text, at: Moment, reason: Text? }
@@ -35,6 +41,8 @@ pub fn of_deposit(viewer: Viewer, id: Str, deposit: Deposit) -> DepositView {
     result.overlap is none and result.decision is none
   }
 
+  claim if result.overlap is some(overlap) { overlap.is_fit_for(viewer) }
+
   may_inspect = viewer.may_inspect(deposit)
   DepositView {
     id,
@@ -48,13 +56,21 @@ pub fn of_deposit(viewer: Viewer, id: Str, deposit: Deposit) -> DepositView {
       bytes: document.file.blob.size,
       sha256: document.file.sha256,
     }),
-    overlap: if may_inspect { deposit.overlap.map(of_overlap) } else { none },
+    overlap: if may_inspect {
+      deposit.overlap.map(overlap => of_overlap(viewer, overlap))
+    } else {
+      none
+    },
     decision: if may_inspect { deposit.decision.map(of_decision) } else { none },
   }
 }
 
-pub fn of_overlap(overlap: Overlap) -> OverlapView {
-  claim result.counted_words == overlap.words and result.shared_words == overlap.shared
+pub fn of_overlap(viewer: Viewer, overlap: Overlap) -> OverlapView {
+  claim result.is_fit_for(viewer) and result.counted_words == overlap.words
+  claim if viewer.is_librarian() {
+    result.shared_words == overlap.shared and result.borrowed_words == overlap.borrowed
+  }
+
   claim (result.finding is :clear)
     == (result.percent < 15 and (overlap.shared < 3_000 or overlap.goes_by_percent_alone))
 
@@ -62,8 +78,8 @@ pub fn of_overlap(overlap: Overlap) -> OverlapView {
     finding: overlap.finding(),
     percent: if overlap.words == 0 { 0 } else { overlap.shared * 100 / overlap.words },
     counted_words: overlap.words,
-    shared_words: overlap.shared,
-    borrowed_words: overlap.borrowed,
+    shared_words: if viewer.may_see_totals() { overlap.shared } else { none },
+    borrowed_words: if viewer.may_see_totals() { overlap.borrowed } else { none },
   }
 }
 

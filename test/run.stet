@@ -23,7 +23,16 @@ fn ensure(holds: Bool, what: Str) {
 // Starts the server, and waits until it says that it's ready.
 fn start() -> exec.Child {
   program = settings.program("PROGRAM") else panic("PROGRAM isn't set")
-  options = exec.Start { output: :pipe, error: :inherit, overrides: exec.any_environment() }
+  options = exec.Start {
+    output: :pipe,
+    error: :inherit,
+    settings: [
+      exec.EnvVar { name: "LIBRARIAN_NAME", value: "head" },
+      exec.EnvVar { name: "LIBRARIAN_PASSWORD", value: "a long secret" },
+    ],
+    overrides: exec.any_environment(),
+  }
+
   :started(server) = exec.start(program, options) else panic("the server didn't start")
   ensure(Exec.stream(server, :output)?.next() is not none, "the server starts")
   server
@@ -99,6 +108,11 @@ fn main() {
   )
   alike = submit(api, repetitive_text(2), "%PDF")
   ensure(status_once_checked(api, alike) == "held", "the second repetitive text is held")
+  shown = api.get("/deposits/{alike}/report").json()
+  ensure(shown.at("passage_count").int() == 1_000, "a student's count is of those that are listed")
+
+  head = Login { name: "head", password: "a long secret" }
+  api.auth = web.bearer_from_secret(api.post_json<Joined>("/login", json.encode(head)).token, url)
   crowded = api.get("/deposits/{alike}/report").json()
   ensure(crowded.at("passage_count").int() > 100_000, "it has very many passages")
 
