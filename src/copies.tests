@@ -48,3 +48,15 @@ test "3,000 borrowed words are no resubmission, however much else is the student
     }
   })
 }
+
+test "a copy is held though it has a soft hyphen in a word, or zero-width spaces between them" {
+  with_server(() => {
+    (head, text) =
+      (log_in("head"), "Teff is grown widely across the highlands of Ethiopia and Eritrea today")
+    _ = deposit(sign_up("abebe"), text)
+    hyphenated = deposit(sign_up("bontu"), text.replace("high", "high\u{ad}"))
+    expect_whole_copy(head, hyphenated, words: 12)
+    expect_one_passage(head.get("{hyphenated}/report"), ours: (0, 73), theirs: (0, 71))
+    expect_whole_copy(head, deposit(sign_up("chaltu"), text.replace(" ", "\u{200b}")), words: 12)
+  })
+}
