@@ -324,18 +324,29 @@ table Apostrophe | text: Str {
   acute          | "\u{b4}"
 }
 
+// What a text may have between any two characters, without anyone seeing it.
+table Invisible    | text: Str {
+  nothing          | ""
+  soft_hyphen      | "\u{ad}"
+  two_soft_hyphens | "\u{ad}\u{ad}"
+  joiner           | "\u{200d}"
+  direction_mark   | "\u{200e}"
+  byte_order_mark  | "\u{feff}"
+  tag              | "\u{e0041}"
+}
+
 // A typist goes round and round their habits, from one text to the next.
-data Typist { apostrophes: List<Apostrophe>, typed: u8 = 0 }
+data Typist { apostrophes: List<Apostrophe> = [], invisibles: List<Invisible> = [], typed: u8 = 0 }
 
 // Types the pieces' words with an apostrophe after each.
 fn Typist.write(edit self, pieces: [Piece]) -> Text {
   var text = ""
-  for word in words_of(pieces) {
+  for character in words_of(pieces).map(word => "{word}'").join("").chars {
     @typed = @typed +% 1
-    text.add(word)
-    text.add(
-      if @apostrophes.is_empty() { "'" } else { @apostrophes[Int(@typed) % @apostrophes.size].text }
-    )
+    invisible = @invisibles.get(Int(@typed) % max(@invisibles.size, 1)) else Invisible.nothing
+    apostrophe = @apostrophes.get(Int(@typed) % max(@apostrophes.size, 1)) else Apostrophe.straight
+    text.add(invisible.text)
+    if character == '\'' { text.add(apostrophe.text) } else { text.push_char(character) }
   }
 
   text
@@ -370,6 +381,6 @@ test "how the theses and the declarations are typed changes nobody's overlap" (
 ) {
   for count in 0..=declarations.size {
     expect results_of(typist, samples, declarations[..count])
-      == results_of(Typist { apostrophes: [] }, samples, declarations[..count])
+      == results_of(Typist {}, samples, declarations[..count])
   }
 }

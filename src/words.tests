@@ -20,6 +20,17 @@ test "every Ethiopic punctuation mark separates words" {
   expect split("ሀ{mark}ለ") == ["ሀ", "ለ"]
 }
 
+test "every formatting character but the zero-width space is ignored, and offsets count it" {
+  for code in 0..=0x10ffff {
+    mark = Char.of(u32(code)) else continue
+    if unicode.category(mark) is not :format or code == 0x200b { continue }
+    (words, size) = (Words.of("{mark}a{mark}b{mark} {mark} {mark}{mark}c"), mark.utf8_size())
+    expect words.spans
+      == [Span { start: size, end: 2 * size + 2 }, Span { start: 6 * size + 4, end: 6 * size + 5 }]
+    expect words.word(0) == "ab" and words.word(1) == "c"
+  }
+}
+
 test "offsets count bytes" {
   expect Words.of("ሀለ። ab").spans == [Span { start: 0, end: 6 }, Span { start: 10, end: 12 }]
 }
