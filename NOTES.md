@@ -21,15 +21,15 @@
   names no university sign-in to use.
 
 ## Rules that must always hold
-1. A passage that's reported really is in both texts, at the stated positions, apart from spacing and
-   punctuation.
+1. A passage that's reported really is in both texts, at the stated positions, apart from spacing,
+   punctuation and invisible formatting characters.
 2. Each of my words counts once toward overlap, however many sources have it.
 3. Standard wording alone never gets my thesis held.
 4. Only a librarian can reject my deposit.
 5. A deposit with heavy overlap isn't downloadable until a librarian approves it, even if its source
    arrived a moment before. Until then only its depositor and the librarians can see it.
 6. Once I've submitted a thesis, it's never lost or changed, and it gets checked.
-7. Which apostrophe I type never changes my overlap.
+7. Which apostrophe I type, and any soft hyphens in my words, never change my overlap.
 8. A thesis that was deposited before an upgrade is found as a source just as if it had been deposited
    after.
 9. A student's report never has a passage or an entry for a source that they may not see.
@@ -52,8 +52,10 @@
 - A student's report goes by what they may see when they ask. Their `passage_count` is the number of
   passages that they're shown, so it's at most 1,000. Their overlap has just `finding`, `percent` and
   `counted_words`, wherever it's shown, and hidden sources count toward those.
-- An apostrophe (', ’, ʼ, ʻ, ` or ´) or a hyphen separates words, so "ta'e" is two. So do invisible
-  formatting characters.
+- An apostrophe (', ’, ʼ, ʻ, ` or ´) or a hyphen separates words, so "ta'e" is two. So does the
+  zero-width space. Other invisible formatting characters (Unicode's category Cf) are ignored when
+  words are compared. Offsets count them, and a word neither starts nor ends on one.
+- Declarations are read by the same rules for words as theses.
 - The catalog is in the order of `submitted_at`, so an approved deposit takes its place by when it
   was submitted.
 - Checks run one at a time, so a deposit may stay `checking` behind others.

@@ -112,7 +112,7 @@ pub fn compare(state: State, id: Str) -> Report {
   spec ours = subject
   var seeds = find_seeds(state, subject, number), comparison = Comparison(subject)
   for source_number in seeds.keys().sorted() {
-    invariant comparison.subject == ours and are_real(comparison.passages, state, id, ours)
+    invariant identical(comparison.subject, ours) and are_real(comparison.passages, state, id, ours)
 
     var source_seeds = seeds.swap_remove(source_number) else panic("it's one of the keys")
     source_seeds.sort_by(seed => seed.at)
@@ -174,5 +174,7 @@ fn numbered(state: State, number: Int) -> (Text, Deposit) {
 }
 
 fn stored_words(state: State, id: Str) -> Words {
+  claim state.texts.row(id) == result.text
+
   Words.of(state.texts.get(id) else panic("a submission has a text"))
 }

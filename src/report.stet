@@ -116,7 +116,7 @@ pub type Comparison {
   }
 
 pub fn Comparison.new(take subject: Subject) -> Comparison {
-  claim result.subject == old subject
+  claim identical(result.subject, old subject)
   claim result.tally.shared == 0 and result.passages.is_empty()
 
   Comparison { tally: Tally(subject.words.count()), subject }
@@ -124,7 +124,7 @@ pub fn Comparison.new(take subject: Subject) -> Comparison {
 
 // Add the sources from the oldest on, each with its seeds in the subject's order.
 pub fn Comparison.add(edit self, source: Source, seeds: [Seed]) {
-  claim @subject == old @subject
+  claim identical(@subject, old @subject)
   claim every passage in @passages {
     (old @passages).has(passage) or passage.is_real(@subject, source)
   }

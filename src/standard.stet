@@ -3,12 +3,12 @@ part proofs/standard
 
 import unicode
 import ./matching { run_length, Subject }
-import ./words { Words }
+import ./words { letters_in, Words }
 
 // A word without its letter case.
 spec fn caseless(words: Words, position: Int) -> [u8] {
   span = words.spans.get(position) else return []
-  unicode.folded(words.text.bytes[span.start..span.end])
+  unicode.folded(letters_in(words.text, span.start, span.end))
 }
 
 // Both texts have the same `length` words at these positions, apart from letter case.
@@ -94,7 +94,7 @@ pub type StandardWording {
   claim lists_edges(@endings, :ending, @declarations)
 
 pub fn StandardWording.of(declarations: [Words]) -> StandardWording {
-  claim result.declarations == declarations
+  claim identical(result.declarations, declarations)
 
   var phrases = Set<Text>(), phrase_lengths = Set<Size>()
   for declaration in declarations {
@@ -158,7 +158,7 @@ fn add_phrases(edit phrases: Set<Text>, declaration: Words, length: Size) {
 
 // Marks each word that's part of a standard phrase or a seam, and no other.
 pub fn StandardWording.mark(self, take words: Words) -> Subject {
-  claim result.words == old words
+  claim identical(result.words, old words)
   claim every position, is_standard in result.is_standard {
     is_standard == is_declared(old words, position, @declarations)
   }
@@ -257,16 +257,15 @@ type Folded { words: ProofOnly<Words>, text: Text, starts: List<Size> }
   claim every i, start in @starts { start == spelling(@words, 0, i).size }
 
 fn Folded.of(words: Words) -> Folded {
-  claim result.words == words
+  claim identical(result.words, words)
 
   var text = "", starts: List<Size> = [0]
-  for done, span in words.spans {
+  for done in 0..words.count() {
     invariant text.bytes == spelling(words, 0, done) and starts.size == done + 1
     invariant every i, start in starts { start == spelling(words, 0, i).size }
     invariant every position in 0..done { not caseless(words, position).has(' ') }
 
-    prove not words.text.bytes[span.start..span.end].has(' ')
-    text.add(unicode.fold_simple(words.text[span.start..span.end]))
+    text.add(unicode.fold_simple(words.word(done)))
     text.push(' ')
     starts.push(text.size)
   }

@@ -67,6 +67,18 @@ test "a thesis from before the upgrade is a source, whichever apostrophe it has"
   })
 }
 
+// The old index had the five theses with a soft hyphen as the oldest sources of "high lands".
+test "a thesis from before the upgrade is a source of its words as they're now read, and no others" {
+  (spelling, title) = each(("highlands", "hyphen 1"), ("high lands", "two words"))
+  with_old_data(() => {
+    upgrade()
+    keeper = log_in("keeper")
+    copied = deposit(sign_up("chaltu"), "Teff is grown widely across the {spelling} of Ethiopia")
+    expect keeper.get(copied).int_at("overlap.percent") == 100
+    expect keeper.get("{copied}/report").text_at("sources.0.deposit.title") == title
+  })
+}
+
 test "a saved declaration that no longer has a word still opens" {
   with_old_data(() => {
     upgrade()
