@@ -57,6 +57,18 @@ test "an unusable text or document is refused" {
   })
 }
 
+test "English in UTF-16 with no byte order mark is refused, and the draft keeps its text" {
+  with_server(() => {
+    ann = sign_up("ann")
+    path = complete_draft(ann, "one two three")
+    garbled = "hello there".bytes.flat_map(byte => [byte, 0])
+    reply = ann.call_with_bytes("PUT", "{path}/text", garbled)
+    expect reply.status() == 400 and reply.text_at("error") == "not_utf8"
+    expect ann.get(path).int_at("word_count") == 3
+    expect ann.get("{path}/text").body == "one two three"
+  })
+}
+
 test "only its owner can see, change or discard a draft" {
   with_server(() => {
     (ann, bo) = (sign_up("ann"), sign_up("bo"))
