@@ -1,4 +1,4 @@
-// Uploads that are begun and never finished take room on the disk too.
+// What a draft takes: uploads that are begun and never finished, and texts that are garbled.
 import server/scenarios { TestClient, close, wait, write }
 import ./clients { complete_draft, log_in, sign_up, start_draft }
 import ./main { with_server }
@@ -75,5 +75,56 @@ test "a librarian may upload more of the back catalog than a student may deposit
   with_server(() => {
     head = log_in("head")
     for i in 0..30 { expect begin_upload(head, start_draft(head), "upload {i}") }
+  })
+}
+
+// How a text may be saved: the bytes that each character takes, or none for UTF-8, and their order.
+table Encoding | width: Size? | is_big_endian: Bool {
+  utf8         | none         | false
+  utf16_le     | 2            | false
+  utf16_be     | 2            | true
+  utf32_le     | 4            | false
+  utf32_be     | 4            | true
+}
+
+fn Encoding.bytes_of(self, text: Str) -> List<u8> {
+  width = @width else return copy text.bytes
+  text.char_list().flat_map(character => {
+    unit = copy u32(Int(character)).le_bytes()[..width]
+    if @is_big_endian { unit.reversed() } else { unit }
+  })
+}
+
+table Piece  | text: Str {
+  latin      | "teff"
+  ethiopic   | "ጤፍ"
+  accented   | "é"
+  page_break | "\u{c}"
+  zero       | "\u{0}"
+}
+
+data Upload { encoding: Encoding, before: List<Piece>, after: List<Piece> }
+type Uploads = List<Upload> where it.size <= 10
+
+test "a draft takes any text in UTF-8 with no zero byte, and keeps it through all the others" (
+  uploads: Uploads,
+) {
+  with_server(() => {
+    ann = sign_up("ann")
+    path = complete_draft(ann, "one")
+    var kept = "one"
+    for upload in uploads {
+      text =
+        [upload.before, upload.after].map(side => side.map(piece => piece.text).join("")).join("a")
+      reply = ann.call_with_bytes("PUT", "{path}/text", upload.encoding.bytes_of(text))
+      if upload.encoding is :utf8 and not (upload.before + upload.after).has(:zero) {
+        expect reply.status() == 200
+        kept = text
+      } else {
+        expect reply.status() == 400 and reply.text_at("error") == "not_utf8"
+      }
+
+      expect ann.get("{path}/text").body == kept
+    }
   })
 }
