@@ -14,8 +14,7 @@
 - **Is a rejected deposit still compared with?** Here it is, so that sending it again doesn't get it
   published. A corrected version therefore waits for a librarian.
 - **Does the text belong to the document?** Nothing checks that. A librarian can reject a published
-  deposit whose text turns out to be another. Nor is a garbled text refused: English in UTF-16 with
-  no byte order mark is valid UTF-8, and each of its letters counts as a word.
+  deposit whose text turns out to be another.
 - **Who is a student?** Anyone who can reach the server can sign up, and nobody can reset a forgotten
   password. Each account may store 2,000 MiB of documents, and nothing limits the total. The spec
   names no university sign-in to use.

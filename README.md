@@ -43,7 +43,7 @@ keeps its data in the folder `DATA` (data). This deposits the same thesis twice,
 | `POST /join`, `POST /login` | anyone | Takes `name` and `password`, and returns a bearer `token` |
 | `POST /logout` | members | Ends the session |
 | `POST /deposits` | members | Starts a draft, with a `title` and an `author` |
-| `PUT /deposits/:id/text` | its owner | Takes the text as the body: UTF-8, up to 4 MiB and 500,000 words |
+| `PUT /deposits/:id/text` | its owner | Takes the text as the body: UTF-8 with no zero byte, up to 4 MiB and 500,000 words |
 | `PUT /deposits/:id/document?name=` | its owner | Takes the document as the body: any format, up to 100 MiB |
 | `DELETE /deposits/:id` | its owner | Discards a draft |
 | `POST /deposits/:id/submit` | its owner | Makes it final. It's `checking`, and then `published` or `held` |

@@ -61,6 +61,9 @@ fn discard(caller: SignedIn<Text>, request: Request, id: Str) -> Response {
 // The text is kept byte for byte, since a report's offsets refer to it.
 fn put_text(caller: SignedIn<Text>, request: Request, id: Str, body: http.Body) -> Response {
   text = body.bytes.utf8() else fail error.bad_request("The text must be UTF-8.", code: "not_utf8")
+
+  // English in UTF-16 is valid UTF-8 too, with a zero beside each letter.
+  error.check(not body.bytes.has(0), "The text must be UTF-8, with no zero byte.", code: "not_utf8")
   word_count = request.compute(() => Words.of(text).count())
   error.check(word_count > 0, "The text has no words.", code: "no_words")
   error.check(word_count <= max_words, "The text has over 500,000 words.", code: "too_many_words")
