@@ -1,23 +1,13 @@
 # Notes
 
 ## Open questions for the owner
-- **Does letter case count?** The spec lets a passage differ only in spacing and punctuation, so it
-  does, as do spelling (ሰ and ሠ), accents and symbols such as + and <. A copy that was put in
-  capitals isn't found, nor is one whose accents are stored apart from their letters.
-- **Is what students write in a declaration's blanks standard?** Here it isn't. So the same advisor or
-  department can make a passage, with the few declared words around it. That can hold a text that has
-  little else, such as a scan's front page.
-- **How short may a declaration be?** Here one word will do. Declaring "the" breaks up most English
-  passages, and can publish held copies at once. Withdrawing it doesn't hold them again.
-- **Is the same thesis from another account a resubmission?** Here it isn't, since it may be a stolen
-  one. It's held as shared passages.
-- **Is a rejected deposit still compared with?** Here it is, so that sending it again doesn't get it
-  published. A corrected version therefore waits for a librarian.
-- **Does the text belong to the document?** Nothing checks that. A librarian can reject a published
-  deposit whose text turns out to be another.
-- **Who is a student?** Anyone who can reach the server can sign up, and nobody can reset a forgotten
-  password. Each account may store 2,000 MiB of documents, and nothing limits the total. The spec
-  names no university sign-in to use.
+- **Should a report trace a run to more than five sources?** Here it doesn't, and a hidden source takes
+  one of the five places. So a student who deposits the same guesses six times finds the right one
+  missing from their fifth copy's passages. A hidden source's passages can also push others out of
+  the 1,000 that are listed. Closing that means changing what a report stores.
+- **Is an author's name the same with another apostrophe?** Here it isn't, since the rules for words
+  are about texts. If a librarian deposits a thesis twice, by Ga'ee and then by Gaʼee, the second is
+  held as shared passages and not as a resubmission.
 
 ## Rules that must always hold
 1. A passage that's reported really is in both texts, at the stated positions, apart from spacing,
@@ -34,13 +24,16 @@
 9. A student's report never has a passage or an entry for a source that they may not see.
 
 ## Other rules
-- A deposit that was checked before an upgrade keeps its status, its finding and its report, even if
-  today's rules would call its overlap heavy. A held one that's checked again goes by today's rules.
+- A passage has at least 8 words. Letter case, spelling (ሰ and ሠ), symbols such as + and <, and the
+  way that accents are stored all count.
 - Standard wording is any 8 words in a row from a declaration or from two that follow each other, or
   the whole of a shorter declaration, in any letter case. It ends a passage, and it's left out of the
   total that the percentage is of.
+- What students write in a declaration's blanks is their own. A declaration may be one word, since
+  librarians are trusted.
 - A new declaration has every held deposit checked again, and any that's then clear is published.
   Withdrawing one affects only later checks.
+- The same thesis from another account is shared passages, and not a resubmission.
 - A librarian may deposit other people's theses. So two of a librarian's deposits are the same
   student's only if they give the same `author`, in any letter case.
 - Every earlier submission is a source, whether it's published, held or rejected. A draft never is.
@@ -62,3 +55,7 @@
   declarations, of 10,000 bytes each. A title, author, file name or reason may have 1,000 bytes.
 - A student's unfinished uploads may add up to 20 of the largest documents. One more gets 503.
 - A librarian may decide on a deposit of their own. The latest decision is recorded with their id.
+- A deposit that was checked before an upgrade keeps its status, its finding and its report, even if
+  today's rules would call its overlap heavy. A held one that's checked again goes by today's rules.
+- A text is counted and tested when it's uploaded. So one from before an upgrade keeps its
+  `word_count`, and its draft can be submitted even if the text would now be refused.

@@ -2,7 +2,8 @@
 
 An HTTP thesis repository. A student uploads a document and its plain text, and the server compares
 the text with every earlier submission. It finds passages of 8 or more words in a row, treats Ethiopic
-and other punctuation as spaces, and leaves out the standard declarations that librarians supply.
+and other punctuation as spaces, ignores invisible characters such as soft hyphens, and leaves out the
+standard declarations that librarians supply.
 
 | Finding | When | The deposit is |
 |-|-|-|
@@ -36,6 +37,10 @@ keeps its data in the folder `DATA` (data). This deposits the same thesis twice,
     sleep 1
     api $url/deposits/$id/report
 
+Data from an earlier build opens with no step by hand. If that build had other rules for words, its
+index is dropped, and the next check first indexes every earlier submission again, at about 200,000
+words a second. Deposits stay `checking` meanwhile. Going back to that build takes a backup.
+
 ## Routes
 
 | Route | Who | What it does |
@@ -48,7 +53,7 @@ keeps its data in the folder `DATA` (data). This deposits the same thesis twice,
 | `DELETE /deposits/:id` | its owner | Discards a draft |
 | `POST /deposits/:id/submit` | its owner | Makes it final. It's `checking`, and then `published` or `held` |
 | `GET /deposits/:id`, and its `/text` and `/document` | its owner, librarians once it's submitted, and anyone while it's published | Shows or downloads it |
-| `GET /deposits/:id/report` | its owner and librarians | Has the overlap, the sources and the passages |
+| `GET /deposits/:id/report` | its owner and librarians | Has the overlap, and the sources and passages that the caller may see |
 | `GET /theses` | anyone | Lists what's published, newest first |
 | `GET /deposits` | members | Lists their own deposits |
 | `GET /reviews?finding=` | librarians | Lists what's held, oldest first, with any finding or just one |
@@ -63,6 +68,21 @@ A list of deposits takes `limit`, and `from`, which is the `next` of the page be
 `in_deposit` and `in_source`, each with an `excerpt`, a `start` and an `end`. Those are **byte offsets
 into the UTF-8 text**, and `end` is just past the last word.
 
+## Limits
+
+- A student's finding and percent count hidden sources, so they still tell a little about a held or
+  rejected thesis. A deposit that's padded to the edge of a percent shows whether any of its guesses
+  at 8 words is right, though not which. With enough deposits, that narrows down to one. NOTES.md's
+  first open question has another such gap.
+- A copy isn't found if it's put in capitals, respelled, or has its accents stored in another way.
+- The same advisor or department in a declaration's blanks can make a passage, which can hold a text
+  that has little else.
+- Declaring a common word such as "the" breaks up most passages, and can publish held copies.
+- Nothing checks the text against the document. A librarian can reject a published deposit whose text
+  turns out to be another.
+- Anyone who can reach the server may sign up, and there's no password reset. Each account may store
+  2,000 MiB of documents, and nothing limits the total.
+
 ## How sure it is
 
 The numbers are those of the rules in NOTES.md. The proofs assume that the library's store works as
@@ -73,10 +93,11 @@ write as well. It says nothing of rows that were saved before the rule was added
 - Proved: each passage that a comparison reports has the same 8 or more words in the deposit's stored
   text and in that of an earlier submission, whatever the index says. Its offsets are those of its
   first and last words, and its excerpts quote the texts there. A report's view has the stored
-  passages, with the same offsets and excerpts.
-- Proved: a text's words are its whole runs of characters between separators.
-- Only tested: which characters are separators, that the job saves the report that the comparison
-  made, and the JSON that's sent.
+  passages whose sources the caller may see, with the same offsets and excerpts.
+- Proved: a text's words are its whole runs between separators, less any invisible characters, and
+  each starts and ends on a visible one.
+- Only tested: which characters are separators or invisible, that the job saves the report that the
+  comparison made, and the JSON that's sent.
 
 **2. A word counts once**
 - Proved: the shared words are counted once each, however many sources match them. If a report has at
@@ -90,7 +111,7 @@ write as well. It says nothing of rows that were saved before the rule was added
 **3. Standard wording causes no hold**
 - Proved: a comparison marks just the words that are standard wording, as NOTES.md defines it, and
   that includes all of a declaration that's quoted whole. Marked words are in no passage, and are left
-  out of the total. A finding other than `clear` takes a passage, and 15% of the other words.
+  out of the total. A finding other than `clear` takes a passage, and 15% or 3,000 of the other words.
 - Proved of any change: a deposit is held only if its recorded overlap is heavy.
 - Only tested: that declarations with blanks, filled in differently by two students, give them no
   passage, and that a new declaration has held deposits checked again, even through races and crashes.
@@ -101,6 +122,8 @@ write as well. It says nothing of rows that were saved before the rule was added
 - Only tested: who gets the librarian's role, and that a librarian's valid decision is accepted.
 
 **5. Heavy overlap waits, and stays private**
+- Proved: a comparison that finds 3,000 shared words is never `clear`, and one that finds 3,000
+  borrowed words is `shared_passages`.
 - Proved of any change: only a librarian can publish a deposit whose recorded overlap is heavy. Only
   the check can record an overlap or a report, only while the deposit is undecided, and the two agree.
   package.stet lets no module but src/screening act as the check.
@@ -116,8 +139,7 @@ write as well. It says nothing of rows that were saved before the rule was added
 - Only tested: that the listed runs are the right ones, that each route passes the real caller to the
   proved functions, that the lists are complete, and that their cursors and the replies to writes give
   nothing away.
-- Not hidden: a student's report shows which of their own words some unpublished deposit has, so they
-  can test guesses at its text. Nothing checks what the time that a reply or a check takes gives away.
+- Not hidden: what's under Limits. Nothing checks what the time that a reply or a check takes gives away.
 
 **6. A submission is kept and checked**
 - Proved of any change: a submitted thesis has a text, and neither that nor its title, author, owner or
@@ -125,6 +147,23 @@ write as well. It says nothing of rows that were saved before the rule was added
 - Checked at each write, but not proved: a submission is saved with the job that will check it.
 - Only tested: that the document's file is kept and the check finishes, through crashes, power losses,
   a full disk and races, and for the largest text and document on the built server.
+
+**7. Typing changes no overlap**
+- Only tested: on drawn theses and declarations with any mix of apostrophes and invisible characters,
+  and on every character in the category Cf.
+
+**8. Earlier theses are still sources**
+- Only tested, on a data folder that the earlier build wrote: that a copy of each of its theses gets
+  the report that it would on a new server, that two are found through crashes and disk faults during
+  the upgrade, and that checked deposits keep their findings.
+
+**9. A student's report has no hidden source**
+- Proved: a report's view has no passage or entry for a source that's hidden from the caller, and a
+  student's `passage_count` is the number that they're shown. The view depends on nothing in the stored
+  report but the finding, the percent, the counted words, and the visible sources' counts and passages.
+- Proved: in a report, a deposit or a list, only a librarian gets `shared_words` and `borrowed_words`
+  in an overlap.
+- Not covered: hidden sources can affect which of the visible ones' passages are stored.
 
 ## The code
 
