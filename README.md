@@ -159,7 +159,7 @@ write as well. It says nothing of rows that were saved before the rule was added
 
 **9. A student's report has no hidden source**
 - Proved: a report's view has no passage or entry for a source that's hidden from the caller, and a
-  student's `passage_count` is the number that they're shown. The view depends on nothing in the stored
+  student's `passage_count` is the number that they're shown. Their view depends on nothing in the stored
   report but the finding, the percent, the counted words, and the visible sources' counts and passages.
 - Proved: in a report, a deposit or a list, only a librarian gets `shared_words` and `borrowed_words`
   in an overlap.

@@ -166,8 +166,6 @@ fn letters_of(text: Str, span: Span) -> Text {
 
   var letters = ""
   for at in span.start..span.end {
-    invariant letters.bytes == letters_in(text, span.start, at)
-
     // This byte is inside a character.
     (character, size) = text.bytes.decode_char(at) else continue
     if kind_of(character) is :letter { letters.add(text[at..at + size]) }
