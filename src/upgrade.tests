@@ -179,10 +179,13 @@ test "whatever fails during the upgrade, each later check has all the earlier th
 
     // Its tasks may have been held up, so it may still be starting.
     expect becomes_true(5m, () => anonymous().get("/healthz").end is :status(200))
-    keeper = log_in("keeper")
-    copied = deposit(keeper, oromo)
-    expect_whole_copy(keeper, copied, words: 17)
+    copied = deposit(sign_up("chaltu"), oromo)
     wait(10m)
+
+    // A server starts without its new librarian if the disk is full, so this adds them again.
+    upgrade()
+    keeper = log_in("keeper")
+    expect_whole_copy(keeper, copied, words: 17)
     expect_whole_copy(keeper, titled(keeper, "waiting"), words: 10)
   })
 }
