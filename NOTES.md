@@ -1,13 +1,7 @@
 # Notes
 
 ## Open questions for the owner
-- **Should a report trace a run to more than five sources?** Here it doesn't, and a hidden source takes
-  one of the five places. So a student who deposits the same guesses six times finds the right one
-  missing from their fifth copy's passages. A hidden source's passages can also push others out of
-  the 1,000 that are listed. Closing that means changing what a report stores.
-- **Is an author's name the same with another apostrophe?** Here it isn't, since the rules for words
-  are about texts. If a librarian deposits a thesis twice, by Ga'ee and then by Gaʼee, the second is
-  held as shared passages and not as a resubmission.
+None.
 
 ## Rules that must always hold
 1. A passage that's reported really is in both texts, at the stated positions, apart from spacing,
@@ -22,6 +16,10 @@
 8. A thesis that was deposited before an upgrade is found as a source just as if it had been deposited
    after.
 9. A student's report never has a passage or an entry for a source that they may not see.
+10. If any version of my thesis is public, exactly one is in the catalog, whatever is done at once and
+    whenever the server is killed.
+11. Once my thesis is in the catalog, only a librarian can change which version is there.
+12. A held or returned version is never shown or named to anyone but its owner and the librarians.
 
 ## Other rules
 - A passage has at least 8 words. Letter case, spelling (ሰ and ሠ), symbols such as + and <, and the
@@ -31,14 +29,16 @@
   total that the percentage is of.
 - What students write in a declaration's blanks is their own. A declaration may be one word, since
   librarians are trusted.
-- A new declaration has every held deposit checked again, and any that's then clear is published.
-  Withdrawing one affects only later checks.
-- The same thesis from another account is shared passages, and not a resubmission.
+- A new declaration has every held deposit checked again, and any that's then clear is published,
+  unless it has `replaces`. Withdrawing one affects only later checks.
+- The same text from another account is shared passages, and not a resubmission, unless the two are
+  versions of one thesis. In a check, those are the same student's, whoever deposited them.
 - A librarian may deposit other people's theses. So two of a librarian's deposits are the same
-  student's only if they give the same `author`, in any letter case.
-- Every earlier submission is a source, whether it's published, held or rejected. A draft never is.
-- Each run of words is traced to its five oldest sources, so a later one may be missing from a report,
-  or show fewer shared words than it has. The overlap is the same either way.
+  student's only if they're versions of one thesis, or give the same `author`, in any letter case. A
+  name with another apostrophe is another name.
+- Every earlier submission is a source, in any status. A draft never is.
+- Each run of words is traced to its five oldest sources, hidden or not, so a later one may be missing
+  from a report, or show fewer shared words than it has. The overlap is the same either way.
 - A report lists its 1,000 longest passages, and `passage_count` says how many there are. An excerpt
   stops at 2,000 bytes and then has `is_cut`, but its offsets cover the whole passage.
 - A student's report goes by what they may see when they ask. Their `passage_count` is the number of
@@ -49,12 +49,21 @@
   words are compared. Offsets count them, and a word neither starts nor ends on one.
 - Declarations are read by the same rules for words as theses.
 - The catalog is in the order of `submitted_at`, so an approved deposit takes its place by when it
-  was submitted.
+  was submitted, and so does a version that's published again.
 - Checks run one at a time, so a deposit may stay `checking` behind others.
-- A student may have 20 deposits, counting drafts, and a librarian any number. There may be 200
-  declarations, of 10,000 bytes each. A title, author, file name or reason may have 1,000 bytes.
+- A student may have 20 deposits, counting drafts and every version, and a librarian any number. There
+  may be 200 declarations, of 10,000 bytes each. A title, author, file name or reason may have 1,000
+  bytes.
 - A student's unfinished uploads may add up to 20 of the largest documents. One more gets 503.
 - A librarian may decide on a deposit of their own. The latest decision is recorded with their id.
+- A returned deposit is never checked or decided again.
+- A deposit that's replaced, or published again, keeps its own decision.
+- A deposit that's linked at approval keeps its finding and its report, where `is_own` is as it was in
+  the check. Drafts that replace it join the thesis with it.
+- An approval is refused with `not_held` first, then `already_linked`, and then `not_published`. If it
+  has a body that isn't JSON, or has an unknown field, it gets 400.
+- A draft's versions are those of the thesis that it replaces, or none.
+- Each deposit from before there were versions is a thesis of its own.
 - A deposit that was checked before an upgrade keeps its status, its finding and its report, even if
   today's rules would call its overlap heavy. A held one that's checked again goes by today's rules.
 - A text is counted and tested when it's uploaded. So one from before an upgrade keeps its

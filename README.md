@@ -72,8 +72,10 @@ into the UTF-8 text**, and `end` is just past the last word.
 
 - A student's finding and percent count hidden sources, so they still tell a little about a held or
   rejected thesis. A deposit that's padded to the edge of a percent shows whether any of its guesses
-  at 8 words is right, though not which. With enough deposits, that narrows down to one. NOTES.md's
-  first open question has another such gap.
+  at 8 words is right, though not which. With enough deposits, that narrows down to one.
+- A run of words is traced to five sources, and a hidden one takes one of those places. So a student
+  who deposits the same guesses six times finds the right one missing from their fifth copy's passages.
+  A hidden source's passages can also push others out of the 1,000 that are listed.
 - A copy isn't found if it's put in capitals, respelled, or has its accents stored in another way.
 - The same advisor or department in a declaration's blanks can make a passage, which can hold a text
   that has little else.
