@@ -58,6 +58,7 @@ words a second. Deposits stay `checking` meanwhile. Going back to that build tak
 | `GET /deposits` | members | Lists their own deposits |
 | `GET /reviews?finding=` | librarians | Lists what's held, oldest first, with any finding or just one |
 | `POST /deposits/:id/approve` | librarians | Publishes a held deposit |
+| `POST /deposits/:id/return` | librarians | Sends a held one back for correction, with a `reason`. It's then `returned` for good |
 | `POST /deposits/:id/reject` | librarians | Rejects a held or published one for good, with a `reason` |
 | `GET /declarations` | anyone | Lists the standard wording |
 | `POST /declarations`, `DELETE /declarations/:id` | librarians | Adds a `text`, or withdraws one |

@@ -86,7 +86,7 @@ pub fn own_draft(state: State, tx: Tx, id: Str) -> Deposit {
   deposit
 }
 
-// Returns a deposit that the change may approve or reject.
+// Returns a deposit that the change may approve, reject or return.
 pub fn for_decision(state: State, tx: Tx, id: Str) -> Deposit {
   require_librarian(tx)
   find(state, writer(tx), id)

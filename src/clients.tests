@@ -57,6 +57,10 @@ pub fn reject(librarian: TestClient, path: Str) -> Reply {
   librarian.post("{path}/reject", `{"reason":"Chapter 2 is copied."}`)
 }
 
+pub fn send_back(librarian: TestClient, path: Str) -> Reply {
+  librarian.post("{path}/return", `{"reason":"Cite chapter 2"}`)
+}
+
 // Returns "a1 a2 … a20" for ("a", 20).
 pub fn series(letter: Str, count: Size) -> Text {
   List.filled_by(count, i => "{letter}{i + 1}").join(" ")

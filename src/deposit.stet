@@ -11,13 +11,13 @@ pub type Label = Text where not it.is_blank() and it.size <= 1_000, "must have 1
 
 pub data Document { name: Label, file: attachments.File }
 
-pub type Status = draft | checking | held | published | rejected
+pub type Status = draft | checking | held | published | rejected | returned
 
 // Submissions are numbered from 1, and each is compared with those that have a lower number.
 // `is_by_librarian` is as of then, so a later change of role doesn't change whose work it is.
 pub data Submission { number: Int, at: Moment, is_by_librarian: Bool = false }
 
-// A librarian's approval or rejection. A rejection has a reason.
+// A librarian's approval, rejection or return. The last two have a reason.
 pub data Decision { librarian: Text, at: Moment, reason: Label? }
 
 // `owner` is the id of the member who made the deposit. `word_count` is none until it has a text,

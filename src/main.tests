@@ -5,8 +5,8 @@ import server/access_test { Customer }
 import server/request_search
 import server/scenarios { Reply, TestClient, anonymous, kill, start, wait }
 import ./clients {
-  approve, complete_draft, declare, deposit, id_of, log_in, prose, reject, sign_up, start_draft,
-  status_of, wait_for_check,
+  approve, complete_draft, declare, deposit, id_of, log_in, prose, reject, send_back, sign_up,
+  start_draft, status_of, wait_for_check,
 }
 
 with scenarios
@@ -407,6 +407,38 @@ test "an approval that races with a rejection never undoes it" {
   })
 }
 
+test "a librarian can return a held deposit, which stays private and tells its owner why" {
+  with_server(() => {
+    (head, ann, bo) = (log_in("head"), sign_up("ann"), sign_up("bo"))
+    path = held_deposit(ann)
+    expect send_back(ann, path).status() == 403 and send_back(anonymous(), path).status() == 401
+    expect head.post("{path}/return", `{"reason":" "}`).status() == 400
+    expect send_back(head, path).text_at("status") == "returned"
+    expect listed(head.get("/reviews")) == []
+    expect ann.get(path).text_at("decision.reason") == "Cite chapter 2"
+    for part in ["", "/text", "/document"] {
+      expect anonymous().get(path + part).status() == 404 and bo.get(path + part).status() == 404
+    }
+
+    expect send_back(head, deposit(bo, prose("teff", 20))).text_at("error") == "not_held"
+  })
+}
+
+test "a returned deposit is never checked or decided again" {
+  with_server(() => {
+    (head, ann) = (log_in("head"), sign_up("ann"))
+    path = held_deposit(ann)
+    sent_back = send_back(head, path)
+    expect approve(head, path).text_at("error") == "not_held"
+    expect send_back(head, path).text_at("error") == "not_held"
+    expect reject(head, path).text_at("error") == "not_rejectable"
+
+    expect declare(head, prose("ann", 20)).status() == 201
+    wait(1m)
+    expect head.get(path).body == sent_back.body
+  })
+}
+
 // Returns the paths of the deposits on a page.
 fn listed(page: Reply) -> List<Text> {
   count = Size(page.int_at("deposits.size"))
@@ -538,6 +570,7 @@ fn set_up_customer(name: Str) -> Customer {
       "POST DELETE /declarations/*",
       "/deposits/:id/approve",
       "/deposits/:id/reject",
+      "/deposits/:id/return",
     ],
     leavers: [(spare, spare.new_request("POST", "/logout", ""))],
   }

@@ -3,8 +3,8 @@
 import server/scenarios { TestClient, anonymous }
 import server/two_worlds
 import ./clients {
-  approve, complete_draft, deposit, expect_one_passage, id_of, log_in, prose, reject, series,
-  sign_up, status_of,
+  approve, complete_draft, deposit, expect_one_passage, id_of, log_in, prose, reject, send_back,
+  series, sign_up, status_of,
 }
 import ./main { with_server }
 
@@ -20,14 +20,19 @@ fn try_other_writes(outsider: TestClient, id: Str) {
 
 test "others can't tell that there's an unpublished deposit, even from the catalog's cursor" {
   set_time_limit(5m)
-  status = each("draft", "held", "rejected")
+  status = each("draft", "held", "rejected", "returned")
   two_worlds.run(with_server, worlds => {
     (head, ann, bo) = (log_in("head"), sign_up("ann"), sign_up("bo"))
     _ = deposit(bo, prose("teff", 20))
     hidden = worlds.secretly(owner: ann, outsiders: [bo, anonymous()], () => {
       text = prose("teff", 20) + prose("enset", 20)
       path = if status == "draft" { complete_draft(ann, text) } else { deposit(ann, text) }
-      reply = if status == "rejected" { reject(head, path) } else { ann.get(path) }
+      reply = match status {
+        "rejected" => reject(head, path)
+        "returned" => send_back(head, path)
+        else => ann.get(path)
+      }
+
       expect reply.text_at("status") == status
       reply
     })

@@ -71,7 +71,7 @@ fn may_follow(from: Status?, to: Status?) -> Bool {
     (none, some(:draft))
       | (some(:draft), none | some(:checking))
       | (some(:checking), some(:held | :published))
-      | (some(:held), some(:published | :rejected))
+      | (some(:held), some(:published | :rejected | :returned))
       | (some(:published), some(:rejected)) => true
     else => from == to
   }
@@ -119,8 +119,9 @@ pub State is saved_state.Stored {
     kept_submissions = tx.keeps_rule("a submitted thesis is never changed or removed", submissions)
     proved require kept_submissions
 
-    finality = deposits.all_old_rows(before.deposits, row => row.status is not :rejected)
-    kept_finality = tx.keeps_rule("a rejection is final", finality)
+    finality =
+      deposits.all_old_rows(before.deposits, row => row.status is not :rejected | :returned)
+    kept_finality = tx.keeps_rule("a rejection or a return is final", finality)
     proved require kept_finality
 
     steps = deposits.all_changes(before.deposits, (_, old_row, new_row) => {
@@ -203,15 +204,15 @@ pub State is saved_state.Stored {
     rejections = deposits.all_new_values(
       before.deposits,
       row => row.status,
-      status => status is not :rejected or is_by_librarian,
+      status => status is not :rejected | :returned or is_by_librarian,
     )
-    kept_rejections = tx.keeps_rule("only a librarian can reject a deposit", rejections)
+    kept_rejections = tx.keeps_rule("only a librarian can reject or return a deposit", rejections)
     proved require kept_rejections
 
     decisions = deposits.all_changes(before.deposits, (_, old_row, new_row) => {
       now = new_row else return true
       is_decided = now.decision != old_row?.decision
-        or now.status is :rejected
+        or now.status is :rejected | :returned
         or (now.status is :published and not now.is_clear())
       not is_decided or (is_by_librarian and now.decision?.librarian == tx.user_id)
     })

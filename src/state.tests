@@ -124,6 +124,7 @@ test "a deposit goes through its steps in order" {
     broken_by_change(anyone(), submitted(:held), submitted(:checking)),
     broken_by_change(checker, submitted(:published), submitted(:held)),
     broken_by_change("librarian", submitted(:checking), decided(:rejected, "librarian")),
+    broken_by_change("librarian", submitted(:published), decided(:returned, "librarian")),
   ] {
     expect rule == "a deposit goes through its steps in order"
   }
@@ -177,7 +178,7 @@ test "only the check records an overlap, so nobody can publish by rewriting one"
 }
 
 test "only the check changes a report, and only until its deposit is decided" {
-  (who, status) = (anyone(), each(Status.held, :published, :rejected))
+  (who, status) = (anyone(), each(Status.held, :published, :rejected, :returned))
   report = Report { ..report_of(100), passage_count: 7 }
   expect broken_rule(who, submitted(status), state => state.reports.put("1", report))
     == unless(who == checker and status is :held, only_the_check)
@@ -212,14 +213,15 @@ test "only heavy overlap holds a deposit" {
     == "only heavy overlap holds a deposit"
 }
 
-test "only a librarian can reject a deposit" {
-  (who, from) = (anyone(), submitted(each(:held, :published)))
-  expect broken_by_change(who, from, decided(:rejected, who))
-    == unless(who == "librarian", "only a librarian can reject a deposit")
+test "only a librarian can reject or return a deposit" {
+  who = anyone()
+  (from, to) = each((Status.held, Status.rejected), (:published, :rejected), (:held, :returned))
+  expect broken_by_change(who, submitted(from), decided(to, who))
+    == unless(who == "librarian", "only a librarian can reject or return a deposit")
 }
 
 test "a decision names the librarian who made it" {
-  (held, status) = (submitted(:held), each(Status.published, :rejected))
+  (held, status) = (submitted(:held), each(Status.published, :rejected, :returned))
   for rule in [
     broken_by_change("librarian", held, submitted(status)),
     broken_by_change("librarian", held, decided(status, "another")),
@@ -229,9 +231,9 @@ test "a decision names the librarian who made it" {
   }
 }
 
-test "a rejection is final" {
-  expect broken_by_change(anyone(), submitted(:rejected), submitted(:published))
-    == "a rejection is final"
+test "a rejection or a return is final" {
+  expect broken_by_change(anyone(), submitted(each(:rejected, :returned)), submitted(:published))
+    == "a rejection or a return is final"
 }
 
 // Of three submissions, the first is indexed, and the second has one of its runs there.
