@@ -47,7 +47,7 @@ words a second. Deposits stay `checking` meanwhile. Going back to that build tak
 |-|-|-|
 | `POST /join`, `POST /login` | anyone | Takes `name` and `password`, and returns a bearer `token` |
 | `POST /logout` | members | Ends the session |
-| `POST /deposits` | members | Starts a draft, with a `title` and an `author` |
+| `POST /deposits` | members | Starts a draft, with a `title`, an `author`, and for a new version the id of their submission that it `replaces` |
 | `PUT /deposits/:id/text` | its owner | Takes the text as the body: UTF-8 with no zero byte, up to 4 MiB and 500,000 words |
 | `PUT /deposits/:id/document?name=` | its owner | Takes the document as the body: any format, up to 100 MiB |
 | `DELETE /deposits/:id` | its owner | Discards a draft |

@@ -86,6 +86,15 @@ pub fn own_draft(state: State, tx: Tx, id: Str) -> Deposit {
   deposit
 }
 
+// Refuses a new draft, unless the deposit that it replaces is one of its owner's submissions.
+pub fn require_own_submission(state: State, tx: Tx, id: Str) {
+  deposit = find(state, writer(tx), id)
+  if deposit.owner != tx.user_id { fail error.forbidden() }
+  if deposit.status is :draft {
+    fail error.conflict("A draft can't be replaced.", code: "not_submitted")
+  }
+}
+
 // Returns a deposit that the change may approve, reject or return.
 pub fn for_decision(state: State, tx: Tx, id: Str) -> Deposit {
   require_librarian(tx)

@@ -15,16 +15,27 @@ pub fn declare(librarian: TestClient, text: Str) -> Reply {
   librarian.post("/declarations", json.object().put("text", text).finish())
 }
 
-// Returns the path of a new, empty draft. Its author is the student, unless another is given.
-pub fn start_draft(student: TestClient, author: Str? = none) -> Text {
+// Its author is the student, unless another is given. `replaces` is an earlier deposit's path.
+pub fn post_draft(student: TestClient, author: Str? = none, replaces: Str? = none) -> Reply {
   name = author else student.name
-  body = json.object().put("title", "Thesis of {name}").put("author", name).finish()
-  "/deposits/{student.post("/deposits", body).text_at("id")}"
+  var body = json.object().put("title", "Thesis of {name}").put("author", name)
+  if replaces is some(path) { body = body.put("replaces", id_of(path)) }
+  student.post("/deposits", body.finish())
+}
+
+// Returns the path of a new, empty draft.
+pub fn start_draft(student: TestClient, author: Str? = none, replaces: Str? = none) -> Text {
+  "/deposits/{post_draft(student, author, replaces).text_at("id")}"
 }
 
 // Returns the path of a draft that's ready to submit.
-pub fn complete_draft(student: TestClient, text: Str, author: Str? = none) -> Text {
-  path = start_draft(student, author)
+pub fn complete_draft(
+  student: TestClient,
+  text: Str,
+  author: Str? = none,
+  replaces: Str? = none,
+) -> Text {
+  path = start_draft(student, author, replaces)
   expect student.put("{path}/text", text, :text).status() == 200
   expect student.put("{path}/document?name=a.pdf", "%PDF of {student.name}", :text).status() == 200
   path
@@ -35,8 +46,8 @@ pub fn wait_for_check(student: TestClient, path: Str) {
 }
 
 // Returns the path of a deposit that has been submitted and checked.
-pub fn deposit(student: TestClient, text: Str, author: Str? = none) -> Text {
-  path = complete_draft(student, text, author)
+pub fn deposit(student: TestClient, text: Str, author: Str? = none, replaces: Str? = none) -> Text {
+  path = complete_draft(student, text, author, replaces)
   expect student.post("{path}/submit", "").status() == 202
   wait_for_check(student, path)
   path
@@ -50,6 +61,14 @@ pub fn prose(topic: Str, count: Size) -> Text {
 }
 
 pub fn id_of(path: Str) -> Text { path.trim_prefix("/deposits/") }
+
+// Returns the paths of the deposits on a page.
+pub fn listed(page: Reply) -> List<Text> {
+  count = Size(page.int_at("deposits.size"))
+  List.filled_by(count, i => "/deposits/{page.text_at("deposits.{i}.id")}")
+}
+
+pub fn catalog() -> List<Text> { listed(anonymous().get("/theses")) }
 
 pub fn approve(librarian: TestClient, path: Str) -> Reply { librarian.post("{path}/approve", "") }
 

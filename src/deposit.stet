@@ -22,6 +22,9 @@ pub data Decision { librarian: Text, at: Moment, reason: Label? }
 
 // `owner` is the id of the member who made the deposit. `word_count` is none until it has a text,
 // and `overlap` until it has been checked.
+//
+// Deposits that are linked by `replaces` are the versions of one thesis. `first_version` is where
+// those links end. A draft has none yet, since a librarian may still link the one that it replaces.
 pub data Deposit {
   owner: Text,
   title: Label,
@@ -32,10 +35,16 @@ pub data Deposit {
   submission: Submission? = none,
   overlap: Overlap? = none,
   decision: Decision? = none,
+  replaces: Text? = none,
+  first_version: Text? = none,
 }
   where (status is :draft) == (submission is none)
     and (status is :draft | :checking) == (overlap is none)
     and (status is :draft or (word_count is not none and document is not none))
+    and (first_version is none) == (replaces is none or status is :draft)
+
+// A thesis goes by the id of its first version. That one may be hidden, so never show this.
+pub fn Deposit.thesis(self, id: Str) -> Text { @first_version else copy id }
 
 pub fn Deposit.is_clear(self) -> Bool { @overlap is some(overlap) and overlap.finding() is :clear }
 
@@ -67,8 +76,14 @@ pub fn Deposit.is_same_submission(self, other: Deposit) -> Bool {
 
 pub fn Deposit.record_check(edit self, overlap: Overlap) {
   require @is_undecided()
-  claim @status == if overlap.finding() is :clear { Status.published } else { Status.held }
+  claim @status
+    == if overlap.finding() is :clear and @replaces is none {
+      Status.published
+    } else {
+      Status.held
+    }
 
-  status: Status = if overlap.finding() is :clear { :published } else { :held }
+  needs_review = overlap.finding() is not :clear or @replaces is not none
+  status: Status = if needs_review { :held } else { :published }
   self = Deposit { ..self, status, overlap }
 }

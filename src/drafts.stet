@@ -33,17 +33,24 @@ pub fn add_routes(edit router: http.Router<Text>) {
   })
 }
 
-data NewDeposit is Json { title: Label, author: Label }
+data NewDeposit is Json { title: Label, author: Label, replaces: Text? }
 
 fn create(caller: SignedIn<Text>, request: Request, new: NewDeposit) -> Response {
   database.write(request, caller, (state, tx) => {
+    if new.replaces is some(earlier) { access.require_own_submission(state, tx, earlier) }
     if access.has_quota(tx)
         and state.deposits.count_by(it => it.owner, tx.user_id) >= max_deposits_per_student {
       fail error.conflict("You have 20 deposits already.", code: "too_many_deposits")
     }
 
     id = tx.new_id()
-    draft = Deposit { owner: tx.user_id, title: new.title, author: new.author }
+    draft = Deposit {
+      owner: tx.user_id,
+      title: new.title,
+      author: new.author,
+      replaces: new.replaces,
+    }
+
     state.deposits.insert(id, draft)
     Created(views.of_deposit(access.writer(tx), id, draft)).respond()
   })
@@ -115,6 +122,11 @@ fn submit(caller: SignedIn<Text>, request: Request, id: Str) -> Response {
       fail error.conflict("Upload both the text and the document first.", code: "incomplete")
     }
 
+    first_version = draft.replaces.map(earlier => state.submitted(earlier).thesis(earlier))
+    if first_version is some(thesis) and state.has_pending_version(thesis, draft.owner) {
+      fail error.conflict("Another of your versions is still undecided.", code: "version_pending")
+    }
+
     state.last_submitted += 1
     submission = Submission {
       number: state.last_submitted,
@@ -122,7 +134,7 @@ fn submit(caller: SignedIn<Text>, request: Request, id: Str) -> Response {
       is_by_librarian: access.deposits_for_others(tx),
     }
 
-    submitted = Deposit { ..draft, status: :checking, submission }
+    submitted = Deposit { ..draft, status: :checking, submission, first_version }
     state.deposits.put(id, submitted)
     screening.request_check(edit tx, id)
     http.json_of(202, views.of_deposit(access.writer(tx), id, submitted))

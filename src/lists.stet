@@ -29,7 +29,8 @@ spec fn DepositList.is_fit_for(self, state: State, viewer: Viewer) -> Bool {
     state.deposits.row(item.id) is some(row)
       and not access.is_hidden_from(row, viewer)
       and item.status == row.status
-      and (not access.is_outsider(viewer, row) or (item.overlap is none and item.decision is none))
+      and (not access.is_outsider(viewer, row)
+        or (item.overlap is none and item.decision is none and item.replaces is none))
       and if item.overlap is some(overlap) { overlap.is_fit_for(viewer) }
   }
 }

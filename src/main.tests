@@ -5,8 +5,8 @@ import server/access_test { Customer }
 import server/request_search
 import server/scenarios { Reply, TestClient, anonymous, kill, start, wait }
 import ./clients {
-  approve, complete_draft, declare, deposit, id_of, log_in, prose, reject, send_back, sign_up,
-  start_draft, status_of, wait_for_check,
+  approve, complete_draft, declare, deposit, id_of, listed, log_in, prose, reject, send_back,
+  sign_up, start_draft, status_of, wait_for_check,
 }
 
 with scenarios
@@ -439,12 +439,6 @@ test "a returned deposit is never checked or decided again" {
   })
 }
 
-// Returns the paths of the deposits on a page.
-fn listed(page: Reply) -> List<Text> {
-  count = Size(page.int_at("deposits.size"))
-  List.filled_by(count, i => "/deposits/{page.text_at("deposits.{i}.id")}")
-}
-
 test "the review queue separates likely resubmissions from shared passages" {
   with_server(() => {
     (head, ann, bo) = (log_in("head"), sign_up("ann"), sign_up("bo"))
@@ -549,8 +543,8 @@ fn with_holdings(scene: fn()) {
   })
 }
 
-// One student, with a draft, a held deposit and a rejected one. None is published, so nobody else
-// may see any of them. The tests below find the routes by themselves.
+// One student, with two drafts, a held deposit and a rejected one. None is published, so nobody
+// else may see any of them. The tests below find the routes by themselves.
 fn set_up_customer(name: Str) -> Customer {
   (head, student, spare) = (log_in("head"), sign_up(name), log_in(name))
   text = prose("teff", 20) + prose(name, 8)
@@ -561,6 +555,7 @@ fn set_up_customer(name: Str) -> Customer {
   _ = reject(head, deposit(student, text))
   _ = student.post("{held}/submit", "")
   wait_for_check(student, held)
+  _ = start_draft(student, replaces: held)
   Customer {
     people: [student],
     staff: [head],

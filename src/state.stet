@@ -17,10 +17,11 @@ pub data DepositIndexes {
   // The published deposits, by when they were submitted. A page's cursor has its index key, so a
   // number here would let anyone count the hidden submissions.
   catalog: store.Index<Moment>,
+  pending: store.Index<(Text, Text)>,  // the undecided deposits by thesis, and then by owner
 }
 
 pub DepositIndexes is store.Indexes<Text, Deposit> {
-  fn add_keys(edit self, _id: Text, deposit: Deposit) {
+  fn add_keys(edit self, id: Text, deposit: Deposit) {
     @owner.add(deposit.owner)
     Submission { number, at, .. } = deposit.submission else return
     @number.add_unique(number)
@@ -29,6 +30,9 @@ pub DepositIndexes is store.Indexes<Text, Deposit> {
     if deposit.status is :held and deposit.overlap is some(overlap) {
       @held_as.add((overlap.finding().name, number))
     }
+
+    thesis = deposit.thesis(id)
+    if deposit.is_undecided() { @pending.add((thesis, deposit.owner)) }
   }
 }
 
@@ -51,9 +55,13 @@ pub State is store.Tables {
   removed = ["runs", "last_indexed"]
 }
 
-// The deposit that a report or a job names.
+// The deposit that a report, a job or a later version names.
 pub fn State.submitted(self, id: Str) -> Deposit {
   @deposits.get(id) else panic("submissions are kept")
+}
+
+pub fn State.has_pending_version(self, thesis: Str, owner: Str) -> Bool {
+  @deposits.count_by(it => it.pending, (thesis, owner)) > 0
 }
 
 // Whether the deposit is in the index, with every submission before it.
@@ -187,18 +195,18 @@ pub State is saved_state.Stored {
 
     approvals = deposits.all_changes(before.deposits, (_, _, new_row) => {
       now = new_row else return true
-      now.status is not :published or now.is_clear() or is_by_librarian
+      now.status is not :published or (now.is_clear() and now.replaces is none) or is_by_librarian
     })
 
     kept_approvals =
-      tx.keeps_rule("only a librarian can publish a deposit with heavy overlap", approvals)
+      tx.keeps_rule("only a librarian can publish heavy overlap or a new version", approvals)
     proved require kept_approvals
 
     holds = deposits.all_changes(before.deposits, (_, _, new_row) => {
-      not (new_row is some(now) and now.status is :held and now.is_clear())
+      not (new_row is some(now) and now.status is :held and now.is_clear() and now.replaces is none)
     })
 
-    kept_holds = tx.keeps_rule("only heavy overlap holds a deposit", holds)
+    kept_holds = tx.keeps_rule("only heavy overlap or a new version is held", holds)
     proved require kept_holds
 
     rejections = deposits.all_new_values(
@@ -213,12 +221,32 @@ pub State is saved_state.Stored {
       now = new_row else return true
       is_decided = now.decision != old_row?.decision
         or now.status is :rejected | :returned
-        or (now.status is :published and not now.is_clear())
+        or (now.status is :published and not (now.is_clear() and now.replaces is none))
       not is_decided or (is_by_librarian and now.decision?.librarian == tx.user_id)
     })
 
     kept_decisions = tx.keeps_rule("a decision names the librarian who made it", decisions)
     proved require kept_decisions
+
+    links = deposits.all_changes(before.deposits, (_, old_row, new_row) => {
+      now = new_row else return true
+      if now.replaces == old_row?.replaces { return true }
+      earlier = before.deposits.get(now.replaces else return false) else return false
+      old_row is none and earlier.owner == tx.user_id and earlier.status is not :draft
+    })
+
+    kept_links = tx.keeps_rule("a new draft may replace one of its owner's submissions", links)
+    proved require kept_links
+
+    theses = deposits.all_changes(before.deposits, (_, old_row, new_row) => {
+      now = new_row else return true
+      if now.first_version == old_row?.first_version { return true }
+      earlier = now.replaces else return false
+      now.first_version == before.deposits.get(earlier).map(row => row.thesis(earlier))
+    })
+
+    kept_theses = tx.keeps_rule("a version joins the thesis of the one that it replaces", theses)
+    proved require kept_theses
 
     // What's in the index stays there, since nothing would notice that a source had dropped out.
     next = i128(before.last_indexed) + 1

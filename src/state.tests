@@ -199,18 +199,27 @@ test "a deposit's overlap is that of its report" {
   }
 }
 
-test "only a librarian can publish a deposit with heavy overlap" {
-  (who, rule) = (anyone(), "only a librarian can publish a deposit with heavy overlap")
+// Makes the row a later version of deposit "0".
+fn version(row: Deposit) -> Deposit { Deposit { ..row, replaces: "0", first_version: "0" } }
+
+test "only a librarian can publish heavy overlap or a new version" {
+  (who, rule) = (anyone(), "only a librarian can publish heavy overlap or a new version")
   expect broken_by_change(who, submitted(:held), decided(:published, who))
     == unless(who == "librarian", rule)
   from = submitted(each(:checking, :held))
   expect broken_by_change(checker, from, submitted(:published, shared: 15)) == rule
+  expect broken_by_change(checker, version(from), version(submitted(:published, shared: 0))) == rule
 }
 
-test "only heavy overlap holds a deposit" {
+test "only heavy overlap or a new version is held" {
   expect broken_by_change(checker, submitted(:checking), submitted(:held, shared: 15)) == ""
   expect broken_by_change(checker, submitted(:checking), submitted(:held, shared: 14))
-    == "only heavy overlap holds a deposit"
+    == "only heavy overlap or a new version is held"
+  expect broken_by_change(
+    checker,
+    version(submitted(:checking)),
+    version(submitted(:held, shared: 0)),
+  ) == ""
 }
 
 test "only a librarian can reject or return a deposit" {
@@ -234,6 +243,34 @@ test "a decision names the librarian who made it" {
 test "a rejection or a return is final" {
   expect broken_by_change(anyone(), submitted(each(:rejected, :returned)), submitted(:published))
     == "a rejection or a return is final"
+}
+
+const own_links = "a new draft may replace one of its owner's submissions"
+
+test "a new draft may replace one of its owner's submissions" {
+  (who, earlier, id) = (each("ann", "bo"), each(draft(), submitted(:held)), each("1", "unknown"))
+  new = Deposit { ..draft(), owner: who, replaces: id }
+  expect broken_rule(who, earlier, state => state.deposits.insert("2", new))
+    == unless(who == "ann" and earlier.status is :held and id == "1", own_links)
+  expect broken_by_change(anyone(), version(submitted(:held)), submitted(:held)) == own_links
+}
+
+test "a version joins the thesis of the one that it replaces" {
+  first_version = each("0", "1", "2")
+  var before = state_with(version(submitted(:returned)))
+  before.deposits.insert("2", Deposit { ..draft_with_text(), replaces: "1" })
+  submission = Submission { number: 2, at: Moment.epoch() }
+  expect broken_rule_in(before, "ann", (state, tx) => {
+    state.deposits.put("2", Deposit {
+      ..submitted(:checking),
+      submission,
+      replaces: "1",
+      first_version,
+    })
+
+    state.last_submitted = 2
+    screening.request_check(edit tx, "2")
+  }) == unless(first_version == "0", "a version joins the thesis of the one that it replaces")
 }
 
 // Of three submissions, the first is indexed, and the second has one of its runs there.

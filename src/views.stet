@@ -22,7 +22,7 @@ pub spec fn OverlapView.is_fit_for(self, viewer: Viewer) -> Bool {
 
 data DecisionView { librarian_id: Text, at: Moment, reason: Text? }
 
-// The overlap and the decision are left out for the public.
+// The overlap, the decision and `replaces` are left out for the public.
 pub data DepositView is Json {
   id: Text,
   title: Text,
@@ -33,12 +33,13 @@ pub data DepositView is Json {
   document: DocumentView?,
   overlap: OverlapView?,
   decision: DecisionView?,
+  replaces: Text?,
 }
 
 pub fn of_deposit(viewer: Viewer, id: Str, deposit: Deposit) -> DepositView {
   claim result.id == id and result.status == deposit.status
   claim if access.is_outsider(viewer, deposit) {
-    result.overlap is none and result.decision is none
+    result.overlap is none and result.decision is none and result.replaces is none
   }
 
   claim if result.overlap is some(overlap) { overlap.is_fit_for(viewer) }
@@ -62,6 +63,7 @@ pub fn of_deposit(viewer: Viewer, id: Str, deposit: Deposit) -> DepositView {
       none
     },
     decision: if may_inspect { deposit.decision.map(of_decision) } else { none },
+    replaces: if may_inspect { deposit.replaces } else { none },
   }
 }
 
