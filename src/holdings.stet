@@ -75,7 +75,8 @@ spec fn is_source(state: State, id: Str, source: Source) -> Bool {
     and text == source.words.text
     and state.deposits.row(id) is some(ours)
     and state.deposits.row(source.id) is some(theirs)
-    and source.is_own == theirs.has_same_writer(ours)
+    and source.is_own
+      == (theirs.has_same_writer(ours) or theirs.thesis(source.id) == ours.thesis(id))
     and theirs.submission is some(earlier)
     and ours.submission is some(later)
     and earlier.number < later.number
@@ -134,9 +135,10 @@ fn source_for(state: State, id: Str, source_number: Int) -> Source {
   claim is_source(state, id, result)
 
   (source_id, source) = numbered(state, source_number)
+  checked = state.submitted(id)
   Source {
     id: source_id,
-    is_own: source.has_same_writer(state.submitted(id)),
+    is_own: source.has_same_writer(checked) or source.thesis(source_id) == checked.thesis(id),
     words: stored_words(state, source_id),
   }
 }

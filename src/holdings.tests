@@ -5,10 +5,11 @@ import ./overlap { Overlap }
 import ./report { Share }
 
 // Submits and indexes a text. Its id is its number.
-pub fn submit(edit state: State, owner: Str, text: Str) {
+pub fn submit(edit state: State, owner: Str, text: Str, replaces: Text? = none) {
   state.last_submitted += 1
   number = state.last_submitted
   state.texts.insert("{number}", text)
+  first_version = replaces.map(earlier => state.submitted(earlier).thesis(earlier))
   state.deposits.insert("{number}", Deposit {
     owner,
     title: "Teff",
@@ -17,6 +18,8 @@ pub fn submit(edit state: State, owner: Str, text: Str) {
     document: Document { name: "teff.pdf", file: attachments.fake_file() },
     status: :checking,
     submission: Submission { number, at: Moment.epoch() },
+    replaces,
+    first_version,
   })
 
   runs = runs_to_index(state, number)
@@ -49,6 +52,16 @@ test "a student isn't charged with borrowing from someone who copied them" {
   for owner in ["ann", "bo", "ann", "bo"] { submit(edit state, owner, chapter) }
   expect compare(state, "3").overlap.finding() == :likely_resubmission
   expect compare(state, "4").overlap.finding() == :shared_passages
+}
+
+test "a thesis's other versions are the same student's, whoever deposited them" {
+  var state = State {}
+  submit(edit state, "ann", chapter)
+  submit(edit state, "bo", "x", replaces: "1")
+  submit(edit state, "cy", chapter, replaces: "2")
+  submit(edit state, "cy", chapter)
+  expect compare(state, "3").overlap == Overlap { words: 10, shared: 10, borrowed: 0 }
+  expect compare(state, "4").overlap == Overlap { words: 10, shared: 10, borrowed: 10 }
 }
 
 test "a copy in other letter case isn't found, though standard wording is" {
@@ -115,7 +128,18 @@ type Small = Int where 0 <= it <= 13
 type Spacing = space | wordspace | full_stop
 type Casing = lower | capitals
 data Piece { from: Small, length: Small, spacing: Spacing, casing: Casing }
-data Sample { is_by_ann: Bool, pieces: List<Piece> }
+
+// Samples that give the same `thesis` are versions of it, and each replaces the one before.
+type Thesis = teff | coffee
+data Sample { is_by_ann: Bool, pieces: List<Piece>, thesis: Thesis? = none }
+
+fn Sample.is_version_of(self, other: Sample) -> Bool {
+  @thesis is not none and @thesis == other.thesis
+}
+
+fn Sample.is_own(self, other: Sample) -> Bool {
+  @is_by_ann == other.is_by_ann or @is_version_of(other)
+}
 
 const cycle: List<Text> = "ጤፍ a b ነው a c ምርት a b d e ፲ f a".words().map(word => copy word)
 
@@ -208,7 +232,7 @@ fn model_overlap(
   for position in 0..is_standard.size {
     oldest = sources.find_where(source => source.has[position]) else continue
     shared += 1
-    if earlier[oldest].is_by_ann != ours.is_by_ann { borrowed += 1 }
+    if not earlier[oldest].is_own(ours) { borrowed += 1 }
   }
 
   Overlap { words: is_standard.count(mark => not mark), shared, borrowed }
@@ -260,7 +284,9 @@ fn expect_model_report(found: Report, ours: Sample, earlier: [Sample], declarati
       expect share == covered_by(passages, text).count(mark => mark)
     }
 
-    if share > 0 { shares.push(Share { source_id: id, words: share }) }
+    if share > 0 {
+      shares.push(Share { source_id: id, words: share, is_own: earlier[i].is_own(ours) })
+    }
   }
 
   // The report has nothing from any other source, and has the oldest first.
@@ -274,8 +300,14 @@ fn expect_model_reports(samples: [Sample], declarations: [Piece]) {
     if piece.length > 0 { state.declarations.insert("{i}", text_of([piece])) }
   }
 
-  for sample in samples {
-    submit(edit state, if sample.is_by_ann { "ann" } else { "bo" }, text_of(sample.pieces))
+  for i, sample in samples {
+    replaces = samples[..i].find_last_where(it => it.is_version_of(sample)).map(at => "{at + 1}")
+    submit(
+      edit state,
+      if sample.is_by_ann { "ann" } else { "bo" },
+      text_of(sample.pieces),
+      replaces,
+    )
   }
 
   for i, sample in samples {

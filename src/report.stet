@@ -15,8 +15,10 @@ pub data Excerpt { start: Size, end: Size, text: Text }
 
 pub data Passage { source_id: Text, words: Size, in_deposit: Excerpt, in_source: Excerpt }
 
-// How many of the deposit's words were found in one source.
-pub data Share { source_id: Text, words: Size }
+// How many of the deposit's words were found in one source. `is_own` is as of the check, since the
+// two may become versions of one thesis later. It's none if it was saved before there were
+// versions.
+pub data Share { source_id: Text, words: Size, is_own: Bool? = none }
 
 // `shares` has the oldest source first. `passages` has the longest first, of `passage_count` in
 // all.
@@ -27,7 +29,7 @@ pub data Report {
   passage_count: Size,
 }
 
-// An earlier deposit. `is_own` says whether the same person wrote it.
+// An earlier deposit. `is_own` says whether it counts as the same student's.
 pub data Source { id: Text, is_own: Bool, words: Words }
 
 // The excerpt runs from the first of these words to the last, and quotes the text there.
@@ -143,6 +145,7 @@ pub fn Comparison.add(edit self, source: Source, seeds: [Seed]) {
           and (old @shares).is_prefix_of(@shares)
           and @shares.last() is some(share)
           and share.source_id == source.id
+          and share.is_own == source.is_own
           and share.words == covered_count(matches, 0, @subject.words.count())
       }
   }
@@ -151,7 +154,7 @@ pub fn Comparison.add(edit self, source: Source, seeds: [Seed]) {
   if matches.is_empty() { return }
 
   @tally.add(matches, source.is_own)
-  @shares.push(Share { source_id: source.id, words: words_in(matches) })
+  @shares.push(Share { source_id: source.id, words: words_in(matches), is_own: source.is_own })
   @passage_count += matches.size
   add_longest(edit @passages, passages_of(@subject, source, matches))
 }

@@ -31,7 +31,10 @@ test "every source that matches is listed, and their words count once" {
 
   report = comparison.report()
   expect report.overlap == Overlap { words: 13, shared: 12, borrowed: 12 }
-  expect report.shares == [Share { source_id: "1", words: 12 }, Share { source_id: "3", words: 10 }]
+  expect report.shares == [
+    Share { source_id: "1", words: 12, is_own: false },
+    Share { source_id: "3", words: 10, is_own: false },
+  ]
   expect report.passages.map(passage => passage.words) == [10, 8, 8]
 }
 

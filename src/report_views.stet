@@ -104,7 +104,7 @@ fn of_share(state: State, viewer: Viewer, checked: Deposit, share: Share) -> Sou
   if not viewer.may_see(source) { return none }
   SourceView {
     shared_words: share.words,
-    is_own: source.has_same_writer(checked),
+    is_own: share.is_own else source.has_same_writer(checked),
     deposit: SourceDeposit {
       id: share.source_id,
       title: source.title,

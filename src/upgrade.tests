@@ -117,6 +117,8 @@ test "a held deposit keeps its finding until it's checked again, and then goes b
     again = titled(keeper, "again")
     expect finding_of(keeper, again) == "likely_resubmission"
     expect keeper.get("/reviews?finding=likely_resubmission").contains(id_of(again))
+    report = keeper.get("{again}/report")
+    expect [0, 1].map(i => report.json_at("sources.{i}.is_own")) == ["false", "true"]
 
     expect declare(keeper, "my own work").status() == 201
     wait(1m)

@@ -97,3 +97,19 @@ test "every version counts toward a student's 20 deposits" {
     expect_conflict(post_draft(abebe, replaces: a1), "too_many_deposits")
   })
 }
+
+test "a new version is a resubmission, whatever author a librarian gives it" {
+  with_server(() => {
+    head = log_in("head")
+    first = deposit(head, series("l", 100), author: "Ga'ee")
+    second = deposit(head, series("l", 100), author: "Ga\u{2bc}ee", replaces: first)
+    expect_held(head, second, "likely_resubmission", 100)
+    expect head.get("{second}/report").json_at("sources.0.is_own") == "true"
+    expect_held(
+      head,
+      deposit(head, series("l", 100), author: "Ga\u{2bc}ee"),
+      "shared_passages",
+      100,
+    )
+  })
+}
