@@ -52,14 +52,14 @@ words a second. Deposits stay `checking` meanwhile. Going back to that build tak
 | `PUT /deposits/:id/document?name=` | its owner | Takes the document as the body: any format, up to 100 MiB |
 | `DELETE /deposits/:id` | its owner | Discards a draft |
 | `POST /deposits/:id/submit` | its owner | Makes it final. It's `checking`, and then `published` or `held` |
-| `GET /deposits/:id`, and its `/text` and `/document` | its owner, librarians once it's submitted, and anyone while it's published | Shows or downloads it |
+| `GET /deposits/:id`, and its `/text` and `/document` | its owner, librarians once it's submitted, and anyone while it's published or replaced | Shows or downloads it |
 | `GET /deposits/:id/report` | its owner and librarians | Has the overlap, and the sources and passages that the caller may see |
 | `GET /theses` | anyone | Lists what's published, newest first |
 | `GET /deposits` | members | Lists their own deposits |
 | `GET /reviews?finding=` | librarians | Lists what's held, oldest first, with any finding or just one |
-| `POST /deposits/:id/approve` | librarians | Publishes a held deposit |
+| `POST /deposits/:id/approve` | librarians | Publishes a held deposit, in place of its thesis's published version |
 | `POST /deposits/:id/return` | librarians | Sends a held one back for correction, with a `reason`. It's then `returned` for good |
-| `POST /deposits/:id/reject` | librarians | Rejects a held or published one for good, with a `reason` |
+| `POST /deposits/:id/reject` | librarians | Rejects a held, published or replaced one for good, with a `reason` |
 | `GET /declarations` | anyone | Lists the standard wording |
 | `POST /declarations`, `DELETE /declarations/:id` | librarians | Adds a `text`, or withdraws one |
 | `PUT /librarians/:name`, `DELETE /librarians/:name` | the head librarian | Appoints or dismisses a member |

@@ -30,7 +30,7 @@ pub spec fn is_outsider(viewer: Viewer, deposit: Deposit) -> Bool {
 pub spec fn Viewer.is_librarian(self) -> Bool { @role >= roles.librarian }
 
 pub spec fn is_hidden_from(deposit: Deposit, viewer: Viewer) -> Bool {
-  deposit.status is not :published and is_outsider(viewer, deposit)
+  deposit.status is not :published | :replaced and is_outsider(viewer, deposit)
 }
 
 // Whether the viewer may see how a deposit's check went.
@@ -39,7 +39,7 @@ pub fn Viewer.may_inspect(self, deposit: Deposit) -> Bool {
 }
 
 pub fn Viewer.may_see(self, deposit: Deposit) -> Bool {
-  deposit.status is :published or @may_inspect(deposit)
+  deposit.is_public() or @may_inspect(deposit)
 }
 
 // Whether the viewer may see a report's exact totals. They take in hidden sources, so they would
@@ -51,7 +51,7 @@ pub fn find(state: State, viewer: Viewer, id: Str) -> Deposit {
   claim succeeds == (state.deposits.row(id) is some(row) and not is_hidden_from(row, viewer))
   claim if succeeds { state.deposits.row(id) == result }
   claim if succeeds and viewer.id != result.owner and viewer.role < roles.librarian {
-    result.status is :published
+    result.status is :published | :replaced
   }
 
   deposit = error.found(state.deposits.get(id))

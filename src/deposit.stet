@@ -11,7 +11,7 @@ pub type Label = Text where not it.is_blank() and it.size <= 1_000, "must have 1
 
 pub data Document { name: Label, file: attachments.File }
 
-pub type Status = draft | checking | held | published | rejected | returned
+pub type Status = draft | checking | held | published | rejected | returned | replaced
 
 // Submissions are numbered from 1, and each is compared with those that have a lower number.
 // `is_by_librarian` is as of then, so a later change of role doesn't change whose work it is.
@@ -25,6 +25,8 @@ pub data Decision { librarian: Text, at: Moment, reason: Label? }
 //
 // Deposits that are linked by `replaces` are the versions of one thesis. `first_version` is where
 // those links end. A draft has none yet, since a librarian may still link the one that it replaces.
+// `edition` is one more than that of the version whose place it took in the catalog, so of those
+// that are replaced, the highest was replaced most recently.
 pub data Deposit {
   owner: Text,
   title: Label,
@@ -37,6 +39,7 @@ pub data Deposit {
   decision: Decision? = none,
   replaces: Text? = none,
   first_version: Text? = none,
+  edition: Int = 0,
 }
   where (status is :draft) == (submission is none)
     and (status is :draft | :checking) == (overlap is none)
@@ -47,6 +50,9 @@ pub data Deposit {
 pub fn Deposit.thesis(self, id: Str) -> Text { @first_version else copy id }
 
 pub fn Deposit.is_clear(self) -> Bool { @overlap is some(overlap) and overlap.finding() is :clear }
+
+// A replaced version may have been cited, so it stays public.
+pub fn Deposit.is_public(self) -> Bool { @status is :published | :replaced }
 
 // Whether a check may still publish or hold it.
 pub fn Deposit.is_undecided(self) -> Bool { @status is :checking | :held }

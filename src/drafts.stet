@@ -52,7 +52,7 @@ fn create(caller: SignedIn<Text>, request: Request, new: NewDeposit) -> Response
     }
 
     state.deposits.insert(id, draft)
-    Created(views.of_deposit(access.writer(tx), id, draft)).respond()
+    Created(views.of_deposit(state, access.writer(tx), id, draft)).respond()
   })
 }
 
@@ -79,7 +79,7 @@ fn put_text(caller: SignedIn<Text>, request: Request, id: Str, body: http.Body) 
     draft = Deposit { ..access.own_draft(state, tx, id), word_count }
     state.deposits.put(id, draft)
     state.texts.put(id, text)
-    http.json_of(200, views.of_deposit(access.writer(tx), id, draft))
+    http.json_of(200, views.of_deposit(state, access.writer(tx), id, draft))
   })
 }
 
@@ -110,7 +110,7 @@ fn put_document(
       document = Document { name: given.name, file }
       draft = Deposit { ..access.own_draft(state, tx, id), document }
       state.deposits.put(id, draft)
-      http.json_of(200, views.of_deposit(access.writer(tx), id, draft))
+      http.json_of(200, views.of_deposit(state, access.writer(tx), id, draft))
     },
   )
 }
@@ -137,6 +137,6 @@ fn submit(caller: SignedIn<Text>, request: Request, id: Str) -> Response {
     submitted = Deposit { ..draft, status: :checking, submission, first_version }
     state.deposits.put(id, submitted)
     screening.request_check(edit tx, id)
-    http.json_of(202, views.of_deposit(access.writer(tx), id, submitted))
+    http.json_of(202, views.of_deposit(state, access.writer(tx), id, submitted))
   })
 }

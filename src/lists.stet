@@ -39,8 +39,8 @@ fn DepositList.of(take page: store.Page<DepositView>) -> DepositList {
   DepositList { deposits: page.items, next: page.next }
 }
 
-fn view_if_visible(viewer: Viewer, id: Str, deposit: Deposit) -> DepositView? {
-  if viewer.may_see(deposit) { views.of_deposit(viewer, id, deposit) } else { none }
+fn view_if_visible(state: State, viewer: Viewer, id: Str, deposit: Deposit) -> DepositView? {
+  if viewer.may_see(deposit) { views.of_deposit(state, viewer, id, deposit) } else { none }
 }
 
 // The catalog, newest first.
@@ -54,7 +54,7 @@ fn published_page(state: State, viewer: Viewer, paging: Paging) -> DepositList {
 
   rows = state.deposits.all_by(it => it.catalog).reversed()
   DepositList.of(
-    rows.page(paging.from, paging.limit, (id, row) => view_if_visible(viewer, id, row))
+    rows.page(paging.from, paging.limit, (id, row) => view_if_visible(state, viewer, id, row))
   )
 }
 
@@ -68,7 +68,7 @@ fn own_page(state: State, viewer: Viewer, owner: Str, paging: Paging) -> Deposit
 
   rows = state.deposits.all_with_key(it => it.owner, owner)
   DepositList.of(
-    rows.page(paging.from, paging.limit, (id, row) => view_if_visible(viewer, id, row))
+    rows.page(paging.from, paging.limit, (id, row) => view_if_visible(state, viewer, id, row))
   )
 }
 
@@ -87,6 +87,6 @@ fn held_page(state: State, viewer: Viewer, paging: HeldPaging) -> DepositList {
   }
 
   DepositList.of(
-    rows.page(paging.from, paging.limit, (id, row) => view_if_visible(viewer, id, row))
+    rows.page(paging.from, paging.limit, (id, row) => view_if_visible(state, viewer, id, row))
   )
 }

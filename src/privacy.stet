@@ -126,7 +126,7 @@ pub fn hidden_matches_change_no_report(
   )
 }
 
-// The public can't tell how a published deposit's check went, or whether a librarian approved it.
+// The public can't tell how a public deposit's check went, or whether a librarian approved it.
 pub fn check_changes_no_public_reply(
   edit state: State,
   viewer: Viewer,
@@ -138,7 +138,7 @@ pub fn check_changes_no_public_reply(
   claim result
 
   published = state.deposits.get(id) else return proof_only(true)
-  if published.status is not :published { return proof_only(true) }
+  if published.status is not :published | :replaced { return proof_only(true) }
   spec is_secret = is_outsider(viewer, published)
   before = outcome_of(state, viewer, id, part)
   state.deposits.put(id, Deposit {

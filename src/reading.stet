@@ -44,7 +44,7 @@ fn send_document(asker: IfSignedIn<Text>, edit out: http.Stream, request: Reques
 // privacy.stet proves that these four give nothing away, so put any new logic here and not in a
 // handler.
 pub fn deposit_for(state: State, viewer: Viewer, id: Str) -> DepositView {
-  views.of_deposit(viewer, id, access.find(state, viewer, id))
+  views.of_deposit(state, viewer, id, access.find(state, viewer, id))
 }
 
 pub fn report_for(state: State, viewer: Viewer, id: Str) -> ReportView {

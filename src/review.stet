@@ -28,21 +28,39 @@ fn approve(caller: Staff<Text>, request: Request, id: Str) -> Response {
   database.write(request, caller, (state, tx) => {
     held = held_for_decision(state, tx, id)
     decision = Decision { librarian: tx.user_id, at: tx.now, reason: none }
-    approved = Deposit { ..held, status: :published, decision }
-    state.deposits.put(id, approved)
-    http.json_of(200, views.of_deposit(access.writer(tx), id, approved))
+    approved = publish(edit state, id, held, decision)
+    http.json_of(200, views.of_deposit(state, access.writer(tx), id, approved))
   })
+}
+
+// Publishes a held deposit in place of its thesis's published version, and returns it.
+fn publish(edit state: State, id: Str, held: Deposit, decision: Decision) -> Deposit {
+  var approved = Deposit { ..held, status: :published, decision }
+  if state.published_version(held.thesis(id)) is some((current_id, current)) {
+    state.deposits.put(current_id, Deposit { ..current, status: :replaced })
+    approved.edition = current.edition + 1
+  }
+
+  state.deposits.put(id, approved)
+  approved
+}
+
+// Publishes again the version of the thesis that was replaced most recently, if there is one.
+fn restore(edit state: State, thesis: Str) {
+  replaced = state.deposits.all_with_key(it => it.replaced, thesis).to_list()
+  (id, latest) = replaced.max_by(((_, row)) => row.edition) else return
+  state.deposits.put(id, Deposit { ..latest, status: :published })
 }
 
 data Grounds is Json { reason: Label }
 
-// A published deposit can be rejected too, as when its text turns out not to be its document's.
+// A public deposit can be rejected too, as when its text turns out not to be its document's.
 fn reject(caller: Staff<Text>, request: Request, id: Str, grounds: Grounds) -> Response {
   database.write(request, caller, (state, tx) => {
     checked = access.for_decision(state, tx, id)
-    if checked.status is not :held | :published {
+    if checked.status is not :held | :published | :replaced {
       fail error.conflict(
-        "Only a held or published deposit can be rejected.",
+        "Only a held, published or replaced deposit can be rejected.",
         code: "not_rejectable",
       )
     }
@@ -50,7 +68,8 @@ fn reject(caller: Staff<Text>, request: Request, id: Str, grounds: Grounds) -> R
     decision = Decision { librarian: tx.user_id, at: tx.now, reason: grounds.reason }
     rejected = Deposit { ..checked, status: :rejected, decision }
     state.deposits.put(id, rejected)
-    http.json_of(200, views.of_deposit(access.writer(tx), id, rejected))
+    if checked.status is :published { restore(edit state, checked.thesis(id)) }
+    http.json_of(200, views.of_deposit(state, access.writer(tx), id, rejected))
   })
 }
 
@@ -60,6 +79,6 @@ fn send_back(caller: Staff<Text>, request: Request, id: Str, grounds: Grounds) -
     decision = Decision { librarian: tx.user_id, at: tx.now, reason: grounds.reason }
     sent_back = Deposit { ..held_for_decision(state, tx, id), status: :returned, decision }
     state.deposits.put(id, sent_back)
-    http.json_of(200, views.of_deposit(access.writer(tx), id, sent_back))
+    http.json_of(200, views.of_deposit(state, access.writer(tx), id, sent_back))
   })
 }

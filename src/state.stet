@@ -18,6 +18,8 @@ pub data DepositIndexes {
   // number here would let anyone count the hidden submissions.
   catalog: store.Index<Moment>,
   pending: store.Index<(Text, Text)>,  // the undecided deposits by thesis, and then by owner
+  published: store.Index<Text>,        // These two are by thesis.
+  replaced: store.Index<Text>,
 }
 
 pub DepositIndexes is store.Indexes<Text, Deposit> {
@@ -33,6 +35,8 @@ pub DepositIndexes is store.Indexes<Text, Deposit> {
 
     thesis = deposit.thesis(id)
     if deposit.is_undecided() { @pending.add((thesis, deposit.owner)) }
+    if deposit.status is :published { @published.add_unique(thesis) }
+    if deposit.status is :replaced { @replaced.add(thesis) }
   }
 }
 
@@ -60,6 +64,11 @@ pub fn State.submitted(self, id: Str) -> Deposit {
   @deposits.get(id) else panic("submissions are kept")
 }
 
+// Returns the version of the thesis that's in the catalog, and its id.
+pub fn State.published_version(self, thesis: Str) -> (Text, Deposit)? {
+  @deposits.find(it => it.published, thesis)
+}
+
 pub fn State.has_pending_version(self, thesis: Str, owner: Str) -> Bool {
   @deposits.count_by(it => it.pending, (thesis, owner)) > 0
 }
@@ -80,7 +89,8 @@ fn may_follow(from: Status?, to: Status?) -> Bool {
       | (some(:draft), none | some(:checking))
       | (some(:checking), some(:held | :published))
       | (some(:held), some(:published | :rejected | :returned))
-      | (some(:published), some(:rejected)) => true
+      | (some(:published), some(:replaced | :rejected))
+      | (some(:replaced), some(:published | :rejected)) => true
     else => from == to
   }
 }
@@ -219,9 +229,10 @@ pub State is saved_state.Stored {
 
     decisions = deposits.all_changes(before.deposits, (_, old_row, new_row) => {
       now = new_row else return true
+      is_newly_published = now.status is :published and old_row?.status != Status.replaced
       is_decided = now.decision != old_row?.decision
         or now.status is :rejected | :returned
-        or (now.status is :published and not (now.is_clear() and now.replaces is none))
+        or (is_newly_published and not (now.is_clear() and now.replaces is none))
       not is_decided or (is_by_librarian and now.decision?.librarian == tx.user_id)
     })
 
@@ -247,6 +258,20 @@ pub State is saved_state.Stored {
 
     kept_theses = tx.keeps_rule("a version joins the thesis of the one that it replaces", theses)
     proved require kept_theses
+
+    public = deposits.all_old_rows(before.deposits, row => not row.is_public() or is_by_librarian)
+    kept_public = tx.keeps_rule("only a librarian can change a public version", public)
+    proved require kept_public
+
+    in_catalog = deposits.all_changes(before.deposits, (id, _, new_row) => {
+      thesis = (new_row else return true).thesis(id)
+      deposits.count_by(it => it.published, thesis) == 1
+        or deposits.count_by(it => it.published, thesis)
+            + deposits.count_by(it => it.replaced, thesis)
+          == 0
+    })
+
+    tx.guard_rule("a thesis with a public version has exactly one in the catalog", in_catalog)
 
     // What's in the index stays there, since nothing would notice that a source had dropped out.
     next = i128(before.last_indexed) + 1

@@ -125,6 +125,7 @@ test "a deposit goes through its steps in order" {
     broken_by_change(checker, submitted(:published), submitted(:held)),
     broken_by_change("librarian", submitted(:checking), decided(:rejected, "librarian")),
     broken_by_change("librarian", submitted(:published), decided(:returned, "librarian")),
+    broken_by_change("librarian", submitted(:held), submitted(:replaced)),
   ] {
     expect rule == "a deposit goes through its steps in order"
   }
@@ -224,7 +225,12 @@ test "only heavy overlap or a new version is held" {
 
 test "only a librarian can reject or return a deposit" {
   who = anyone()
-  (from, to) = each((Status.held, Status.rejected), (:published, :rejected), (:held, :returned))
+  (from, to) = each(
+    (Status.held, Status.rejected),
+    (:published, :rejected),
+    (:replaced, :rejected),
+    (:held, :returned),
+  )
   expect broken_by_change(who, submitted(from), decided(to, who))
     == unless(who == "librarian", "only a librarian can reject or return a deposit")
 }
@@ -271,6 +277,40 @@ test "a version joins the thesis of the one that it replaces" {
     state.last_submitted = 2
     screening.request_check(edit tx, "2")
   }) == unless(first_version == "0", "a version joins the thesis of the one that it replaces")
+}
+
+// Returns the first rule that's broken by changing the statuses of a thesis's two versions.
+fn broken_by_versions(user_id: Str, from: (Status, Status), to: (Status, Status)) -> Text {
+  var before = state_with(version(decided(from.1, user_id)))
+  submission = Submission { number: 0, at: Moment.epoch() }
+  first = Deposit { ..decided(from.0, user_id), submission }
+  before.deposits.insert("0", first)
+  broken_rule_in(before, user_id, (state, _) => {
+    state.deposits.put("0", Deposit { ..first, status: to.0 })
+    state.deposits.put("1", version(decided(to.1, user_id)))
+  })
+}
+
+test "only a librarian can change a public version" {
+  who = anyone()
+  expect broken_by_versions(who, (:published, :held), (:replaced, :held))
+    == if who == "librarian" {
+      one_in_catalog
+    } else {
+      "only a librarian can change a public version"
+    }
+}
+
+const one_in_catalog = "a thesis with a public version has exactly one in the catalog"
+
+test "a thesis with a public version has exactly one in the catalog" {
+  expect broken_by_versions("librarian", (:published, :held), (:replaced, :published)) == ""
+  expect broken_by_versions("librarian", (:published, :held), (:published, :published))
+    == one_in_catalog
+  for first in [Status.published, :rejected, :replaced] {
+    expect broken_by_versions("librarian", (:replaced, :published), (first, :rejected))
+      == unless(first is not :replaced, one_in_catalog)
+  }
 }
 
 // Of three submissions, the first is indexed, and the second has one of its runs there.

@@ -2,8 +2,8 @@
 import tasks
 import server/scenarios { Reply, TestClient, anonymous, wait }
 import ./clients {
-  catalog, complete_draft, declare, deposit, id_of, listed, log_in, post_draft, send_back, series,
-  sign_up, start_draft, status_of, wait_for_check,
+  approve, catalog, complete_draft, declare, deposit, id_of, listed, log_in, post_draft, reject,
+  send_back, series, sign_up, start_draft, status_of, wait_for_check,
 }
 import ./main { with_server }
 
@@ -111,5 +111,90 @@ test "a new version is a resubmission, whatever author a librarian gives it" {
       "shared_passages",
       100,
     )
+  })
+}
+
+fn expect_replaced(path: Str, successor: Str) {
+  shown = anonymous().get(path)
+  expect shown.text_at("status") == "replaced" and shown.text_at("replaced_by") == id_of(successor)
+}
+
+test "an approved version takes the published one's place, which can still be read and is a source" {
+  with_server(() => {
+    (head, abebe, bontu) = (log_in("head"), sign_up("abebe"), sign_up("bontu"))
+    a1 = deposit(abebe, series("a", 100))
+    a2 = deposit(abebe, "{series("a", 90)} {series("n", 10)}", replaces: a1)
+    expect_held(head, a2, "likely_resubmission", 90)
+    expect catalog() == [a1]
+
+    expect approve(head, a2).text_at("status") == "published"
+    expect catalog() == [a2]
+    expect_replaced(a1, a2)
+    expect anonymous().get("{a1}/document").body == "%PDF of abebe"
+    expect not abebe.get(a1).contains("decision") and not bontu.get(a2).contains("replace")
+
+    ending = List.filled_by(20, i => "a{81 + i}").join(" ")
+    b1 = deposit(bontu, "{ending} {series("b", 80)}")
+    expect_held(head, b1, "shared_passages", 20)
+    report = bontu.get("{b1}/report")
+    expect report.int_at("sources.size") == 2
+    for i, (source, words) in [(a1, 20), (a2, 10)] {
+      expect report.text_at("sources.{i}.deposit.id") == id_of(source)
+      expect report.int_at("sources.{i}.shared_words") == words
+    }
+  })
+}
+
+test "a returned deposit stays returned once its correction is approved" {
+  with_server(() => {
+    (head, bontu) = (log_in("head"), sign_up("bontu"))
+    a1 = deposit(sign_up("abebe"), series("a", 100))
+    b1 = deposit(bontu, "{series("a", 40)} {series("b", 60)}")
+    expect send_back(head, b1).status() == 200
+
+    b2 = deposit(bontu, "{series("b", 60)} {series("c", 40)}", replaces: b1)
+    expect_held(head, b2, "likely_resubmission", 60)
+    expect head.get(b2).int_at("overlap.borrowed_words") == 0
+    expect approve(head, b2).status() == 200
+    expect status_of(bontu, b1) == "returned" and catalog() == [b2, a1]
+  })
+}
+
+test "rejecting the published version brings back the one that was replaced most recently" {
+  with_server(() => {
+    (head, abebe, text) = (log_in("head"), sign_up("abebe"), series("a", 100))
+    a1 = deposit(abebe, text)
+    a2 = deposit(abebe, text, replaces: a1)
+    expect send_back(head, a2).status() == 200
+    a3 = deposit(abebe, text, replaces: a2)
+    expect approve(head, a3).status() == 200
+    expect_replaced(a1, a3)
+
+    a4 = deposit(abebe, text, replaces: a1)
+    expect approve(head, a4).status() == 200
+    for path in [a1, a3] { expect_replaced(path, a4) }
+
+    expect reject(head, a4).status() == 200 and catalog() == [a3]
+    expect_replaced(a1, a3)
+    expect reject(head, a1).status() == 200 and catalog() == [a3]
+    expect anonymous().get(a1).status() == 404
+    expect reject(head, a3).status() == 200 and catalog() == []
+  })
+}
+
+test "a version that's published again has its old place and its own decision, whoever brings it back" {
+  with_server(() => {
+    (head, abebe, keeper) = (log_in("head"), sign_up("abebe"), sign_up("keeper"))
+    expect head.put("/librarians/keeper", "").status() == 204
+    a1 = deposit(abebe, series("a", 100))
+    a2 = deposit(abebe, series("a", 100), replaces: a1)
+    approved = approve(head, a2)
+    other = deposit(abebe, series("b", 100))
+
+    a3 = deposit(abebe, series("a", 100), replaces: a2)
+    expect approve(keeper, a3).status() == 200 and catalog() == [a3, other]
+    expect head.get(a2).json_at("decision") == approved.json_at("decision")
+    expect reject(keeper, a3).status() == 200 and catalog() == [other, a2]
+    expect head.get(a2).body == approved.body
   })
 }

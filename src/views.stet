@@ -3,6 +3,7 @@ import json { Json }
 import ./access { Viewer }
 import ./deposit { Decision, Deposit, Status }
 import ./overlap { Finding, Overlap }
+import ./state { State }
 
 data DocumentView { name: Text, bytes: Int, sha256: Text }
 
@@ -34,9 +35,10 @@ pub data DepositView is Json {
   overlap: OverlapView?,
   decision: DecisionView?,
   replaces: Text?,
+  replaced_by: Text?,  // the version that's published now, if this one is replaced
 }
 
-pub fn of_deposit(viewer: Viewer, id: Str, deposit: Deposit) -> DepositView {
+pub fn of_deposit(state: State, viewer: Viewer, id: Str, deposit: Deposit) -> DepositView {
   claim result.id == id and result.status == deposit.status
   claim if access.is_outsider(viewer, deposit) {
     result.overlap is none and result.decision is none and result.replaces is none
@@ -64,7 +66,16 @@ pub fn of_deposit(viewer: Viewer, id: Str, deposit: Deposit) -> DepositView {
     },
     decision: if may_inspect { deposit.decision.map(of_decision) } else { none },
     replaces: if may_inspect { deposit.replaces } else { none },
+    replaced_by: if deposit.status is :replaced {
+      successor(state, deposit.thesis(id))
+    } else {
+      none
+    },
   }
+}
+
+fn successor(state: State, thesis: Str) -> Text {
+  (state.published_version(thesis) else panic("a replaced version's thesis is in the catalog")).0
 }
 
 pub fn of_overlap(viewer: Viewer, overlap: Overlap) -> OverlapView {
