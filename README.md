@@ -57,7 +57,7 @@ words a second. Deposits stay `checking` meanwhile. Going back to that build tak
 | `GET /theses` | anyone | Lists what's published, newest first |
 | `GET /deposits` | members | Lists their own deposits |
 | `GET /reviews?finding=` | librarians | Lists what's held, oldest first, with any finding or just one |
-| `POST /deposits/:id/approve` | librarians | Publishes a held deposit, in place of its thesis's published version |
+| `POST /deposits/:id/approve` | librarians | Publishes a held deposit, in place of its thesis's published version. An optional body's `replaces` links it to a published deposit |
 | `POST /deposits/:id/return` | librarians | Sends a held one back for correction, with a `reason`. It's then `returned` for good |
 | `POST /deposits/:id/reject` | librarians | Rejects a held, published or replaced one for good, with a `reason` |
 | `GET /declarations` | anyone | Lists the standard wording |

@@ -70,7 +70,10 @@ pub fn listed(page: Reply) -> List<Text> {
 
 pub fn catalog() -> List<Text> { listed(anonymous().get("/theses")) }
 
-pub fn approve(librarian: TestClient, path: Str) -> Reply { librarian.post("{path}/approve", "") }
+pub fn approve(librarian: TestClient, path: Str, replaces: Str? = none) -> Reply {
+  body = replaces.map(earlier => json.object().put("replaces", id_of(earlier)).finish())
+  librarian.post("{path}/approve", body else "")
+}
 
 pub fn reject(librarian: TestClient, path: Str) -> Reply {
   librarian.post("{path}/reject", `{"reason":"Chapter 2 is copied."}`)

@@ -5,8 +5,8 @@ import server/access_test { Customer }
 import server/request_search
 import server/scenarios { Reply, TestClient, anonymous, kill, start, wait }
 import ./clients {
-  approve, complete_draft, declare, deposit, id_of, listed, log_in, prose, reject, send_back,
-  sign_up, start_draft, status_of, wait_for_check,
+  approve, catalog, complete_draft, declare, deposit, id_of, listed, log_in, prose, reject,
+  send_back, sign_up, start_draft, status_of, wait_for_check,
 }
 
 with scenarios
@@ -552,7 +552,9 @@ fn set_up_customer(name: Str) -> Customer {
 
   // The held one is made first and submitted last, so that its report has a source that's theirs.
   held = complete_draft(student, text)
-  _ = reject(head, deposit(student, text))
+  rejected = deposit(student, text)
+  _ = approve(head, rejected, replaces: catalog()[0])
+  _ = reject(head, rejected)
   _ = student.post("{held}/submit", "")
   wait_for_check(student, held)
   _ = start_draft(student, replaces: held)

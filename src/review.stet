@@ -24,13 +24,37 @@ fn held_for_decision(state: State, tx: Tx, id: Str) -> Deposit {
   held
 }
 
-fn approve(caller: Staff<Text>, request: Request, id: Str) -> Response {
+data Approval is Json { replaces: Text? }
+
+fn approve(
+  caller: Staff<Text>,
+  request: Request,
+  id: Str,
+  body: http.Body,
+  approval: http.Later<Approval>,
+) -> Response {
+  replaces = if body.bytes.is_empty() { none } else { approval.read().replaces }
   database.write(request, caller, (state, tx) => {
-    held = held_for_decision(state, tx, id)
+    var held = held_for_decision(state, tx, id)
+    if replaces is some(earlier) { held = linked(state, held, earlier) }
     decision = Decision { librarian: tx.user_id, at: tx.now, reason: none }
     approved = publish(edit state, id, held, decision)
     http.json_of(200, views.of_deposit(state, access.writer(tx), id, approved))
   })
+}
+
+// Returns the held deposit as a version of a published one. It's the only submission of its own
+// thesis, since a later one would have got `version_pending`, so no other has to move with it.
+fn linked(state: State, held: Deposit, id: Str) -> Deposit {
+  if held.replaces is not none {
+    fail error.conflict("It replaces a deposit already.", code: "already_linked")
+  }
+
+  if state.deposits.get(id) is some(earlier) and earlier.status is :published {
+    return Deposit { ..held, replaces: id, first_version: earlier.thesis(id) }
+  }
+
+  fail error.conflict("It can only replace a published deposit.", code: "not_published")
 }
 
 // Publishes a held deposit in place of its thesis's published version, and returns it.

@@ -243,10 +243,12 @@ pub State is saved_state.Stored {
       now = new_row else return true
       if now.replaces == old_row?.replaces { return true }
       earlier = before.deposits.get(now.replaces else return false) else return false
-      old_row is none and earlier.owner == tx.user_id and earlier.status is not :draft
+      was = old_row else return earlier.owner == tx.user_id and earlier.status is not :draft
+      is_approval = is_by_librarian and was.status is :held and now.status is :published
+      is_approval and was.replaces is none and earlier.status is :published
     })
 
-    kept_links = tx.keeps_rule("a new draft may replace one of its owner's submissions", links)
+    kept_links = tx.keeps_rule("a deposit is linked once, by its owner or at its approval", links)
     proved require kept_links
 
     theses = deposits.all_changes(before.deposits, (_, old_row, new_row) => {

@@ -251,14 +251,29 @@ test "a rejection or a return is final" {
     == "a rejection or a return is final"
 }
 
-const own_links = "a new draft may replace one of its owner's submissions"
+const links = "a deposit is linked once, by its owner or at its approval"
 
 test "a new draft may replace one of its owner's submissions" {
   (who, earlier, id) = (each("ann", "bo"), each(draft(), submitted(:held)), each("1", "unknown"))
   new = Deposit { ..draft(), owner: who, replaces: id }
   expect broken_rule(who, earlier, state => state.deposits.insert("2", new))
-    == unless(who == "ann" and earlier.status is :held and id == "1", own_links)
-  expect broken_by_change(anyone(), version(submitted(:held)), submitted(:held)) == own_links
+    == unless(who == "ann" and earlier.status is :held and id == "1", links)
+  expect broken_by_change(anyone(), version(submitted(:held)), submitted(:held)) == links
+}
+
+test "an approval may link a deposit to a published one, unless it's linked already" {
+  (earlier, to) = (each(Status.published, :rejected), each(Status.published, :held))
+  held = each(submitted(:held), Deposit { ..submitted(:held), replaces: "9", first_version: "9" })
+  var before = state_with(held)
+  first = Deposit { ..submitted(earlier), submission: Submission { number: 0, at: Moment.epoch() } }
+  before.deposits.insert("0", first)
+  expect broken_rule_in(before, "librarian", (state, _) => {
+    if earlier is :published {
+      state.deposits.put("0", Deposit { ..first, status: :replaced })
+    }
+
+    state.deposits.put("1", version(decided(to, "librarian")))
+  }) == unless(earlier is :published and to is :published and held.replaces is none, links)
 }
 
 test "a version joins the thesis of the one that it replaces" {

@@ -15,10 +15,10 @@
 //     waiting        bontu  checking   x1 x2 … x10
 import gzip
 import json
-import server/scenarios { TestClient, anonymous, becomes_true, start, wait }
+import server/scenarios { TestClient, anonymous, becomes_true, kill, start, wait }
 import ./clients {
-  declare, deposit, expect_one_passage, expect_whole_copy, id_of, log_in, oromo, reject, sign_up,
-  status_of,
+  approve, catalog, declare, deposit, expect_one_passage, expect_whole_copy, id_of, log_in, oromo,
+  reject, sign_up, status_of,
 }
 import ./holdings
 import ./main { with_files }
@@ -125,6 +125,22 @@ test "a held deposit keeps its finding until it's checked again, and then goes b
     upgrade()
     expect finding_of(keeper, again) == "shared_passages"
     expect keeper.get("/reviews?finding=shared_passages").contains(id_of(again))
+  })
+}
+
+test "a held deposit from before the upgrade can be linked, and that outlasts a kill" {
+  with_old_data(() => {
+    upgrade()
+    keeper = log_in("keeper")
+    (first, second) = (titled(keeper, "hyphen 1"), titled(keeper, "hyphen 2"))
+    others = catalog().filter(path => path != first)
+    expect approve(keeper, second, replaces: first).status() == 200
+
+    kill()
+    upgrade()
+    expect catalog().sorted() == (others + [second]).sorted()
+    expect status_of(anonymous(), first) == "replaced"
+    expect anonymous().get(first).text_at("replaced_by") == id_of(second)
   })
 }
 

@@ -198,3 +198,87 @@ test "a version that's published again has its old place and its own decision, w
     expect head.get(a2).body == approved.body
   })
 }
+
+test "a librarian can link a deposit to anyone's published one as they approve it" {
+  with_server(() => {
+    (head, chaltu) = (log_in("head"), sign_up("chaltu"))
+    loaded = deposit(head, series("l", 100))
+    c1 = deposit(chaltu, "{series("l", 95)} {series("c", 5)}")
+    expect_conflict(approve(head, c1, replaces: c1), "not_published")
+    expect_held(head, c1, "shared_passages", 95)
+
+    report = head.get("{c1}/report")
+    expect approve(head, c1, replaces: loaded).text_at("overlap.finding") == "shared_passages"
+    expect catalog() == [c1] and chaltu.get(c1).text_at("replaces") == id_of(loaded)
+    expect_replaced(loaded, c1)
+    expect head.get("{c1}/report").body == report.body.replace("published", "replaced")
+
+    c2 = deposit(chaltu, "{series("l", 95)} {series("d", 5)}", replaces: c1)
+    expect_held(head, c2, "likely_resubmission", 95)
+    expect head.get(c2).int_at("overlap.shared_words") == 95
+    expect head.get(c2).int_at("overlap.borrowed_words") == 0
+    expect chaltu.get("{c2}/report").json_at("sources.0.is_own") == "true"
+    for path in [c1, "unknown"] {
+      expect_conflict(approve(head, c2, replaces: path), "already_linked")
+    }
+
+    expect status_of(chaltu, c2) == "held" and catalog() == [c1]
+  })
+}
+
+test "an approval that's refused changes nothing, and one that names no deposit links none" {
+  with_server(() => {
+    (head, abebe, text) = (log_in("head"), sign_up("abebe"), series("a", 100))
+    a1 = deposit(abebe, text)
+    a2 = deposit(abebe, text, replaces: a1)
+    (rejected, returned, held) = (deposit(abebe, text), deposit(abebe, text), deposit(abebe, text))
+    for reply in [approve(head, a2), reject(head, rejected), send_back(head, returned)] {
+      expect reply.status() == 200
+    }
+
+    before = abebe.get(held).body
+    for path in [a1, rejected, returned, start_draft(abebe), "unknown", "", "x".repeat(60_000)] {
+      expect_conflict(approve(head, held, replaces: path), "not_published")
+    }
+
+    for body in ["\{", `{"replaces":7}`, `{"replace":"x"}`] {
+      expect head.post("{held}/approve", body).status() == 400
+    }
+
+    expect approve(abebe, held, replaces: a2).status() == 403
+    expect_conflict(approve(head, returned, replaces: a2), "not_held")
+    expect abebe.get(held).body == before and catalog() == [a2]
+
+    expect head.post("{held}/approve", each("", `{}`, `{"replaces":null}`)).status() == 200
+    expect catalog() == [held, a2]
+  })
+}
+
+test "a draft follows the deposit that it replaces into the thesis that a librarian links it to" {
+  with_server(() => {
+    (head, chaltu, text) = (log_in("head"), sign_up("chaltu"), series("l", 100))
+    loaded = deposit(head, text)
+    c1 = deposit(chaltu, text)
+    c2 = complete_draft(chaltu, text, replaces: c1)
+    expect approve(head, c1, replaces: loaded).status() == 200
+    expect chaltu.post("{c2}/submit", "").status() == 202
+    wait_for_check(chaltu, c2)
+    expect approve(head, c2).status() == 200 and catalog() == [c2]
+    expect_replaced(loaded, c2)
+  })
+}
+
+test "versions come back in the order they were replaced, and not the order they were submitted" {
+  with_server(() => {
+    (head, chaltu, text) = (log_in("head"), sign_up("chaltu"), series("l", 100))
+    loaded = deposit(head, text)
+    (c1, c2, c3) = (deposit(chaltu, text), deposit(chaltu, text), deposit(chaltu, text))
+    for (path, replaces) in [(c3, loaded), (c2, c3), (c1, c2)] {
+      expect approve(head, path, replaces).status() == 200
+    }
+
+    for (path, next) in [(c1, c2), (c2, c3), (c3, loaded)] {
+      expect reject(head, path).status() == 200 and catalog() == [next]
+    }
+  })
+}
