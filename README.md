@@ -54,6 +54,7 @@ words a second. Deposits stay `checking` meanwhile. Going back to that build tak
 | `POST /deposits/:id/submit` | its owner | Makes it final. It's `checking`, and then `published` or `held` |
 | `GET /deposits/:id`, and its `/text` and `/document` | its owner, librarians once it's submitted, and anyone while it's published or replaced | Shows or downloads it |
 | `GET /deposits/:id/report` | its owner and librarians | Has the overlap, and the sources and passages that the caller may see |
+| `GET /deposits/:id/versions` | whoever may see it | Lists its thesis's submitted versions that the caller may see, oldest first |
 | `GET /theses` | anyone | Lists what's published, newest first |
 | `GET /deposits` | members | Lists their own deposits |
 | `GET /reviews?finding=` | librarians | Lists what's held, oldest first, with any finding or just one |

@@ -43,6 +43,47 @@ test "others can't tell that there's an unpublished deposit, even from the catal
   })
 }
 
+// Bo's deposit is linked to Ann's, so he has versions of the thesis too, and may submit more.
+test "others can't tell that a thesis has a held or returned version, even from its history's cursor" {
+  set_time_limit(5m)
+  is_returned = each(false, true)
+  two_worlds.run(with_server, worlds => {
+    (head, ann, bo, text) = (log_in("head"), sign_up("ann"), sign_up("bo"), prose("teff", 20))
+    first = deposit(ann, text)
+    second = deposit(bo, text)
+    expect approve(head, second, replaces: first).status() == 200
+    hidden = worlds.secretly(owner: ann, outsiders: [bo, anonymous()], () => {
+      path = deposit(ann, prose("enset", 20), replaces: first)
+      if is_returned { send_back(head, path) } else { ann.get(path) }
+    })
+
+    expect approve(head, deposit(bo, text, replaces: second)).status() == 200
+    worlds.also_get(["{first}/versions?limit=1", "{first}/versions?limit=2"])
+    for outsider in [bo, anonymous()] { try_other_writes(outsider, hidden.text_at("id")) }
+  })
+}
+
+test "others can't tell that a thesis began with a version that was returned" {
+  set_time_limit(5m)
+  two_worlds.run(with_server, worlds => {
+    (head, ann, bo) = (log_in("head"), sign_up("ann"), sign_up("bo"))
+    _ = deposit(bo, prose("teff", 20))
+    returned = deposit(ann, prose("teff", 20))
+    expect send_back(head, returned).status() == 200
+    second = worlds.secretly_either(
+      owner: ann,
+      outsiders: [bo, anonymous()],
+      () => approve(head, deposit(ann, prose("teff", 20), replaces: returned)),
+      () => approve(head, deposit(ann, prose("teff", 20))),
+    )
+
+    path = "/deposits/{second.text_at("id")}"
+    expect approve(head, deposit(ann, prose("teff", 20), replaces: path)).status() == 200
+    worlds.also_get(["{path}/versions?limit=1"])
+    for outsider in [bo, anonymous()] { try_other_writes(outsider, id_of(returned)) }
+  })
+}
+
 // The source is published when Bo's report is made, so the stored report has its excerpt.
 test "once a source is rejected, a student's report doesn't depend on what else it says" {
   set_time_limit(5m)

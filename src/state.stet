@@ -17,6 +17,7 @@ pub data DepositIndexes {
   // The published deposits, by when they were submitted. A page's cursor has its index key, so a
   // number here would let anyone count the hidden submissions.
   catalog: store.Index<Moment>,
+  versions: store.Index<(Text, Int)>,  // the submissions by thesis, and then by number
   pending: store.Index<(Text, Text)>,  // the undecided deposits by thesis, and then by owner
   published: store.Index<Text>,        // These two are by thesis.
   replaced: store.Index<Text>,
@@ -34,6 +35,7 @@ pub DepositIndexes is store.Indexes<Text, Deposit> {
     }
 
     thesis = deposit.thesis(id)
+    @versions.add((thesis, number))
     if deposit.is_undecided() { @pending.add((thesis, deposit.owner)) }
     if deposit.status is :published { @published.add_unique(thesis) }
     if deposit.status is :replaced { @replaced.add(thesis) }

@@ -17,8 +17,8 @@ import gzip
 import json
 import server/scenarios { TestClient, anonymous, becomes_true, kill, start, wait }
 import ./clients {
-  approve, catalog, declare, deposit, expect_one_passage, expect_whole_copy, id_of, log_in, oromo,
-  reject, sign_up, status_of,
+  approve, catalog, declare, deposit, expect_one_passage, expect_whole_copy, id_of, listed, log_in,
+  oromo, reject, sign_up, status_of,
 }
 import ./holdings
 import ./main { with_files }
@@ -133,6 +133,7 @@ test "a held deposit from before the upgrade can be linked, and that outlasts a 
     upgrade()
     keeper = log_in("keeper")
     (first, second) = (titled(keeper, "hyphen 1"), titled(keeper, "hyphen 2"))
+    expect listed(keeper.get("{first}/versions")) == [first]
     others = catalog().filter(path => path != first)
     expect approve(keeper, second, replaces: first).status() == 200
 

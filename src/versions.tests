@@ -13,6 +13,8 @@ fn expect_conflict(reply: Reply, code: Str) {
   expect reply.status() == 409 and reply.text_at("error") == code
 }
 
+fn versions(client: TestClient, path: Str) -> List<Text> { listed(client.get("{path}/versions")) }
+
 fn expect_held(librarian: TestClient, path: Str, finding: Str, percent: Int) {
   shown = librarian.get(path)
   expect shown.text_at("status") == "held"
@@ -126,12 +128,15 @@ test "an approved version takes the published one's place, which can still be re
     a2 = deposit(abebe, "{series("a", 90)} {series("n", 10)}", replaces: a1)
     expect_held(head, a2, "likely_resubmission", 90)
     expect catalog() == [a1]
+    expect versions(abebe, a1) == [a1, a2] and versions(anonymous(), a1) == [a1]
 
     expect approve(head, a2).text_at("status") == "published"
     expect catalog() == [a2]
     expect_replaced(a1, a2)
     expect anonymous().get("{a1}/document").body == "%PDF of abebe"
     expect not abebe.get(a1).contains("decision") and not bontu.get(a2).contains("replace")
+    expect versions(anonymous(), a1) == [a1, a2]
+    expect not anonymous().get("{a1}/versions").contains("replaces")
 
     ending = List.filled_by(20, i => "a{81 + i}").join(" ")
     b1 = deposit(bontu, "{ending} {series("b", 80)}")
@@ -151,12 +156,14 @@ test "a returned deposit stays returned once its correction is approved" {
     a1 = deposit(sign_up("abebe"), series("a", 100))
     b1 = deposit(bontu, "{series("a", 40)} {series("b", 60)}")
     expect send_back(head, b1).status() == 200
+    for part in ["", "/versions"] { expect anonymous().get(b1 + part).status() == 404 }
 
     b2 = deposit(bontu, "{series("b", 60)} {series("c", 40)}", replaces: b1)
     expect_held(head, b2, "likely_resubmission", 60)
     expect head.get(b2).int_at("overlap.borrowed_words") == 0
     expect approve(head, b2).status() == 200
     expect status_of(bontu, b1) == "returned" and catalog() == [b2, a1]
+    expect versions(anonymous(), b2) == [b2] and versions(bontu, b2) == [b1, b2]
   })
 }
 
@@ -260,7 +267,9 @@ test "a draft follows the deposit that it replaces into the thesis that a librar
     loaded = deposit(head, text)
     c1 = deposit(chaltu, text)
     c2 = complete_draft(chaltu, text, replaces: c1)
+    expect versions(chaltu, c2) == [c1] and versions(chaltu, start_draft(chaltu)) == []
     expect approve(head, c1, replaces: loaded).status() == 200
+    expect versions(chaltu, c2) == [loaded, c1] and head.get("{c2}/versions").status() == 404
     expect chaltu.post("{c2}/submit", "").status() == 202
     wait_for_check(chaltu, c2)
     expect approve(head, c2).status() == 200 and catalog() == [c2]
@@ -277,8 +286,38 @@ test "versions come back in the order they were replaced, and not the order they
       expect approve(head, path, replaces).status() == 200
     }
 
+    expect versions(anonymous(), c2) == [loaded, c1, c2, c3]
     for (path, next) in [(c1, c2), (c2, c3), (c3, loaded)] {
       expect reject(head, path).status() == 200 and catalog() == [next]
     }
+  })
+}
+
+test "versions are paged in the order of submission, even if the next one is rejected meanwhile" {
+  with_server(() => {
+    (head, abebe, guest) = (log_in("head"), sign_up("abebe"), anonymous())
+    a1 = deposit(abebe, "teff")
+    later = List.filled_by(4, _ => complete_draft(abebe, "teff", replaces: a1)).reversed()
+    for i, path in later {
+      expect abebe.post("{path}/submit", "").status() == 202
+      wait_for_check(abebe, path)
+      expect (if i == 1 { send_back(head, path) } else { approve(head, path) }).status() == 200
+    }
+
+    list = "{a1}/versions?limit=2"
+    first = guest.get(list)
+    expect listed(first) == [a1, later[0]] and not first.contains(id_of(later[1]))
+    second = "{list}&from={first.text_at("next")}"
+    expect listed(guest.get(second)) == later[2..] and not guest.get(second).contains(`"next"`)
+    expect reject(head, later[2]).status() == 200
+    expect listed(guest.get(second)) == [later[3]]
+    expect reject(head, later[3]).status() == 200
+    expect listed(guest.get(second)) == []
+
+    for cursor in ["", "nonsense", "99999999999999999", "x_{id_of(later[0])}"] {
+      expect listed(guest.get("{list}&from={cursor}")) == [a1, later[0]]
+    }
+
+    expect guest.get("{a1}/versions?limit={each(0, 201)}").status() == 400
   })
 }
