@@ -2,8 +2,11 @@
 // saved or shown, and a server that refused everything would keep them. This says what has to
 // happen.
 import json
-import server/scenarios { TestClient, anonymous, kill, start, wait }
-import ./clients { approve, declare, deposit, id_of, log_in, prose, reject, sign_up }
+import server/scenarios { Reply, TestClient, anonymous, kill, start, wait }
+import ./clients {
+  approve, complete_draft, declare, id_of, listed, log_in, post_draft, prose, reject, send_back,
+  sign_up, wait_for_check,
+}
 import ./main { with_server }
 
 with scenarios
@@ -12,26 +15,66 @@ type Person = ann | bo | head
 type Chapter = teff | coffee | enset  // Each has 10 words.
 
 // A long thesis also has 60 words of its own, so one shared chapter is just under 15% of it.
-data Thesis { owner: Person, chapters: Set<Chapter>, is_long: Bool }
+data Thesis { owner: Person, chapters: Set<Chapter>, is_long: Bool, replaces: Back? }
 
-// A decision is about the deposit that's so many before the latest.
+// This names the deposit that's so many before the latest.
 type Back = Int where 0 <= it <= 2
 
 type Action =
   | submit(Thesis)
   | approve(Person, Back)
+  | link(Person, Back, Back)  // approves the first, in place of the second
   | reject(Person, Back)
+  | send_back(Person, Back)
   | declare(Chapter)
   | withdraw(Chapter)
   | crash
 
 type Actions = List<Action> where it.size <= 12
 
-// `shared` and `counted` are numbers of words, as of its latest check.
-data Entry { thesis: Thesis, path: Text, status: Text = "", shared: Int = 0, counted: Int = 0 }
+// `shared` and `counted` are numbers of words, as of its latest check. `replaces` is a position.
+data Entry {
+  thesis: Thesis,
+  path: Text,
+  replaces: Size?,
+  status: Text = "",
+  shared: Int = 0,
+  counted: Int = 0,
+}
 
-// `declared` has the id of each chapter's declaration.
-data Model { entries: List<Entry> = [], declared: Map<Chapter, Text> = Map() }
+// `declared` has the id of each chapter's declaration. `replacements` has the position of each
+// deposit that has been replaced, each time that it was.
+data Model {
+  entries: List<Entry> = [],
+  declared: Map<Chapter, Text> = Map(),
+  replacements: List<Size> = [],
+}
+
+fn Entry.is_public(self) -> Bool { @status is "published" | "replaced" }
+
+// `person` is none for a guest.
+fn Entry.has_insider(self, person: Person?) -> Bool {
+  person == @thesis.owner or person == Person.head
+}
+
+fn Model.position(self, back: Back) -> Size? { Size.of(@entries.size - 1 - back) }
+
+// The deposits that are linked to this one, directly or through others, in the order of submission.
+fn Model.versions(self, at: Size) -> List<Size> {
+  var found = Set.of([at])
+  for _ in @entries {
+    for later, entry in @entries {
+      earlier = entry.replaces else continue
+      if found.has(later) or found.has(earlier) { found.extend([later, earlier]) }
+    }
+  }
+
+  found.keys().sorted()
+}
+
+fn Model.published_version(self, at: Size) -> Size? {
+  @versions(at).first_where(version => @entries[version].status == "published")
+}
 
 fn Thesis.text(self, number: Int) -> Text {
   own = prose("own{number}x", if @is_long { 60 } else { 1 })
@@ -46,33 +89,84 @@ fn Model.check(edit self, at: Size) {
   })
 
   counted = 10 * chapters.size + if thesis.is_long { 60 } else { 1 }
-  status = if shared * 100 < counted * 15 { "published" } else { "held" }
+  is_clear = shared * 100 < counted * 15
+  status = if is_clear and @entries[at].replaces is none { "published" } else { "held" }
   @entries[at] = Entry { ..@entries[at], status, shared, counted }
 }
 
-fn Model.decide(edit self, people: [TestClient], person: Person, back: Back, is_approval: Bool) {
-  at = Size.of(@entries.size - 1 - back) else return
-  edit entry = @entries[at]
-  client = people[Int(person)]
-  reply = if is_approval { approve(client, entry.path) } else { reject(client, entry.path) }
-  is_open = entry.status == "held" or (entry.status == "published" and not is_approval)
-  expect reply.status() == if person is not :head { 403 } else if is_open { 200 } else { 409 }
-  if person is :head and is_open {
-    entry.status = if is_approval { "published" } else { "rejected" }
+fn Model.submit(edit self, client: TestClient, thesis: Thesis) {
+  (at, replaces) =
+    (@entries.size, if thesis.replaces is some(back) { @position(back) } else { none })
+  earlier = replaces.map(position => @entries[position])
+  if earlier is some(other) and other.thesis.owner != thesis.owner {
+    is_seen = other.is_public() or other.has_insider(thesis.owner)
+    expect post_draft(client, replaces: other.path).status() == if is_seen { 403 } else { 404 }
+    return
   }
+
+  path = complete_draft(client, thesis.text(at), replaces: earlier?.path)
+  reply = client.post("{path}/submit", "")
+  if replaces is some(position) and @versions(position).any(version => {
+    @entries[version].status == "held" and @entries[version].thesis.owner == thesis.owner
+  }) {
+    expect reply.text_at("error") == "version_pending"
+    return
+  }
+
+  expect reply.status() == 202
+  wait_for_check(client, path)
+  @entries.push(Entry { thesis, path, replaces })
+  @check(at)
+}
+
+// Expects a decision to be accepted just if it's the librarian's, and the deposit is open to it.
+fn is_accepted(reply: Reply, person: Person, is_open: Bool) -> Bool {
+  expect reply.status() == if person is not :head { 403 } else if is_open { 200 } else { 409 }
+  person is :head and is_open
+}
+
+fn Model.approve(edit self, people: [TestClient], person: Person, back: Back, link: Size?) {
+  at = @position(back) else return
+  (entry, earlier) = (@entries[at], link.map(position => @entries[position]))
+  may_link = earlier is none or (entry.replaces is none and earlier?.status == "published")
+  reply = approve(people[Int(person)], entry.path, replaces: earlier?.path)
+  if not is_accepted(reply, person, entry.status == "held" and may_link) { return }
+
+  if link is not none { @entries[at].replaces = link }
+  if @published_version(at) is some(current) {
+    @entries[current].status = "replaced"
+    @replacements.push(current)
+  }
+
+  @entries[at].status = "published"
+}
+
+fn Model.reject(edit self, people: [TestClient], person: Person, back: Back) {
+  at = @position(back) else return
+  entry = @entries[at]
+  reply = reject(people[Int(person)], entry.path)
+  if not is_accepted(reply, person, entry.status == "held" or entry.is_public()) { return }
+
+  @entries[at].status = "rejected"
+  if entry.status != "published" { return }
+  versions = @versions(at)
+  latest = @replacements.last_where(it => versions.has(it) and @entries[it].status == "replaced")
+  if latest is some(version) { @entries[version].status = "published" }
 }
 
 // Does the action on both the server and the model.
 fn Model.act(edit self, people: [TestClient], action: Action) {
   head = people[Int(Person.head)]
   match action {
-    :submit(thesis) => {
-      at = @entries.size
-      @entries.push(Entry { thesis, path: deposit(people[Int(thesis.owner)], thesis.text(at)) })
-      @check(at)
+    :submit(thesis) => @submit(people[Int(thesis.owner)], thesis)
+    :approve(person, back) => @approve(people, person, back, none)
+    :link(person, back, earlier) => @approve(people, person, back, @position(earlier))
+    :reject(person, back) => @reject(people, person, back)
+    :send_back(person, back) => {
+      edit entry = @entries[@position(back) else return]
+      reply = send_back(people[Int(person)], entry.path)
+      if is_accepted(reply, person, entry.status == "held") { entry.status = "returned" }
     }
-    :approve(person, back) => @decide(people, person, back, is_approval: true)
-    :reject(person, back) => @decide(people, person, back, is_approval: false)
     :declare(chapter) => if not @declared.has(chapter) {
       @declared[chapter] = declare(head, prose(chapter.name, 10)).text_at("id")
       wait(5s)
@@ -90,22 +184,40 @@ fn Model.act(edit self, people: [TestClient], action: Action) {
   }
 }
 
+fn Model.id_at(self, at: Size?) -> Text? { id_of(@entries[try at].path) }
+
 // `person` is none for a guest.
 fn Model.expect_shown(self, client: TestClient, person: Person?) {
   (catalog, queue) = (client.get("/theses"), client.get("/reviews"))
   for at, entry in @entries {
-    (is_public, id) = (entry.status == "published", id_of(entry.path))
-    is_insider = person == entry.thesis.owner or person == Person.head
-    expect catalog.contains(id) == is_public
-    expect queue.contains(id) == (person == Person.head and entry.status == "held")
+    (is_public, is_insider) = (entry.is_public(), entry.has_insider(person))
+    expect listed(catalog).has(entry.path) == (entry.status == "published")
+    expect (queue.status() == 200 and listed(queue).has(entry.path))
+      == (person == Person.head and entry.status == "held")
+
+    if entry.status is "held" | "returned" and not is_insider {
+      expect [catalog, queue].all(list => not list.contains(id_of(entry.path)))
+    }
+
+    history = client.get("{entry.path}/versions")
 
     (text, document) = (client.get("{entry.path}/text"), client.get("{entry.path}/document"))
     if is_public or is_insider {
-      expect client.get(entry.path).text_at("status") == entry.status
+      shown = json.parse(client.get(entry.path).body)
+      expect shown.at("status").text() == entry.status
+      expect shown.at("replaces").opt_text()
+        == if is_insider { @id_at(entry.replaces) } else { none }
+      expect shown.at("replaced_by").opt_text()
+        == if entry.status == "replaced" { @id_at(@published_version(at)) } else { none }
+      expect listed(history)
+        == @versions(at)
+          .map(version => @entries[version])
+          .filter(version => version.is_public() or version.has_insider(person))
+          .map(version => version.path)
       expect text.body == entry.thesis.text(at)
       expect document.body == "%PDF of {entry.thesis.owner.name}"
     } else {
-      expect [client.get(entry.path), text, document].all(reply => reply.status() == 404)
+      expect [client.get(entry.path), text, document, history].all(reply => reply.status() == 404)
     }
 
     report = client.get("{entry.path}/report")
@@ -133,7 +245,7 @@ fn expect_agreement(actions: [Action]) {
 }
 
 fn submit(owner: Person, chapters: [Chapter], is_long: Bool = false) -> Action {
-  :submit(Thesis { owner, chapters: Set.of(chapters), is_long })
+  :submit(Thesis { owner, chapters: Set.of(chapters), is_long, replaces: none })
 }
 
 test "the server agrees with a plain list of deposits" (actions: Actions) {
@@ -160,4 +272,37 @@ test "a held deposit is checked again under the declarations of the day, and a p
     :reject(:head, 0),
     :declare(:enset),
   ])
+}
+
+// Few of the actions above get far with one thesis. Here only the librarian decides, and some steps
+// do two things.
+type Step =
+  | correct(Person, Back)
+  | correct_and_approve(Person, Back)
+  | copy_and_link(Person, Back)
+  | approve(Back)
+  | reject(Back)
+  | send_back(Back)
+
+type Steps = List<Step> where it.size <= 10
+
+fn correct(owner: Person, replaces: Back) -> Action {
+  :submit(Thesis { owner, chapters: Set(), is_long: false, replaces })
+}
+
+fn Step.actions(self) -> List<Action> {
+  match self {
+    :correct(owner, back) => [correct(owner, back)]
+    :correct_and_approve(owner, back) => [correct(owner, back), :approve(:head, 0)]
+    :copy_and_link(owner, back) => [submit(owner, [:teff]), :link(:head, 0, back)]
+    :approve(back) => [:approve(:head, back)]
+    :reject(back) => [:reject(:head, back)]
+    :send_back(back) => [:send_back(:head, back)]
+  }
+}
+
+test "the server agrees with the list on a thesis that two people have versions of" (steps: Steps) {
+  set_time_limit(5m)
+  linked = [submit(:ann, [:teff]), submit(:bo, [:teff]), :link(:head, 0, 1)]
+  expect_agreement(linked + steps.flat_map(step => step.actions()))
 }
