@@ -321,3 +321,79 @@ test "versions are paged in the order of submission, even if the next one is rej
     expect guest.get("{a1}/versions?limit={each(0, 201)}").status() == 400
   })
 }
+
+// Returns the version that's in the catalog, which each replaced one has to name.
+fn only_published(librarian: TestClient, paths: [Text]) -> Text {
+  published = paths.filter(path => status_of(librarian, path) == "published")
+  expect published.size == 1 and catalog() == published
+  for path in paths {
+    if status_of(librarian, path) == "replaced" { expect_replaced(path, published[0]) }
+  }
+
+  published[0]
+}
+
+test "whatever is decided on a thesis at once, just one of its versions is in the catalog" {
+  set_time_limit(5m)
+  with_server(() => {
+    (head, abebe, text) = (log_in("head"), sign_up("abebe"), series("a", 20))
+    a1 = deposit(abebe, text)
+    a2 = deposit(abebe, text, replaces: a1)
+    expect approve(head, a2).status() == 200
+    (a3, unlinked) = (deposit(abebe, text, replaces: a2), deposit(sign_up("bontu"), text))
+    replies = simulate(only: [], () => tasks.map_index(3, i => match i {
+      0 => approve(head, a3)
+      1 => reject(head, a2)
+      else => approve(head, unlinked, replaces: a2)
+    }))
+
+    expect replies[0].status() == 200 and replies[1].status() == 200
+    is_linked = replies[2].status() == 200
+    if not is_linked { expect_conflict(replies[2], "not_published") }
+
+    // The link is accepted only if it came first, so A3 took its place.
+    expect only_published(head, [a1, a2, a3, unlinked]) == a3
+    expect status_of(head, unlinked) == if is_linked { "replaced" } else { "held" }
+  })
+}
+
+test "a declaration that races with a link never publishes a second version" {
+  set_time_limit(5m)
+  with_server(() => {
+    (head, abebe, text) = (log_in("head"), sign_up("abebe"), series("a", 20))
+    (a1, a2) = (deposit(abebe, text), deposit(abebe, text))
+    replies = simulate(only: [], () => {
+      sent = tasks.map_index(2, i => if i == 0 {
+        declare(head, text)
+      } else {
+        approve(head, a2, replaces: a1)
+      })
+
+      wait(1s)
+      sent
+    })
+
+    wait(1m)
+    if replies[1].status() == 200 {
+      expect only_published(head, [a1, a2]) == a2
+    } else {
+      expect_conflict(replies[1], "not_held")
+      expect versions(abebe, a2) == [a2] and catalog() == [a2, a1]
+    }
+  })
+}
+
+// This runs many times, with a crash, a power loss, a full disk or a failed sync at each write.
+test "whatever fails during an approval or a rejection, just one version is in the catalog" {
+  set_time_limit(5m)
+  with_server(() => {
+    (head, abebe, text) = (log_in("head"), sign_up("abebe"), series("a", 20))
+    (a1, a2) = (deposit(abebe, text), deposit(abebe, text))
+    (approval, rejection) = simulate(() => (approve(head, a2, replaces: a1), reject(head, a2)))
+
+    status = status_of(head, a2)
+    if approval.end is :status(200) { expect status != "held" }
+    if rejection.end is :status(200) { expect status == "rejected" }
+    expect only_published(head, [a1, a2]) == if status == "published" { a2 } else { a1 }
+  })
+}

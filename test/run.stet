@@ -1,5 +1,6 @@
 // Runs the built server on the largest text and document that it accepts, and kills it during a
-// check. It's given the program's path in PROGRAM, a free port in PORT, and its address in URL.
+// check and after an approval. It's given the program's path in PROGRAM, a free port in PORT, and
+// its address in URL.
 import exec
 import json { Json }
 import random
@@ -115,6 +116,16 @@ fn main() {
   api.auth = web.bearer_from_secret(api.post_json<Joined>("/login", json.encode(head)).token, url)
   crowded = api.get("/deposits/{alike}/report").json()
   ensure(crowded.at("passage_count").int() > 100_000, "it has very many passages")
+
+  _ = api.post_json<Deposit>(
+    "/deposits/{again}/approve",
+    json.object().put("replaces", original).finish(),
+  )
+  _ = exec.stop(server, :kill, 0s)
+  server = start()
+  history = api.get("/deposits/{again}/versions").json().at("deposits")
+  ensure(history.item(0).at("replaced_by").text() == again, "the original is replaced")
+  ensure(history.item(1).at("status").text() == "published", "its copy is published")
 
   ensure(exec.stop(server, :term, 20s) is :exited(0), "the server stops cleanly")
 }
