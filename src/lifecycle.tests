@@ -303,6 +303,11 @@ fn Step.actions(self) -> List<Action> {
 
 test "the server agrees with the list on a thesis that two people have versions of" (steps: Steps) {
   set_time_limit(5m)
-  linked = [submit(:ann, [:teff]), submit(:bo, [:teff]), :link(:head, 0, 1)]
-  expect_agreement(linked + steps.flat_map(step => step.actions()))
+
+  // Whatever steps are drawn, there are two replaced versions before them, and rejections after.
+  first = [Step.copy_and_link(:bo, 1), :correct_and_approve(:ann, 1)]
+  last = [Step.reject(0), :reject(1), :reject(2)]
+  expect_agreement(
+    [submit(:ann, [:teff])] + (first + steps + last).flat_map(step => step.actions())
+  )
 }
