@@ -29,19 +29,28 @@ spec fn DepositList.is_fit_for(self, state: State, viewer: Viewer) -> Bool {
   every item in @deposits {
     state.deposits.row(item.id) is some(row)
       and not access.is_hidden_from(row, viewer)
-      and item.status == row.status
-      and (not access.is_outsider(viewer, row)
-        or (item.overlap is none and item.decision is none and item.replaces is none))
-      and if item.overlap is some(overlap) { overlap.is_fit_for(viewer) }
+      and item.is_fit_for(state, viewer, row)
   }
 }
 
-fn DepositList.of(take page: store.Page<DepositView>) -> DepositList {
-  DepositList { deposits: page.items, next: page.next }
+// A deposit, and its id.
+type Row = (Text, Deposit)
+
+spec fn are_open(rows: [Row], state: State, viewer: Viewer) -> Bool {
+  every (id, row) in rows {
+    state.deposits.row(id) == row and not access.is_hidden_from(row, viewer)
+  }
 }
 
-fn view_if_visible(state: State, viewer: Viewer, id: Str, deposit: Deposit) -> DepositView? {
-  if viewer.may_see(deposit) { views.of_deposit(state, viewer, id, deposit) } else { none }
+fn DepositList.of(state: State, viewer: Viewer, page: store.Page<Row>) -> DepositList {
+  claim if are_open(page.items, state, viewer) { result.is_fit_for(state, viewer) }
+
+  deposits = page.items.map(((id, row)) => views.of_deposit(state, viewer, id, row))
+  DepositList { deposits, next: page.next }
+}
+
+fn if_visible(viewer: Viewer, id: Str, deposit: Deposit) -> Row? {
+  if viewer.may_see(deposit) { (id, deposit) } else { none }
 }
 
 // The catalog, newest first.
@@ -54,9 +63,8 @@ fn published_page(state: State, viewer: Viewer, paging: Paging) -> DepositList {
   claim result.is_fit_for(state, viewer)
 
   rows = state.deposits.all_by(it => it.catalog).reversed()
-  DepositList.of(
-    rows.page(paging.from, paging.limit, (id, row) => view_if_visible(state, viewer, id, row))
-  )
+  page = rows.page(paging.from, paging.limit, (id, row) => if_visible(viewer, id, row))
+  DepositList.of(state, viewer, page)
 }
 
 fn list_own(caller: SignedIn<Text>, request: Request, paging: Paging) -> DepositList {
@@ -68,9 +76,8 @@ fn own_page(state: State, viewer: Viewer, owner: Str, paging: Paging) -> Deposit
   claim result.is_fit_for(state, viewer)
 
   rows = state.deposits.all_with_key(it => it.owner, owner)
-  DepositList.of(
-    rows.page(paging.from, paging.limit, (id, row) => view_if_visible(state, viewer, id, row))
-  )
+  page = rows.page(paging.from, paging.limit, (id, row) => if_visible(viewer, id, row))
+  DepositList.of(state, viewer, page)
 }
 
 // The deposits that wait for review, oldest first.
@@ -87,9 +94,8 @@ fn held_page(state: State, viewer: Viewer, paging: HeldPaging) -> DepositList {
     none => state.deposits.all_by(it => it.status).under(Status.held.name)
   }
 
-  DepositList.of(
-    rows.page(paging.from, paging.limit, (id, row) => view_if_visible(state, viewer, id, row))
-  )
+  page = rows.page(paging.from, paging.limit, (id, row) => if_visible(viewer, id, row))
+  DepositList.of(state, viewer, page)
 }
 
 // A thesis's submitted versions, oldest first.
@@ -106,7 +112,7 @@ pub fn versions_for(state: State, viewer: Viewer, id: Str, paging: Paging) -> De
   claim if succeeds { result.is_fit_for(state, viewer) }
 
   rows = visible_versions(state, viewer, thesis_of(state, viewer, id))
-  page_of(rows.map(((version_id, row)) => views.of_deposit(state, viewer, version_id, row)), paging)
+  DepositList.of(state, viewer, page_of(rows, paging))
 }
 
 // A draft belongs to the thesis of the deposit that it replaces.
@@ -119,33 +125,33 @@ fn thesis_of(state: State, viewer: Viewer, id: Str) -> Text {
   deposit.thesis(id)
 }
 
-fn visible_versions(state: State, viewer: Viewer, thesis: Str) -> List<(Text, Deposit)> {
+fn visible_versions(state: State, viewer: Viewer, thesis: Str) -> List<Row> {
   rows = state.deposits.all_by(it => it.versions).under(thesis).to_list()
   rows.filter(((_, row)) => viewer.may_see(row))
 }
 
 // The store's cursor would show the index's key, which names the first version and counts the
 // hidden submissions. This one has just the time and the id of the version that comes next.
-fn page_of(versions: [DepositView], paging: Paging) -> DepositList {
+fn page_of(versions: [Row], paging: Paging) -> store.Page<Row> {
   rest = versions[start_of(versions, paging.from)..]
-  DepositList {
-    deposits: copy rest.first_items(paging.limit),
-    next: rest.get(paging.limit).map(next => "{submitted_micros(next)}_{next.id}"),
+  store.Page {
+    items: copy rest.first_items(paging.limit),
+    next: rest.get(paging.limit).map(((id, row)) => "{submitted_micros(row)}_{id}"),
   }
 }
 
 // If the cursor's version has been hidden since, its time says where to go on. Anything that isn't
 // a cursor gets the first page, as in the other lists.
-fn start_of(versions: [DepositView], cursor: Str) -> Size {
+fn start_of(versions: [Row], cursor: Str) -> Size {
   claim result <= versions.size
 
   (time, id) = cursor.cut('_')
   (some(micros), some(next_id)) = (time.to_int(), id) else return 0
-  versions.find_where(version => version.id == next_id)
-    else versions.find_where(version => submitted_micros(version) >= micros)
+  versions.find_where(version => version.0 == next_id)
+    else versions.find_where(version => submitted_micros(version.1) >= micros)
     else versions.size
 }
 
-fn submitted_micros(version: DepositView) -> Int {
-  (version.submitted_at else panic("only submissions are listed")).micros()
+fn submitted_micros(version: Deposit) -> Int {
+  (version.submission?.at else panic("only submissions are listed")).micros()
 }

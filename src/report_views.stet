@@ -41,8 +41,14 @@ spec fn PassageView.shows(self, passage: Passage) -> Bool {
     and @in_source.shows(passage.in_source)
 }
 
-spec fn SourceView.shows(self, share: Share) -> Bool {
-  @shared_words == share.words and @deposit.id == share.source_id
+spec fn SourceView.shows(self, state: State, checked: Deposit, share: Share) -> Bool {
+  state.deposits.row(share.source_id) is some(source)
+    and @shared_words == share.words
+    and @is_own == (share.is_own else source.has_same_writer(checked))
+    and @deposit.id == share.source_id
+    and @deposit.title == source.title
+    and @deposit.author == source.author
+    and @deposit.status == source.status
 }
 
 // The report's passages and shares, less those of the sources that are hidden from the viewer now.
@@ -65,7 +71,9 @@ pub fn of_report(state: State, viewer: Viewer, checked: Deposit, report: Report)
     }
 
   claim result.sources.size == open_shares(state, viewer, report).size
-    and every i, share in open_shares(state, viewer, report) { result.sources[i].shows(share) }
+    and every i, share in open_shares(state, viewer, report) {
+      result.sources[i].shows(state, checked, share)
+    }
 
   // Nothing in it is from a hidden source.
   claim every passage in result.passages { not is_source_hidden(state, viewer, passage.source_id) }
@@ -78,7 +86,7 @@ pub fn of_report(state: State, viewer: Viewer, checked: Deposit, report: Report)
     sources,
     report.shares,
     share => not is_source_hidden(state, viewer, share.source_id),
-    (view, share) => view.shows(share),
+    (view, share) => view.shows(state, checked, share),
   )
   proof lines_up(
     passages,

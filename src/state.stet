@@ -66,8 +66,19 @@ pub fn State.submitted(self, id: Str) -> Deposit {
   @deposits.get(id) else panic("submissions are kept")
 }
 
+pub spec fn State.is_published_in(self, id: Str, thesis: Str) -> Bool {
+  @deposits.row(id) is some(row)
+    and row.status is :published
+    and (row.first_version else id) == thesis
+}
+
 // Returns the version of the thesis that's in the catalog, and its id.
 pub fn State.published_version(self, thesis: Str) -> (Text, Deposit)? {
+  claim if result is some((id, row)) { @deposits.row(id) == row and @is_published_in(id, thesis) }
+  claim every id: Text {
+    if @is_published_in(id, thesis) { result is some(found) and found.0 == id }
+  }
+
   @deposits.find(it => it.published, thesis)
 }
 

@@ -38,13 +38,17 @@ pub data DepositView is Json {
   replaced_by: Text?,  // the version that's published now, if this one is replaced
 }
 
-pub fn of_deposit(state: State, viewer: Viewer, id: Str, deposit: Deposit) -> DepositView {
-  claim result.id == id and result.status == deposit.status
-  claim if access.is_outsider(viewer, deposit) {
-    result.overlap is none and result.decision is none and result.replaces is none
-  }
+pub spec fn DepositView.is_fit_for(self, state: State, viewer: Viewer, deposit: Deposit) -> Bool {
+  @status == deposit.status
+    and (not access.is_outsider(viewer, deposit)
+      or (@overlap is none and @decision is none and @replaces is none))
+    and (if @overlap is some(overlap) { overlap.is_fit_for(viewer) })
+    and (@replaced_by is not none) == (deposit.status is :replaced)
+    and if @replaced_by is some(id) { state.is_published_in(id, deposit.thesis(@id)) }
+}
 
-  claim if result.overlap is some(overlap) { overlap.is_fit_for(viewer) }
+pub fn of_deposit(state: State, viewer: Viewer, id: Str, deposit: Deposit) -> DepositView {
+  claim result.id == id and result.is_fit_for(state, viewer, deposit)
 
   may_inspect = viewer.may_inspect(deposit)
   DepositView {
@@ -75,6 +79,8 @@ pub fn of_deposit(state: State, viewer: Viewer, id: Str, deposit: Deposit) -> De
 }
 
 fn successor(state: State, thesis: Str) -> Text {
+  claim state.is_published_in(result, thesis)
+
   (state.published_version(thesis) else panic("a replaced version's thesis is in the catalog")).0
 }
 
