@@ -95,6 +95,48 @@ fn State.is_undecided(self, id: Str) -> Bool {
   @deposits.get(id) is some(row) and row.is_undecided()
 }
 
+// If any version of a thesis is public, exactly one is in the catalog.
+spec fn State.has_one_in_catalog(self) -> Bool {
+  (every id: Text, other: Text {
+    if @deposits.row(id) is some(row)
+        and row.status is :published
+        and @is_published_in(other, row.first_version else id) {
+      other == id
+    }
+  })
+    and every id: Text {
+      if @deposits.row(id) is some(row) and row.status is :replaced {
+        any other: Text { @is_published_in(other, row.first_version else id) }
+      }
+    }
+}
+
+// A first version has no later ones while it's undecided, so a check can publish it, and a
+// librarian can link it, without looking for others.
+spec fn State.has_sound_links(self) -> Bool {
+  every id: Text {
+    if @deposits.row(id) is some(row) {
+      (if row.first_version is some(first) {
+        @deposits.row(first) is some(earliest) and earliest.status is not :draft | :checking | :held
+      })
+        and if row.status is :draft and row.replaces is some(named) {
+          @deposits.row(named) is some(earlier)
+            and earlier.status is not :draft
+            and earlier.owner == row.owner
+        }
+    }
+  }
+}
+
+// This covers a new server, and data from before there were versions.
+pub proof fn unlinked_state_is_valid(state: State) {
+  require every id: Text {
+    if state.deposits.row(id) is some(row) { row.replaces is none and row.status is not :replaced }
+  }
+
+  claim state.has_sound_links() and state.has_one_in_catalog()
+}
+
 // Whether one change may take a deposit from one status to another. None is no deposit.
 fn may_follow(from: Status?, to: Status?) -> Bool {
   match (from, to) {
@@ -312,5 +354,12 @@ pub State is saved_state.Stored {
     wording = declarations.all_changes(before.declarations, (_, _, _) => is_by_librarian)
     kept_wording = tx.keeps_rule("only a librarian can change the declarations", wording)
     proved require kept_wording
+
+    if not tx.skips_proof {
+      proved require if before.has_sound_links() { after.has_sound_links() }
+      proved require if before.has_sound_links() and before.has_one_in_catalog() {
+        after.has_one_in_catalog()
+      }
+    }
   }
 }
