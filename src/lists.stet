@@ -4,7 +4,7 @@ import server/http { IfSignedIn, Request, SignedIn, Staff }
 import server/store
 import server/verbs { Verbs }
 import ./access { Viewer }
-import ./deposit { Deposit, Status }
+import ./deposit { Deposit, Status, Submission }
 import ./overlap { Finding }
 import ./state { database, State }
 import ./views { DepositView }
@@ -33,24 +33,24 @@ spec fn DepositList.is_fit_for(self, state: State, viewer: Viewer) -> Bool {
   }
 }
 
-// A deposit, and its id.
-type Row = (Text, Deposit)
-
-spec fn are_open(rows: [Row], state: State, viewer: Viewer) -> Bool {
-  every (id, row) in rows {
-    state.deposits.row(id) == row and not access.is_hidden_from(row, viewer)
+spec fn are_open(ids: [Text], state: State, viewer: Viewer) -> Bool {
+  every id in ids {
+    state.deposits.row(id) is some(row) and not access.is_hidden_from(row, viewer)
   }
 }
 
-fn DepositList.of(state: State, viewer: Viewer, page: store.Page<Row>) -> DepositList {
+pub fn DepositList.of(state: State, viewer: Viewer, page: store.Page<Text>) -> DepositList {
   claim if are_open(page.items, state, viewer) { result.is_fit_for(state, viewer) }
 
-  deposits = page.items.map(((id, row)) => views.of_deposit(state, viewer, id, row))
+  deposits = page.items.map(id => {
+    views.of_deposit(state, viewer, id, state.deposits.get(id) else panic("it was just listed"))
+  })
+
   DepositList { deposits, next: page.next }
 }
 
-fn if_visible(viewer: Viewer, id: Str, deposit: Deposit) -> Row? {
-  if viewer.may_see(deposit) { (id, deposit) } else { none }
+fn if_visible(viewer: Viewer, id: Str, deposit: Deposit) -> Text? {
+  if viewer.may_see(deposit) { copy id } else { none }
 }
 
 // The catalog, newest first.
@@ -108,15 +108,17 @@ fn list_versions(
   database.read(request, state => versions_for(state, access.visitor(asker), id, paging))
 }
 
+// privacy.stet proves that this gives nothing away, so put any new logic here and not in the
+// handler.
 pub fn versions_for(state: State, viewer: Viewer, id: Str, paging: Paging) -> DepositList {
   claim if succeeds { result.is_fit_for(state, viewer) }
 
-  rows = visible_versions(state, viewer, thesis_of(state, viewer, id))
-  DepositList.of(state, viewer, page_of(rows, paging))
+  versions = visible_versions(state, viewer, thesis_of(state, viewer, id))
+  DepositList.of(state, viewer, page_of(versions, paging))
 }
 
 // A draft belongs to the thesis of the deposit that it replaces.
-fn thesis_of(state: State, viewer: Viewer, id: Str) -> Text {
+pub fn thesis_of(state: State, viewer: Viewer, id: Str) -> Text {
   deposit = access.find(state, viewer, id)
   if deposit.status is :draft and deposit.replaces is some(earlier) {
     return access.find(state, viewer, earlier).thesis(earlier)
@@ -125,33 +127,67 @@ fn thesis_of(state: State, viewer: Viewer, id: Str) -> Text {
   deposit.thesis(id)
 }
 
-fn visible_versions(state: State, viewer: Viewer, thesis: Str) -> List<Row> {
-  rows = state.deposits.all_by(it => it.versions).under(thesis).to_list()
-  rows.filter(((_, row)) => viewer.may_see(row))
+pub data Version { id: Text, submission: Submission }
+
+pub spec fn Version.is_shown(self, state: State, viewer: Viewer, thesis: Str) -> Bool {
+  state.deposits.row(@id) is some(row)
+    and row.submission == @submission
+    and (row.first_version else @id) == thesis
+    and not access.is_hidden_from(row, viewer)
 }
 
-// The store's cursor would show the index's key, which names the first version and counts the
-// hidden submissions. This one has just the time and the id of the version that comes next.
-fn page_of(versions: [Row], paging: Paging) -> store.Page<Row> {
-  rest = versions[start_of(versions, paging.from)..]
+// They come in the order of their ids.
+pub fn visible_versions(state: State, viewer: Viewer, thesis: Str) -> List<Version> {
+  claim every version: Version {
+    result.has(version) == version.is_shown(state, viewer, thesis)
+  }
+
+  claim result.strictly_sorted((a, b) => a.id < b.id)
+
+  rows = state.deposits.all_with_key(it => it.versions, thesis).to_list()
+  var versions = List<Version>()
+  for done, (id, row) in rows {
+    invariant versions.strictly_sorted((a, b) => a.id < b.id)
+    invariant every version in versions { version.is_shown(state, viewer, thesis) }
+    invariant every version in versions {
+      every i in done..rows.size { version.id < rows[i].0 }
+    }
+
+    invariant every i in 0..done {
+      if rows[i].1.submission is some(submission) and not access.is_hidden_from(rows[i].1, viewer) {
+        versions.has(Version { id: rows[i].0, submission })
+      }
+    }
+
+    if viewer.may_see(row) and row.submission is some(submission) {
+      versions.push(Version { id, submission })
+    }
+  }
+
+  versions
+}
+
+// The store's cursor would show the index's key, which names the first version even if that's
+// hidden. This one has just the time and the id of the version that comes next.
+pub fn page_of(versions: [Version], paging: Paging) -> store.Page<Text> {
+  claim every id in result.items { versions.any(version => version.id == id) }
+
+  in_order = versions.sorted_by(version => version.submission.number)
+  rest = in_order[start_of(in_order, paging.from)..]
   store.Page {
-    items: copy rest.first_items(paging.limit),
-    next: rest.get(paging.limit).map(((id, row)) => "{submitted_micros(row)}_{id}"),
+    items: rest.first_items(paging.limit).map(version => version.id),
+    next: rest.get(paging.limit).map(next => "{next.submission.at.micros()}_{next.id}"),
   }
 }
 
 // If the cursor's version has been hidden since, its time says where to go on. Anything that isn't
 // a cursor gets the first page, as in the other lists.
-fn start_of(versions: [Row], cursor: Str) -> Size {
+fn start_of(versions: [Version], cursor: Str) -> Size {
   claim result <= versions.size
 
   (time, id) = cursor.cut('_')
   (some(micros), some(next_id)) = (time.to_int(), id) else return 0
-  versions.find_where(version => version.0 == next_id)
-    else versions.find_where(version => submitted_micros(version.1) >= micros)
+  versions.find_where(version => version.id == next_id)
+    else versions.find_where(version => version.submission.at.micros() >= micros)
     else versions.size
-}
-
-fn submitted_micros(version: Deposit) -> Int {
-  (version.submission?.at else panic("only submissions are listed")).micros()
 }

@@ -4,13 +4,15 @@
 import error
 import ./access { is_hidden_from, is_outsider, Viewer }
 import ./deposit { Deposit, Document }
+import ./lists { DepositList, Paging, Version }
 import ./reading
 import ./report { Excerpt, Report }
 import ./report_views { open_passages, open_shares, ReportView }
 import ./state { State }
 import ./views { DepositView }
 
-// Each GET under /deposits/:id. Add a case for any new one.
+// Each GET under /deposits/:id but the history, whose proof is at the end. Add a case for any new
+// one.
 pub type Part = deposit | report | text | document
 
 type Outcome =
@@ -153,5 +155,49 @@ pub fn check_changes_no_public_reply(
 
   state.reports.put(id, other_report)
   after = outcome_of(state, viewer, id, part)
+  proof_only(not is_secret or identical(before, after))
+}
+
+type History = listed(DepositList) | refused(error.Error)
+
+fn history_of(state: State, viewer: Viewer, id: Str, paging: Paging) -> History {
+  :listed(lists.versions_for(state, viewer, id, paging) catch error.Error(refusal) {
+    return :refused(refusal)
+  })
+}
+
+// The versions that a history is made from. It takes a lemma to show that a table that has changed
+// gives the same ones in the same order.
+fn versions_in(state: State, viewer: Viewer, id: Str) -> List<Version> {
+  lists.visible_versions(state, viewer, lists.thesis_of(state, viewer, id) catch _ { return [] })
+}
+
+// No page of a history shows that there's a hidden deposit at all, even by its cursor or a refusal.
+pub fn hidden_deposit_changes_no_history(
+  edit state: State,
+  viewer: Viewer,
+  asked_id: Str,
+  paging: Paging,
+  id: Str,
+) -> ProofOnly<Bool> fails nothing {
+  claim result
+
+  hidden = state.deposits.get(id) else return proof_only(true)
+  spec is_secret = is_hidden_from(hidden, viewer)
+  before = history_of(state, viewer, asked_id, paging)
+  versions_before = versions_in(state, viewer, asked_id)
+  page = lists.page_of(versions_before, paging)
+  list_before = DepositList.of(state, viewer, page)
+  prove if before is :listed(list) { identical(list, list_before) }
+  state.deposits.remove(id)
+  list_after = DepositList.of(state, viewer, page)
+  prove if is_secret { identical(list_before, list_after) }
+  versions_after = versions_in(state, viewer, asked_id)
+  prove if is_secret { identical(versions_before, versions_after) } by {
+    same_members_sorted(versions_before, versions_after, (a, b) => a.id < b.id)
+  }
+
+  after = history_of(state, viewer, asked_id, paging)
+  prove if is_secret and after is :listed(list) { identical(list, list_after) }
   proof_only(not is_secret or identical(before, after))
 }

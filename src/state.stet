@@ -17,9 +17,9 @@ pub data DepositIndexes {
   // The published deposits, by when they were submitted. A page's cursor has its index key, so a
   // number here would let anyone count the hidden submissions.
   catalog: store.Index<Moment>,
-  versions: store.Index<(Text, Int)>,  // the submissions by thesis, and then by number
   pending: store.Index<(Text, Text)>,  // the undecided deposits by thesis, and then by owner
-  published: store.Index<Text>,        // These two are by thesis.
+  versions: store.Index<Text>,         // These three are by thesis.
+  published: store.Index<Text>,
   replaced: store.Index<Text>,
 }
 
@@ -35,7 +35,7 @@ pub DepositIndexes is store.Indexes<Text, Deposit> {
     }
 
     thesis = deposit.thesis(id)
-    @versions.add((thesis, number))
+    @versions.add(thesis)
     if deposit.is_undecided() { @pending.add((thesis, deposit.owner)) }
     if deposit.status is :published { @published.add_unique(thesis) }
     if deposit.status is :replaced { @replaced.add(thesis) }
