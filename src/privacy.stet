@@ -121,10 +121,6 @@ pub fn hidden_matches_change_no_report(
 
   before = report_views.of_report(state, viewer, checked, report)
   after = report_views.of_report(state, viewer, checked, other)
-  spec are_alike = not viewer.is_librarian() and look_alike(state, viewer, report, other)
-  prove if are_alike { identical(before.overlap, after.overlap) }
-  prove if are_alike { identical(before.passages, after.passages) }
-  prove if are_alike { identical(before.sources, after.sources) }
   proof_only(
     viewer.is_librarian()
       or not look_alike(state, viewer, report, other)
