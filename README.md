@@ -11,7 +11,8 @@ standard declarations that librarians supply.
 | `likely_resubmission` | At least half first appeared in the same student's deposits, and the number in other people's isn't heavy | held for review |
 | `shared_passages` | Otherwise | held for review |
 
-A number of words is heavy at 15% of the counted words, or at 3,000 words.
+A number of words is heavy at 15% of the counted words, or at 3,000 words. A deposit that `replaces`
+another is held for review whatever its finding.
 
 ## Running it
 
@@ -39,7 +40,48 @@ keeps its data in the folder `DATA` (data). This deposits the same thesis twice,
 
 Data from an earlier build opens with no step by hand. If that build had other rules for words, its
 index is dropped, and the next check first indexes every earlier submission again, at about 200,000
-words a second. Deposits stay `checking` meanwhile. Going back to that build takes a backup.
+words a second. Deposits stay `checking` meanwhile. Going back to an earlier build takes a backup.
+
+## Correcting a thesis
+
+Deposits that are linked by `replaces`, directly or through others, are the versions of one thesis.
+This goes on from the example above. Abebe corrects his published thesis, a librarian sends that back,
+and then approves his second try:
+
+    staff=$(curl -s $url/login --json '{"name": "head", "password": "a long secret"}' | field token)
+    librarian() { curl -s -w '\n' -H "Authorization: Bearer $staff" "$@"; }
+    correct() {  # Submits a version that replaces $1, and prints its id.
+      body='{"title": "የጤፍ ምርት", "author": "Abebe Kebede", "replaces": "'$1'"}'
+      new=$(api $url/deposits --json "$body" | field id)
+      api -T thesis.txt $url/deposits/$new/text > /dev/null
+      api -T thesis.pdf "$url/deposits/$new/document?name=thesis.pdf" > /dev/null
+      api -X POST $url/deposits/$new/submit | field id
+      sleep 1
+    }
+
+    first=$(curl -s $url/theses | python3 -c "import json, sys; print(json.load(sys.stdin)['deposits'][0]['id'])")
+    second=$(correct $first)                          # It's held, and the catalog still has the first.
+    librarian $url/deposits/$second/return --json '{"reason": "Cite chapter 2"}'
+    api $url/deposits/$second                         # `returned`, with the reason in its `decision`
+    third=$(correct $second)
+    librarian -X POST $url/deposits/$third/approve
+    curl -s -w '\n' $url/theses                       # just the third
+    curl -s -w '\n' $url/deposits/$first/versions     # the first, with `replaced_by`, and the third
+
+The copy that he sent earlier without `replaces` is still held. A librarian can link it as they approve
+it, so that it takes the published version's place too:
+
+    librarian $url/deposits/$id/approve --json '{"replaces": "'$third'"}'
+
+- A member may have one version of a thesis `checking` or `held`. Submitting another gets 409
+  `version_pending`.
+- A `replaced` version leaves the catalog, but anyone can still see and download it. Its `replaced_by`
+  is the version that's published now. `replaces` is shown only to a deposit's owner and librarians.
+- Rejecting a replaced version hides it. Rejecting the published one brings back the one that was
+  replaced most recently, if there is one.
+- `POST /deposits` refuses to replace the caller's own draft with 409 `not_submitted`, and someone
+  else's deposit with 403 or 404. An approval refuses to link with 409 `already_linked` or
+  `not_published`.
 
 ## Routes
 
@@ -72,12 +114,14 @@ into the UTF-8 text**, and `end` is just past the last word.
 
 ## Limits
 
-- A student's finding and percent count hidden sources, so they still tell a little about a held or
-  rejected thesis. A deposit that's padded to the edge of a percent shows whether any of its guesses
-  at 8 words is right, though not which. With enough deposits, that narrows down to one.
+- A student's finding and percent count hidden sources, so they still tell a little about a held,
+  returned or rejected thesis. A deposit that's padded to the edge of a percent shows whether any of
+  its guesses at 8 words is right, though not which. With enough deposits, that narrows down to one.
 - A run of words is traced to five sources, and a hidden one takes one of those places. So a student
   who deposits the same guesses six times finds the right one missing from their fifth copy's passages.
   A hidden source's passages can also push others out of the 1,000 that are listed.
+- A link can't be undone. If a librarian links the wrong deposit, rejecting it brings the earlier
+  version back, but its owner can still submit versions of that thesis for review.
 - A copy isn't found if it's put in capitals, respelled, or has its accents stored in another way.
 - The same advisor or department in a declaration's blanks can make a passage, which can hold a text
   that has little else.
@@ -110,19 +154,20 @@ write as well. It says nothing of rows that were saved before the rule was added
 - Only tested, against a slow model: that the index finds every shared word, that each source's count
   has all the words that are traced to it, and that a word is credited to its oldest source. That
   credit is what tells a resubmission from shared passages.
-- Only tested: which deposits count as the same student's.
+- Only tested: which deposits count as the same student's, as a thesis's other versions do.
 
 **3. Standard wording causes no hold**
 - Proved: a comparison marks just the words that are standard wording, as NOTES.md defines it, and
   that includes all of a declaration that's quoted whole. Marked words are in no passage, and are left
   out of the total. A finding other than `clear` takes a passage, and 15% or 3,000 of the other words.
-- Proved of any change: a deposit is held only if its recorded overlap is heavy.
+- Proved of any change: a deposit is held only if its recorded overlap is heavy, or it has `replaces`.
 - Only tested: that declarations with blanks, filled in differently by two students, give them no
   passage, and that a new declaration has held deposits checked again, even through races and crashes.
 - Not covered: what students write in the blanks counts as their own words, even if it's the same.
 
 **4. Only a librarian rejects**
-- Proved of any change: only a librarian can reject a deposit, the decision names them, and it's final.
+- Proved of any change: only a librarian can reject or return a deposit, the decision names them, and
+  it's final.
 - Only tested: who gets the librarian's role, and that a librarian's valid decision is accepted.
 
 **5. Heavy overlap waits, and stays private**
@@ -137,12 +182,12 @@ write as well. It says nothing of rows that were saved before the rule was added
 - Proved: asking for a hidden deposit, or its text, document or report, is refused just as if it
   didn't exist. For a student or a guest, none of those four replies depends on a hidden deposit's
   details, text or report, or on its excerpt in their own report, even if it was published when that
-  was made. Nor do the replies about a published deposit tell outsiders how its check went. A deposit
-  that isn't hidden is always found.
-- Proved: the three lists have no hidden deposit, and show outsiders no overlap or decision.
+  was made. Nor do those about a published or replaced deposit tell outsiders how its check went. A
+  deposit that isn't hidden is always found.
+- Proved: the four lists have no hidden deposit, and show outsiders no overlap, decision or `replaces`.
 - Only tested: that the listed runs are the right ones, that each route passes the real caller to the
-  proved functions, that the lists are complete, and that their cursors and the replies to writes give
-  nothing away.
+  proved functions, that the lists are complete, and that the replies to writes and the cursors of
+  lists other than a history give nothing away.
 - Not hidden: what's under Limits. Nothing checks what the time that a reply or a check takes gives away.
 
 **6. A submission is kept and checked**
@@ -168,6 +213,29 @@ write as well. It says nothing of rows that were saved before the rule was added
 - Proved: in a report, a deposit or a list, only a librarian gets `shared_words` and `borrowed_words`
   in an overlap.
 - Not covered: hidden sources can affect which of the visible ones' passages are stored.
+
+**10. Exactly one version is in the catalog**
+- Proved of any change: if every thesis with a published or replaced version had exactly one published,
+  it still has. That's true of a new server, and of data from before there were versions.
+- Proved: a deposit has `replaced_by` just if it's replaced, and that's its thesis's published version.
+- Only tested, against a plain list and through races, crashes and disk faults: that a change is saved
+  whole, that the catalog lists what's published, which version comes back after a rejection, and that
+  a valid correction, approval or link is accepted.
+- Only tested: that a deposit from an earlier build can be linked.
+
+**11. Only a librarian changes which version**
+- Proved of any change: only a librarian can publish a deposit that has `replaces`, or change one that's
+  published or replaced. With rule 10, nobody else can put a second version beside it either.
+- Proved of any change: a deposit gets its `replaces` once. Either it's a new draft and names one of its
+  owner's submissions, or a librarian is approving it and names a published deposit.
+
+**12. Held and returned versions stay private**
+- Proved: what rules 5 and 9 say of a hidden deposit covers these. No page of a history, with its cursor
+  or its refusal, depends on whether a deposit that's hidden from the caller exists.
+- Proved: only its owner and librarians are shown a deposit's `replaces`. By rule 11, that names the
+  owner's own deposit or one that has been published, which is never held or returned afterward.
+- Only tested: the order and the paging of a history, and that the replies to writes, such as
+  `version_pending`, say nothing of someone else's version.
 
 ## The code
 
