@@ -155,7 +155,11 @@ test "a returned deposit stays returned once its correction is approved" {
     (head, bontu) = (log_in("head"), sign_up("bontu"))
     a1 = deposit(sign_up("abebe"), series("a", 100))
     b1 = deposit(bontu, "{series("a", 40)} {series("b", 60)}")
-    expect send_back(head, b1).status() == 200
+    expect send_back(bontu, b1).status() == 403 and send_back(head, b1).status() == 200
+    expect listed(head.get("/reviews")) == []
+    expect bontu.get(b1).text_at("decision.reason") == "Cite chapter 2"
+    expect_conflict(approve(head, b1), "not_held")
+    expect_conflict(reject(head, b1), "not_rejectable")
     for part in ["", "/versions"] { expect anonymous().get(b1 + part).status() == 404 }
 
     b2 = deposit(bontu, "{series("b", 60)} {series("c", 40)}", replaces: b1)
