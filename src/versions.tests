@@ -363,13 +363,14 @@ test "whatever is decided on a thesis at once, just one of its versions is in th
 
 test "a declaration that races with a link never publishes a second version" {
   set_time_limit(5m)
+  delay = each(0ms, 5ms, 500ms)  // so that the check sometimes comes first
   with_server(() => {
     (head, abebe, text) = (log_in("head"), sign_up("abebe"), series("a", 20))
     (a1, a2) = (deposit(abebe, text), deposit(abebe, text))
     replies = simulate(only: [], () => {
-      sent = tasks.map_index(2, i => if i == 0 {
-        declare(head, text)
-      } else {
+      sent = tasks.map_index(2, i => {
+        if i == 0 { return declare(head, text) }
+        _ = tasks.sleep(delay)
         approve(head, a2, replaces: a1)
       })
 
