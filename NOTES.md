@@ -1,7 +1,10 @@
 # Notes
 
 ## Open questions for the owner
-None.
+- Should a search go by versions that aren't public? The ticket says that a thesis is found by its other
+  versions, but rule 12 hides some. For now a search goes by the submitted versions that the caller may
+  see, as a history does. So a checking, held, returned or rejected version finds its thesis for its
+  owner and the librarians, and for nobody else. A draft never does.
 
 ## Rules that must always hold
 1. A passage that's reported really is in both texts, at the stated positions, apart from spacing,
@@ -20,6 +23,8 @@ None.
     whenever the server is killed.
 11. Once my thesis is in the catalog, only a librarian can change which version is there.
 12. A held or returned version is never shown or named to anyone but its owner and the librarians.
+13. A search lists a thesis once at most, and always as its published version.
+14. If my thesis is in the catalog, searching for its title finds it.
 
 ## Other rules
 - A passage has at least 8 words. Letter case, spelling (ሰ and ሠ), symbols such as + and <, and the
@@ -50,6 +55,8 @@ None.
 - Declarations are read by the same rules for words as theses.
 - The catalog is in the order of `submitted_at`, so an approved deposit takes its place by when it
   was submitted, and so does a version that's published again.
+- A search ignores letter case one character at a time, as standard wording does, so "ss" doesn't find
+  "ß". Spelling and accents count. Some of its words may be in the title and the rest in the author.
 - Checks run one at a time, so a deposit may stay `checking` behind others.
 - A student may have 20 deposits, counting drafts and every version, and a librarian any number. There
   may be 200 declarations, of 10,000 bytes each. A title, author, file name or reason may have 1,000
