@@ -16,16 +16,26 @@ pub fn declare(librarian: TestClient, text: Str) -> Reply {
 }
 
 // Its author is the student, unless another is given. `replaces` is an earlier deposit's path.
-pub fn post_draft(student: TestClient, author: Str? = none, replaces: Str? = none) -> Reply {
+pub fn post_draft(
+  student: TestClient,
+  author: Str? = none,
+  replaces: Str? = none,
+  title: Str? = none,
+) -> Reply {
   name = author else student.name
-  var body = json.object().put("title", "Thesis of {name}").put("author", name)
+  var body = json.object().put("title", title else "Thesis of {name}").put("author", name)
   if replaces is some(path) { body = body.put("replaces", id_of(path)) }
   student.post("/deposits", body.finish())
 }
 
 // Returns the path of a new, empty draft.
-pub fn start_draft(student: TestClient, author: Str? = none, replaces: Str? = none) -> Text {
-  "/deposits/{post_draft(student, author, replaces).text_at("id")}"
+pub fn start_draft(
+  student: TestClient,
+  author: Str? = none,
+  replaces: Str? = none,
+  title: Str? = none,
+) -> Text {
+  "/deposits/{post_draft(student, author, replaces, title).text_at("id")}"
 }
 
 // Returns the path of a draft that's ready to submit.
@@ -34,8 +44,9 @@ pub fn complete_draft(
   text: Str,
   author: Str? = none,
   replaces: Str? = none,
+  title: Str? = none,
 ) -> Text {
-  path = start_draft(student, author, replaces)
+  path = start_draft(student, author, replaces, title)
   expect student.put("{path}/text", text, :text).status() == 200
   expect student.put("{path}/document?name=a.pdf", "%PDF of {student.name}", :text).status() == 200
   path
@@ -46,8 +57,14 @@ pub fn wait_for_check(student: TestClient, path: Str) {
 }
 
 // Returns the path of a deposit that has been submitted and checked.
-pub fn deposit(student: TestClient, text: Str, author: Str? = none, replaces: Str? = none) -> Text {
-  path = complete_draft(student, text, author, replaces)
+pub fn deposit(
+  student: TestClient,
+  text: Str,
+  author: Str? = none,
+  replaces: Str? = none,
+  title: Str? = none,
+) -> Text {
+  path = complete_draft(student, text, author, replaces, title)
   expect student.post("{path}/submit", "").status() == 202
   wait_for_check(student, path)
   path
@@ -69,6 +86,8 @@ pub fn listed(page: Reply) -> List<Text> {
 }
 
 pub fn catalog() -> List<Text> { listed(anonymous().get("/theses")) }
+
+pub fn search_path(q: Str) -> Text { "/theses?q={q.percent_encode()}" }
 
 pub fn approve(librarian: TestClient, path: Str, replaces: Str? = none) -> Reply {
   body = replaces.map(earlier => json.object().put("replaces", id_of(earlier)).finish())

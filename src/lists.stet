@@ -6,6 +6,7 @@ import server/verbs { Verbs }
 import ./access { Viewer }
 import ./deposit { Deposit, Status, Submission }
 import ./overlap { Finding }
+import ./search { Query }
 import ./state { database, State }
 import ./views { DepositView }
 
@@ -21,6 +22,9 @@ type PageSize = Int where 1 <= it <= 200
 // `from` is the `next` of the page before.
 pub data Paging is http.Query { from: Text = "", limit: PageSize = 50 }
 data HeldPaging is http.Query { from: Text = "", limit: PageSize = 50, finding: Finding? }
+
+type SearchText = Text where it.size <= 1_000, "may have up to 1,000 bytes"
+data Search is http.Query { q: SearchText = "" }
 
 pub data DepositList is Json { deposits: List<DepositView>, next: Text? }
 
@@ -53,10 +57,18 @@ fn if_visible(viewer: Viewer, id: Str, deposit: Deposit) -> Text? {
   if viewer.may_see(deposit) { copy id } else { none }
 }
 
-// The catalog, newest first.
-fn list_published(asker: IfSignedIn<Text>, request: Request, paging: Paging) -> DepositList {
+// The catalog, newest first, or the part of it that a search finds.
+fn list_published(
+  asker: IfSignedIn<Text>,
+  request: Request,
+  paging: Paging,
+  given: Search,
+) -> DepositList {
   viewer = access.visitor(asker)
-  database.read(request, state => published_page(state, viewer, paging))
+  database.read(request, state => match Query.of(given.q) {
+    some(query) => found_page(state, viewer, query, paging)
+    none => published_page(state, viewer, paging)
+  })
 }
 
 fn published_page(state: State, viewer: Viewer, paging: Paging) -> DepositList {
@@ -64,6 +76,17 @@ fn published_page(state: State, viewer: Viewer, paging: Paging) -> DepositList {
 
   rows = state.deposits.all_by(it => it.catalog).reversed()
   page = rows.page(paging.from, paging.limit, (id, row) => if_visible(viewer, id, row))
+  DepositList.of(state, viewer, page)
+}
+
+fn found_page(state: State, viewer: Viewer, query: Query, paging: Paging) -> DepositList {
+  claim result.is_fit_for(state, viewer)
+
+  rows = state.deposits.all_by(it => it.catalog).reversed()
+  page = rows.page(paging.from, paging.limit, (id, row) => {
+    if query.matches(row.title, row.author) { if_visible(viewer, id, row) } else { none }
+  })
+
   DepositList.of(state, viewer, page)
 }
 

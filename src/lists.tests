@@ -1,0 +1,106 @@
+// Searching the catalog.
+import server/scenarios { TestClient, anonymous }
+import ./clients { declare, deposit, listed, log_in, search_path, series, sign_up }
+import ./main { with_server }
+
+with scenarios
+
+// Expects a search to list just these deposits, each by its own title and author.
+fn expect_found(q: Str, paths: [Text], client: TestClient = anonymous()) {
+  page = client.get(search_path(q))
+  expect page.status() == 200 and listed(page) == paths
+  expect not page.contains("found_as") and not page.contains(`"next"`)
+}
+
+// Returns the paths of A and B.
+fn publish_teff_and_coffee() -> (Text, Text) {
+  a = deposit(sign_up("abebe"), series("a", 100), "Abebe Kebede", title: "የጤፍ፡ምርት በአማራ ክልል")
+  b = deposit(sign_up("bontu"), series("b", 100), "Bontu Kebede", title: "Coffee Prices in Jimma")
+  (a, b)
+}
+
+test "a search finds the theses whose title and author have a part of a word for each of its own" {
+  with_server(() => {
+    (a, b) = publish_teff_and_coffee()
+    for q in ["ጤፍ", "ምርት፡ጤፍ"] { expect_found(q, [a]) }
+    expect_found("KEBEDE", [b, a])
+    expect_found("jimma bontu", [b])
+    for q in ["coffee abebe", "ጤፍምርት"] { expect_found(q, []) }
+  })
+}
+
+test "a search with no words is the catalog, and one of over 1,000 bytes is refused" {
+  with_server(() => {
+    (guest, (a, b)) = (anonymous(), publish_teff_and_coffee())
+    for q in ["", "፡ ,"] {
+      expect_found(q, [b, a])
+      expect guest.get("{search_path(q)}&limit=1").body == guest.get("/theses?limit=1").body
+    }
+
+    expect_found("x".repeat(1_000), [])
+    for q in ["x".repeat(1_001), "ጤ".repeat(334), " ".repeat(1_001)] {
+      expect guest.get(search_path(q)).status() == 400
+    }
+  })
+}
+
+test "the other lists ignore q" {
+  with_server(() => {
+    (head, q) = (log_in("head"), "x".repeat(each(1, 1_001)))
+    (published, held) = (deposit(head, series("a", 100)), deposit(head, series("a", 100)))
+    expect listed(head.get("/deposits?q={q}")).size == 2
+    expect listed(head.get("/reviews?q={q}")) == [held]
+    expect listed(head.get("{published}/versions?q={q}")) == [published]
+  })
+}
+
+test "a search splits words as a check does, but ignores the text and the declarations" {
+  with_server(() => {
+    c = deposit(sign_up("chaltu"), series("c", 100), "Chaltu Tola", title: "Bu'aa Qonnaa")
+    for q in ["bu\u{2bc}aa", "qon\u{ad}naa"] { expect_found(q, [c]) }
+    for q in ["buaa", "c1"] { expect_found(q, []) }
+    expect declare(log_in("head"), "Qonnaa").status() == 201
+    expect_found("qonnaa", [c])
+  })
+}
+
+test "every page of a search but the last is full, and the last has no next" {
+  with_server(() => {
+    (abebe, guest) = (sign_up("abebe"), anonymous())
+    t = List.filled_by(6, i => {
+      title = if i % 2 == 0 { "Teff" } else { "Coffee" }
+      deposit(abebe, series("t{i}x", 100), "Abebe Kebede", title: title)
+    })
+
+    first = guest.get("/theses?q=teff&limit=2")
+    expect listed(first) == [t[4], t[2]]
+    second = guest.get("/theses?q=teff&limit=2&from={first.text_at("next")}")
+    expect listed(second) == [t[0]] and not second.contains(`"next"`)
+
+    // The catalog goes on after these, but with nothing that matches.
+    whole = guest.get("/theses?q=coffee&limit=3")
+    expect listed(whole) == [t[5], t[3], t[1]] and not whole.contains(`"next"`)
+  })
+}
+
+fn expect_found_by_title(title: Str) {
+  with_server(() => expect_found(title, [deposit(sign_up("abebe"), "teff", title: title)]))
+}
+
+test "a thesis is found by its title, whatever that is" (title: deposit.Label) {
+  expect_found_by_title(title)
+}
+
+test "a thesis is found by a title that's odd, or as long as it can be" {
+  expect_found_by_title(
+    each(
+      "???",
+      "\u{ad}",
+      " C++ & 100% #1; a=b/../c ",
+      "a\u{0}b\r\nc\u{7f}\u{feff}\u{202e}\u{fffd}",
+      "İSTANBUL ǅ ẞ ΟΔΟΣ",
+      "ጤ".repeat(333) + "x",
+      "Ⱥ".repeat(500),  // Its lower case has more bytes.
+    )
+  )
+}
