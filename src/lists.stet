@@ -84,10 +84,31 @@ fn found_page(state: State, viewer: Viewer, query: Query, paging: Paging) -> Dep
 
   rows = state.deposits.all_by(it => it.catalog).reversed()
   page = rows.page(paging.from, paging.limit, (id, row) => {
-    if query.matches(row.title, row.author) { if_visible(viewer, id, row) } else { none }
+    matching_version(state, viewer, query, id, row).map(version => (copy id, copy version))
   })
 
-  DepositList.of(state, viewer, page)
+  deposits = page.items.map(((id, version)) => views.of_found(state, viewer, id, version))
+  DepositList { deposits, next: page.next }
+}
+
+// Returns the id of the version that a search finds a thesis by. That's the published one if it
+// matches, and otherwise the latest that does, of those that the viewer may see.
+fn matching_version(
+  state: State,
+  viewer: Viewer,
+  query: Query,
+  id: Str,
+  published: Deposit,
+) -> Text? {
+  if query.matches(published.title, published.author) { return copy id }
+
+  matching = visible_versions(state, viewer, published.thesis(id)).filter(version => {
+    if version.id == id { return false }
+    other = state.submitted(version.id)
+    query.matches(other.title, other.author)
+  })
+
+  matching.max_by(version => version.submission.number)?.id
 }
 
 fn list_own(caller: SignedIn<Text>, request: Request, paging: Paging) -> DepositList {

@@ -1,6 +1,10 @@
 // Searching the catalog.
-import server/scenarios { TestClient, anonymous }
-import ./clients { declare, deposit, listed, log_in, search_path, series, sign_up }
+import json
+import server/scenarios { TestClient, anonymous, kill, start }
+import ./clients {
+  approve, complete_draft, declare, deposit, id_of, listed, log_in, reject, search_path, send_back,
+  series, sign_up,
+}
 import ./main { with_server }
 
 with scenarios
@@ -103,4 +107,94 @@ test "a thesis is found by a title that's odd, or as long as it can be" {
       "Ⱥ".repeat(500),  // Its lower case has more bytes.
     )
   )
+}
+
+// Expects a search to list just `path`, because its other version matches.
+fn expect_found_as(q: Str, path: Str, version: Str, title: Str, client: TestClient = anonymous()) {
+  page = client.get(search_path(q))
+  expect listed(page) == [path]
+  expect page.json_at("deposits.0.found_as")
+    == json.object().put("id", id_of(version)).put("title", title).finish()
+}
+
+test "a thesis is found by its earlier versions, and names the latest one that matches" {
+  with_server(() => {
+    (head, abebe, text, author) =
+      (log_in("head"), sign_up("abebe"), series("a", 100), "Abebe Kebede")
+    a1 = deposit(abebe, text, author, title: "Teff Yields in Gojjam")
+    a2 = deposit(abebe, text, author, replaces: a1, title: "Teff Harvests in Gojjam")
+    expect approve(head, a2).status() == 200
+    a3 = deposit(abebe, text, author, replaces: a2, title: "Grain Harvests in Amhara")
+    expect approve(head, a3).status() == 200
+
+    for q in ["harvests", "kebede", ""] { expect_found(q, [a3]) }
+    expect_found_as("teff", a3, a2, "Teff Harvests in Gojjam")
+    expect_found_as("yields", a3, a1, "Teff Yields in Gojjam")
+    expect_found("yields amhara", [])
+  })
+}
+
+test "a thesis is found by a version that a librarian linked it to, even after a restart" {
+  with_server(() => {
+    (head, text) = (log_in("head"), series("l", 100))
+    loaded = deposit(head, text, "Unknown", title: "Soil Salinity")
+    c1 = deposit(sign_up("chaltu"), text, "Chaltu Tola", title: "Saline Soils of Afar")
+    expect approve(head, c1, replaces: loaded).status() == 200
+
+    kill()
+    start([])
+    for q in ["salinity", "unknown"] { expect_found_as(q, c1, loaded, "Soil Salinity") }
+    expect_found("soil", [c1])
+  })
+}
+
+test "found_as goes by when the versions were submitted, and not when they were replaced" {
+  with_server(() => {
+    (head, abebe, text) = (log_in("head"), sign_up("abebe"), series("a", 100))
+    [a1, a2, a3] = ["Coffee", "Enset", "Teff"].map(title => deposit(abebe, text, title: title))
+      else panic("there are three")
+    for (path, replaces) in [(a3, a1), (a2, a3)] {
+      expect approve(head, path, replaces).status() == 200
+    }
+
+    a4 = deposit(abebe, text, replaces: a2, title: "Barley")
+    expect approve(head, a4).status() == 200
+    expect_found_as("t", a4, a3, "Teff")
+  })
+}
+
+test "a hidden version finds its thesis only for its owner and librarians, and a draft never does" {
+  with_server(() => {
+    (head, abebe, text) = (log_in("head"), sign_up("abebe"), series("a", 100))
+    a1 = deposit(abebe, text, title: "Teff Yields")
+    a2 = deposit(abebe, text, replaces: a1, title: "Grain Yields")
+    expect approve(head, a2).status() == 200
+    hidden = deposit(abebe, text, replaces: a2, title: "Teff Secrets")
+    match each("held", "returned", "rejected", "published, and then rejected") {
+      "held" => {}
+      "returned" => expect send_back(head, hidden).status() == 200
+      "rejected" => expect reject(head, hidden).status() == 200
+      else => expect approve(head, hidden).status() == 200 and reject(head, hidden).status() == 200
+    }
+
+    _ = complete_draft(abebe, text, replaces: a2, title: "Teff Drafts")
+    for outsider in [anonymous(), sign_up("bontu")] {
+      expect_found("secrets", [], outsider)
+      expect_found_as("teff", a2, a1, "Teff Yields", outsider)
+    }
+
+    for insider in [abebe, head] {
+      expect_found("drafts", [], insider)
+      expect_found_as("teff", a2, hidden, "Teff Secrets", insider)
+    }
+  })
+}
+
+test "a thesis that isn't in the catalog is found by nobody" {
+  with_server(() => {
+    (head, abebe, text) = (log_in("head"), sign_up("abebe"), series("a", 100))
+    (rejected, _) = (deposit(abebe, text, title: "Teff"), deposit(abebe, text, title: "Teff"))
+    expect reject(head, rejected).status() == 200
+    for client in [anonymous(), abebe, head] { expect_found("teff", [], client) }
+  })
 }

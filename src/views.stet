@@ -23,6 +23,8 @@ pub spec fn OverlapView.is_fit_for(self, viewer: Viewer) -> Bool {
 
 data DecisionView { librarian_id: Text, at: Moment, reason: Text? }
 
+data VersionView { id: Text, title: Text }
+
 // The overlap, the decision and `replaces` are left out for the public.
 pub data DepositView is Json {
   id: Text,
@@ -35,7 +37,8 @@ pub data DepositView is Json {
   overlap: OverlapView?,
   decision: DecisionView?,
   replaces: Text?,
-  replaced_by: Text?,  // the version that's published now, if this one is replaced
+  replaced_by: Text?,             // the version that's published now, if this one is replaced
+  found_as: VersionView? = none,  // the version that a search matched, if it isn't this one
 }
 
 pub spec fn DepositView.is_fit_for(self, state: State, viewer: Viewer, deposit: Deposit) -> Bool {
@@ -75,6 +78,16 @@ pub fn of_deposit(state: State, viewer: Viewer, id: Str, deposit: Deposit) -> De
     } else {
       none
     },
+  }
+}
+
+// A published deposit, which a search found by this version of its thesis.
+pub fn of_found(state: State, viewer: Viewer, id: Str, version: Str) -> DepositView {
+  view = of_deposit(state, viewer, id, state.submitted(id))
+  if version == id { return view }
+  DepositView {
+    ..view,
+    found_as: VersionView { id: version, title: state.submitted(version).title },
   }
 }
 
