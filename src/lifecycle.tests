@@ -5,7 +5,7 @@ import json
 import server/scenarios { Reply, TestClient, anonymous, kill, start, wait }
 import ./clients {
   approve, complete_draft, declare, id_of, listed, log_in, post_draft, prose, reject, send_back,
-  sign_up, wait_for_check,
+  search_path, sign_up, wait_for_check,
 }
 import ./main { with_server }
 
@@ -81,6 +81,9 @@ fn Thesis.text(self, number: Int) -> Text {
   own + @chapters.keys().map(chapter => prose(chapter.name, 10)).join("")
 }
 
+// No other deposit has its first word, and every second one has its last.
+fn title_at(at: Size) -> Text { "Part{at}x, {if at % 2 == 0 { "Even" } else { "Odd" }}" }
+
 fn Model.check(edit self, at: Size) {
   thesis = @entries[at].thesis
   chapters = thesis.chapters.keys().filter(chapter => not @declared.has(chapter))
@@ -104,7 +107,7 @@ fn Model.submit(edit self, client: TestClient, thesis: Thesis) {
     return
   }
 
-  path = complete_draft(client, thesis.text(at), replaces: earlier?.path)
+  path = complete_draft(client, thesis.text(at), replaces: earlier?.path, title: title_at(at))
   reply = client.post("{path}/submit", "")
   if replaces is some(position) and @versions(position).any(version => {
     @entries[version].status == "held" and @entries[version].thesis.owner == thesis.owner
@@ -188,6 +191,7 @@ fn Model.id_at(self, at: Size?) -> Text? { id_of(@entries[try at].path) }
 
 // `person` is none for a guest.
 fn Model.expect_shown(self, client: TestClient, person: Person?) {
+  for q in ["EVE", "ann odd"] { @expect_found(client, person, q) }
   (catalog, queue) = (client.get("/theses"), client.get("/reviews"))
   for at, entry in @entries {
     (is_public, is_insider) = (entry.is_public(), entry.has_insider(person))
@@ -199,6 +203,7 @@ fn Model.expect_shown(self, client: TestClient, person: Person?) {
       expect [catalog, queue].all(list => not list.contains(id_of(entry.path)))
     }
 
+    @expect_found(client, person, title_at(at))
     history = client.get("{entry.path}/versions")
 
     (text, document) = (client.get("{entry.path}/text"), client.get("{entry.path}/document"))
@@ -230,6 +235,32 @@ fn Model.expect_shown(self, client: TestClient, person: Person?) {
       expect report.status() == if person is none { 401 } else if is_public { 403 } else { 404 }
     }
   }
+}
+
+fn Model.matches(self, at: Size, q: Str) -> Bool {
+  words = [title_at(at), copy @entries[at].thesis.owner.name].map(text => text.lower_ascii())
+  q.lower_ascii().words().all(part => words.any(word => word.contains(part)))
+}
+
+// Expects a search to list each thesis that has a version that matches, and that the person may
+// see.
+fn Model.expect_found(self, client: TestClient, person: Person?, q: Str) {
+  page = client.get(search_path(q))
+  var found = List<Text>()
+  for at, entry in reverse @entries {
+    if entry.status != "published" { continue }
+    latest = @versions(at).last_where(version => {
+      (@entries[version].is_public() or @entries[version].has_insider(person))
+        and @matches(version, q)
+    }) else continue
+
+    found_as =
+      json.parse(page.body).at("deposits").item(found.size).at("found_as").at("id").opt_text()
+    expect found_as == if @matches(at, q) { none } else { @id_at(latest) }
+    found.push(entry.path)
+  }
+
+  expect listed(page) == found
 }
 
 fn expect_agreement(actions: [Action]) {

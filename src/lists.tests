@@ -1,5 +1,6 @@
 // Searching the catalog.
 import json
+import tasks
 import server/scenarios { TestClient, anonymous, kill, start }
 import ./clients {
   approve, complete_draft, declare, deposit, id_of, listed, log_in, reject, search_path, send_back,
@@ -196,5 +197,24 @@ test "a thesis that isn't in the catalog is found by nobody" {
     (rejected, _) = (deposit(abebe, text, title: "Teff"), deposit(abebe, text, title: "Teff"))
     expect reject(head, rejected).status() == 200
     for client in [anonymous(), abebe, head] { expect_found("teff", [], client) }
+  })
+}
+
+test "a search that races with decisions lists the thesis once, as its published version" {
+  set_time_limit(5m)
+  with_server(() => {
+    (head, abebe, text) = (log_in("head"), sign_up("abebe"), series("a", 20))
+    a1 = deposit(abebe, text, title: "Teff")
+    a2 = deposit(abebe, text, replaces: a1, title: "Grain")
+    replies = simulate(only: [], () => tasks.map_index(2, i => {
+      if i == 0 { return [approve(head, a2), reject(head, a2)] }
+      [anonymous().get("/theses?q=teff"), anonymous().get("/theses?q=teff")]
+    }))
+
+    expect replies[0].all(reply => reply.status() == 200)
+    for page in replies[1] {
+      expect listed(page) == [if page.contains("found_as") { a2 } else { a1 }]
+      expect page.text_at("deposits.0.status") == "published"
+    }
   })
 }

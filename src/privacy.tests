@@ -38,7 +38,7 @@ test "others can't tell that there's an unpublished deposit, even from the catal
     })
 
     _ = deposit(bo, prose("coffee", 20))
-    worlds.also_get(["/theses?limit=1"])
+    worlds.also_get(["/theses?limit=1", "/theses?q=thesis&limit=1", "/theses?q=ann"])
     for outsider in [bo, anonymous()] { try_other_writes(outsider, hidden.text_at("id")) }
   })
 }
@@ -59,6 +59,29 @@ test "others can't tell that a thesis has a held or returned version, even from 
 
     expect approve(head, deposit(bo, text, replaces: second)).status() == 200
     worlds.also_get(["{first}/versions?limit=1", "{first}/versions?limit=2"])
+    for outsider in [bo, anonymous()] { try_other_writes(outsider, hidden.text_at("id")) }
+  })
+}
+
+test "others can't tell from a search that a thesis has a hidden version, even by its next" {
+  set_time_limit(5m)
+  status = each("held", "returned", "rejected")
+  two_worlds.run(with_server, worlds => {
+    (head, ann, bo, text) = (log_in("head"), sign_up("ann"), sign_up("bo"), prose("teff", 20))
+    first = deposit(ann, text, title: "Teff")
+    second = deposit(ann, text, replaces: first, title: "Grain")
+    expect approve(head, second).status() == 200
+    _ = deposit(bo, prose("enset", 20), title: "Enset")
+    hidden = worlds.secretly(owner: ann, outsiders: [bo, anonymous()], () => {
+      path = deposit(ann, text, replaces: second, title: "Teff and Enset")
+      match status {
+        "rejected" => reject(head, path)
+        "returned" => send_back(head, path)
+        else => ann.get(path)
+      }
+    })
+
+    worlds.also_get(["/theses?q=teff", "/theses?q=enset", "/theses?q=enset&limit=1"])
     for outsider in [bo, anonymous()] { try_other_writes(outsider, hidden.text_at("id")) }
   })
 }

@@ -67,6 +67,13 @@ test "a thesis from before the upgrade is a source, whichever apostrophe it has"
   })
 }
 
+test "a thesis from before the upgrade is found by a search" {
+  with_old_data(() => {
+    upgrade()
+    expect listed(anonymous().get("/theses?q=HYPHEN")) == [titled(log_in("keeper"), "hyphen 1")]
+  })
+}
+
 // The old index had the five theses with a soft hyphen as the oldest sources of "high lands".
 test "a thesis from before the upgrade is a source of its words as they're now read, and no others" {
   (spelling, title) = each(("highlands", "hyphen 1"), ("high lands", "two words"))
