@@ -81,34 +81,79 @@ fn published_page(state: State, viewer: Viewer, paging: Paging) -> DepositList {
 
 fn found_page(state: State, viewer: Viewer, query: Query, paging: Paging) -> DepositList {
   claim result.is_fit_for(state, viewer)
+  claim every item in result.deposits { item.status is :published }
 
   rows = state.deposits.all_by(it => it.catalog).reversed()
   page = rows.page(paging.from, paging.limit, (id, row) => {
-    matching_version(state, viewer, query, id, row).map(version => (copy id, copy version))
+    // The index has no other rows, but the proof can't tell that.
+    if row.status is :published { if_found(state, viewer, query, id, row) } else { none }
   })
 
-  deposits = page.items.map(((id, version)) => views.of_found(state, viewer, id, version))
+  prove every found in page.items {
+    state.deposits.row(found.id) is some(row) and row.status is :published
+  }
+
+  prove every found in page.items {
+    state.deposits.row(found.id) is some(row)
+      and if found.other is some(other) { other.is_shown(state, viewer, row.thesis(found.id)) }
+  }
+
+  deposits = page.items.map(found => views.of_found(state, viewer, found.id, found.other?.id))
   DepositList { deposits, next: page.next }
 }
 
-// Returns the id of the version that a search finds a thesis by. That's the published one if it
-// matches, and otherwise the latest that does, of those that the viewer may see.
-fn matching_version(
-  state: State,
-  viewer: Viewer,
-  query: Query,
-  id: Str,
-  published: Deposit,
-) -> Text? {
-  if query.matches(published.title, published.author) { return copy id }
+// A published deposit that a search lists. If it doesn't match, `other` is the version that does.
+data Found { id: Text, other: Version? }
 
-  matching = visible_versions(state, viewer, published.thesis(id)).filter(version => {
-    if version.id == id { return false }
-    other = state.submitted(version.id)
-    query.matches(other.title, other.author)
-  })
+// A thesis is found by any version that the viewer may see. The published one comes first, and then
+// the latest.
+fn if_found(state: State, viewer: Viewer, query: Query, id: Str, published: Deposit) -> Found? {
+  spec thesis = published.thesis(id)
+  claim if result is some(found) { found.id == id }
+  claim (result is some(found) and found.other is none)
+    == query.matches(published.title, published.author)
+  claim if result?.other is some(other) {
+    other.is_shown(state, viewer, thesis)
+      and state.deposits.row(other.id) is some(row)
+      and query.matches(row.title, row.author)
+  }
 
-  matching.max_by(version => version.submission.number)?.id
+  claim every other: Version {
+    if other.id != id
+        and other.is_shown(state, viewer, thesis)
+        and state.deposits.row(other.id) is some(row)
+        and query.matches(row.title, row.author) {
+      result is some(found)
+        and if found.other is some(latest) { other.submission.number <= latest.submission.number }
+    }
+  }
+
+  if query.matches(published.title, published.author) { return Found { id, other: none } }
+
+  var latest: Version? = none
+  versions = visible_versions(state, viewer, published.thesis(id))
+  for done, version in versions {
+    invariant if latest is some(found) {
+      found.is_shown(state, viewer, thesis)
+        and state.deposits.row(found.id) is some(row)
+        and query.matches(row.title, row.author)
+    }
+
+    invariant every other in versions[..done] {
+      if other.id != id
+          and state.deposits.row(other.id) is some(row)
+          and query.matches(row.title, row.author) {
+        latest is some(found) and other.submission.number <= found.submission.number
+      }
+    }
+
+    if version.id == id { continue }
+    if latest is some(found) and found.submission.number > version.submission.number { continue }
+    row = state.submitted(version.id)
+    if query.matches(row.title, row.author) { latest = version }
+  }
+
+  Found { id, other: try latest }
 }
 
 fn list_own(caller: SignedIn<Text>, request: Request, paging: Paging) -> DepositList {

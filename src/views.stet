@@ -47,7 +47,13 @@ pub spec fn DepositView.is_fit_for(self, state: State, viewer: Viewer, deposit: 
       or (@overlap is none and @decision is none and @replaces is none))
     and (if @overlap is some(overlap) { overlap.is_fit_for(viewer) })
     and (@replaced_by is not none) == (deposit.status is :replaced)
-    and if @replaced_by is some(id) { state.is_published_in(id, deposit.thesis(@id)) }
+    and (if @replaced_by is some(id) { state.is_published_in(id, deposit.thesis(@id)) })
+    and if @found_as is some(version) {
+      state.deposits.row(version.id) is some(row)
+        and not access.is_hidden_from(row, viewer)
+        and row.thesis(version.id) == deposit.thesis(@id)
+        and row.title == version.title
+    }
 }
 
 pub fn of_deposit(state: State, viewer: Viewer, id: Str, deposit: Deposit) -> DepositView {
@@ -81,13 +87,14 @@ pub fn of_deposit(state: State, viewer: Viewer, id: Str, deposit: Deposit) -> De
   }
 }
 
-// A published deposit, which a search found by this version of its thesis.
-pub fn of_found(state: State, viewer: Viewer, id: Str, version: Str) -> DepositView {
-  view = of_deposit(state, viewer, id, state.submitted(id))
-  if version == id { return view }
+// A deposit that a search lists. If it doesn't match, `other` is the id of the version that does.
+pub fn of_found(state: State, viewer: Viewer, id: Str, other: Str?) -> DepositView {
   DepositView {
-    ..view,
-    found_as: VersionView { id: version, title: state.submitted(version).title },
+    ..of_deposit(state, viewer, id, state.submitted(id)),
+    found_as: other.map(version => VersionView {
+      id: version,
+      title: state.submitted(version).title,
+    }),
   }
 }
 
