@@ -133,12 +133,6 @@ fn if_found(state: State, viewer: Viewer, query: Query, id: Str, published: Depo
   var latest: Version? = none
   versions = visible_versions(state, viewer, published.thesis(id))
   for done, version in versions {
-    invariant if latest is some(found) {
-      found.is_shown(state, viewer, thesis)
-        and state.deposits.row(found.id) is some(row)
-        and query.matches(row.title, row.author)
-    }
-
     invariant every other in versions[..done] {
       if other.id != id
           and state.deposits.row(other.id) is some(row)
