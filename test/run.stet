@@ -1,6 +1,6 @@
-// Runs the built server on the largest text and document that it accepts, and kills it during a
-// check and after an approval. It's given the program's path in PROGRAM, a free port in PORT, and
-// its address in URL.
+// Runs the built server on the largest text, document and search that it accepts, and kills it
+// during a check and after an approval. It's given the program's path in PROGRAM, a free port in
+// PORT, and its address in URL.
 import exec
 import json { Json }
 import random
@@ -45,11 +45,8 @@ fn upload(api: web.Client, id: Str, part: Str, bytes: [u8]) {
 }
 
 // Returns the deposit's id.
-fn submit(api: web.Client, text: Str, document: [u8]) -> Text {
-  id = api.post_json<Deposit>("/deposits", json.encode(NewDeposit {
-    title: "Teff",
-    author: "Ann",
-  })).id
+fn submit(api: web.Client, text: Str, document: [u8], title: Str = "Teff") -> Text {
+  id = api.post_json<Deposit>("/deposits", json.encode(NewDeposit { title, author: "Ann" })).id
 
   upload(api, id, "text", text)
   upload(api, id, "document", document)
@@ -87,7 +84,8 @@ fn main() {
   api.auth = web.bearer_from_secret(api.post_json<Joined>("/join", json.encode(login)).token, url)
 
   (text, document) = (largest_text(), List.filled_by(max_document_bytes, i => u8(i % 251)))
-  original = submit(api, text, document)
+  longest_title = "ጤ፡".repeat(166) + "ፍ+"
+  original = submit(api, text, document, longest_title)
   again = submit(api, text, "%PDF")
   _ = exec.stop(server, :kill, 0s)
   server = start()
@@ -126,6 +124,10 @@ fn main() {
   history = api.get("/deposits/{again}/versions").json().at("deposits")
   ensure(history.item(0).at("replaced_by").text() == again, "the original is replaced")
   ensure(history.item(1).at("status").text() == "published", "its copy is published")
+
+  found = api.get("/theses?q={longest_title}").json().at("deposits").item(0)
+  ensure(longest_title.size == 1_000 and found.at("id").text() == again, "the old title finds it")
+  ensure(found.at("found_as").at("title").text() == longest_title, "it's found as the original")
 
   ensure(exec.stop(server, :term, 20s) is :exited(0), "the server stops cleanly")
 }
