@@ -50,8 +50,8 @@ and then approves his second try:
 
     staff=$(curl -s $url/login --json '{"name": "head", "password": "a long secret"}' | field token)
     librarian() { curl -s -w '\n' -H "Authorization: Bearer $staff" "$@"; }
-    correct() {  # Submits a version that replaces $1, and prints its id.
-      body='{"title": "የጤፍ ምርት", "author": "Abebe Kebede", "replaces": "'$1'"}'
+    correct() {  # Submits a version that replaces $1, with any new title $2, and prints its id.
+      body='{"title": "'${2:-የጤፍ ምርት}'", "author": "Abebe Kebede", "replaces": "'$1'"}'
       new=$(api $url/deposits --json "$body" | field id)
       api -T thesis.txt $url/deposits/$new/text > /dev/null
       api -T thesis.pdf "$url/deposits/$new/document?name=thesis.pdf" > /dev/null
@@ -83,6 +83,22 @@ it, so that it takes the published version's place too:
   else's deposit with 403 or 404. An approval refuses to link with 409 `already_linked` or
   `not_published`.
 
+## Searching the catalog
+
+`GET /theses` takes a `q` of up to 1,000 bytes. It's split into words as a text is, and a deposit
+matches if each of them is somewhere inside a word of its title or author, in any letter case. This goes
+on from the example above, and gives the thesis a new title:
+
+    search() { curl -s -w '\n' -G $url/theses --data-urlencode "q=$1"; }
+    search 'ጤፍ kebede'                                # the published version, since የጤፍ has ጤፍ in it
+    librarian -X POST $url/deposits/$(correct $id 'Teff Yields')/approve
+    search 'ምርት'                                      # "Teff Yields", with `found_as`
+
+- A thesis is found by any one of its submitted versions that the caller may see, and is listed as its
+  published version. If that doesn't match, `found_as` has the `id` and `title` of the latest that does.
+- The order and the paging are the catalog's. Send the same `q` for each page.
+- A `q` with no words lists the whole catalog.
+
 ## Routes
 
 | Route | Who | What it does |
@@ -97,7 +113,7 @@ it, so that it takes the published version's place too:
 | `GET /deposits/:id`, and its `/text` and `/document` | its owner, librarians once it's submitted, and anyone while it's published or replaced | Shows or downloads it |
 | `GET /deposits/:id/report` | its owner and librarians | Has the overlap, and the sources and passages that the caller may see |
 | `GET /deposits/:id/versions` | whoever may see it | Lists its thesis's submitted versions that the caller may see, oldest first |
-| `GET /theses` | anyone | Lists what's published, newest first |
+| `GET /theses?q=` | anyone | Lists what's published, newest first, or just what `q` finds by title and author |
 | `GET /deposits` | members | Lists their own deposits |
 | `GET /reviews?finding=` | librarians | Lists what's held, oldest first, with any finding or just one |
 | `POST /deposits/:id/approve` | librarians | Publishes a held deposit, in place of its thesis's published version. An optional body's `replaces` links it to a published deposit |
@@ -122,6 +138,10 @@ into the UTF-8 text**, and `end` is just past the last word.
   A hidden source's passages can also push others out of the 1,000 that are listed.
 - A link can't be undone. If a librarian links the wrong deposit, rejecting it brings the earlier
   version back, but its owner can still submit versions of that thesis for review.
+- A search reads the catalog until its page is full. One that finds nothing takes about 0.2 s for 50,000
+  theses. Many of those at once slow down `GET /theses` for everyone, and nothing limits their rate.
+- If a published version is rejected while a reader pages through a search or the catalog, the version
+  that comes back may be on a later page, so they see that thesis twice.
 - A copy isn't found if it's put in capitals, respelled, or has its accents stored in another way.
 - The same advisor or department in a declaration's blanks can make a passage, which can hold a text
   that has little else.
@@ -234,12 +254,30 @@ write as well. It says nothing of rows that were saved before the rule was added
   or its refusal, depends on whether a deposit that's hidden from the caller exists.
 - Proved: only its owner and librarians are shown a deposit's `replaces`. By rule 11, that names the
   owner's own deposit or one that has been published, which is never held or returned afterward.
-- Only tested: the order and the paging of a history, and that the replies to writes, such as
-  `version_pending`, say nothing of someone else's version.
+- Proved: a search finds a thesis only by a version that the caller may see, and `found_as` has the id
+  and title of such a version of the same thesis.
+- Only tested: the order and the paging of a history, that a search's `next` gives nothing away, and that
+  the replies to writes, such as `version_pending`, say nothing of someone else's version.
+
+**13. A search lists a thesis once, as its published version**
+- Proved: a search lists only published deposits, because it tests each row's status as it goes. By rule
+  10, a thesis has just one of those.
+- Only tested, against a plain list and in a race with decisions: that no deposit is listed twice, and
+  the order. The paging is tested on examples.
+- Not covered: a catalog that changes between two pages (see Limits).
+
+**14. A thesis is found by its title**
+- Proved: a title and an author match just if each word of `q` is inside one of their words, apart from
+  letter case. So a title that has any words matches itself.
+- Proved: a published deposit that matches is picked with no other version. Otherwise it's picked just
+  if another version that the caller may see matches, and with the latest of those.
+- Only tested: that the pages have every deposit that's picked, with that version as `found_as`, that a
+  `q` with no words lists the whole catalog, and that the route accepts any title as its `q`.
 
 ## The code
 
 src/words, standard, matching, overlap and report compare texts, and know nothing of the server.
+Nor does src/search, which matches a title and an author for the search in src/lists.
 src/holdings has the index, and src/screening the job that runs each check. src/state has the stored
 data and its rules, and src/access says who may do what. src/privacy and src/proofs/ have only proofs.
 The rest is routes and their replies.
