@@ -14,7 +14,7 @@ with scenarios
 fn expect_found(q: Str, paths: [Text], client: TestClient = anonymous()) {
   page = client.get(search_path(q))
   expect page.status() == 200 and listed(page) == paths
-  expect not page.contains("found_as") and not page.contains(`"next"`)
+  expect not page.body.contains(`"found_as":`) and not page.body.contains(`"next":`)
 }
 
 // Returns the paths of A and B.
@@ -100,6 +100,9 @@ test "a thesis is found by a title that's odd, or as long as it can be" {
   expect_found_by_title(
     each(
       "???",
+      "found_as",
+      "next",
+      `"found_as": "next":`,
       "\u{ad}",
       " C++ & 100% #1; a=b/../c ",
       "a\u{0}b\r\nc\u{7f}\u{feff}\u{202e}\u{fffd}",
