@@ -2,7 +2,7 @@
 
 An HTTP thesis repository. A student uploads a document and its plain text, and the server compares
 the text with every earlier submission. It finds passages of 8 or more words in a row, treats Ethiopic
-and other punctuation as spaces, ignores invisible characters such as soft hyphens, and leaves out the
+and other punctuation as spaces, ignores formatting characters such as soft hyphens, and leaves out the
 standard declarations that librarians supply.
 
 | Finding | When | The deposit is |
@@ -138,13 +138,20 @@ into the UTF-8 text**, and `end` is just past the last word.
   A hidden source's passages can also push others out of the 1,000 that are listed.
 - A link can't be undone. If a librarian links the wrong deposit, rejecting it brings the earlier
   version back, but its owner can still submit versions of that thesis for review.
+- A deposit that already has `replaces` can't be linked, even if it only replaces a returned one. So
+  approving it can put a thesis that the library loaded in the catalog twice.
 - A search reads the catalog until its page is full. One that finds nothing takes about 0.2 s for 50,000
   theses. Many of those at once slow down `GET /theses` for everyone, and nothing limits their rate.
 - If a published version is rejected while a reader pages through a search or the catalog, the version
   that comes back may be on a later page, so they see that thesis twice.
-- A copy isn't found if it's put in capitals, respelled, or has its accents stored in another way.
+- A report lists its 1,000 longest passages. If those are all from the student's own earlier versions,
+  it names the source that they borrowed from, but shows no excerpt of it.
+- A copy isn't found if it's put in capitals, respelled, or has its accents stored in another way. Nor is
+  one that's filled with invisible characters outside Unicode's category Cf, such as U+FE0F, or with rare
+  apostrophes such as ʽ and ꞌ.
 - The same advisor or department in a declaration's blanks can make a passage, which can hold a text
-  that has little else.
+  that has little else. So can a blank that's declared as a word, such as [name], and left empty. Declare
+  blanks as ____.
 - Declaring a common word such as "the" breaks up most passages, and can publish held copies.
 - Nothing checks the text against the document. A librarian can reject a published deposit whose text
   turns out to be another.
@@ -153,37 +160,43 @@ into the UTF-8 text**, and `end` is just past the last word.
 
 ## How sure it is
 
-The numbers are those of the rules in NOTES.md. The proofs assume that the library's store works as
-its authors say. What's proved of "any change" holds for every route and job, and is checked at each
-write as well. It says nothing of rows that were saved before the rule was added.
+The numbers are those of the rules in NOTES.md. A deposit is *public* while it's published or replaced.
+Otherwise it's *hidden* from everyone but its owner and, once it's submitted, the librarians.
+
+What's "proved of any change" holds for every route and job, and is checked at each write as well. It
+says nothing of data that was saved before the rule was added. All the proofs assume that the library's
+store works as its authors say.
+
+Several rules depend on these, which are only tested:
+- **A check finds what was copied.** The proofs say that what it finds is real and is counted properly.
+  They would still hold if it found nothing. The tests compare it with a slow model.
+- The report that's saved is the one that the check made.
+- Each route acts for the real caller, and sends the right JSON.
+- A list has all that it should, in order.
 
 **1. Passages are real**
-- Proved: each passage that a comparison reports has the same 8 or more words in the deposit's stored
-  text and in that of an earlier submission, whatever the index says. Its offsets are those of its
-  first and last words, and its excerpts quote the texts there. A report's view has the stored
-  passages whose sources the caller may see, with the same offsets and excerpts.
-- Proved: a text's words are its whole runs between separators, less any invisible characters, and
-  each starts and ends on a visible one.
-- Only tested: which characters are separators or invisible, that the job saves the report that the
-  comparison made, and the JSON that's sent.
+- Proved: each passage has the same 8 or more words in the deposit's text and in an earlier
+  submission's. Its offsets are those of its first and last words, and its excerpts quote the texts
+  there. A reader is shown those same offsets and excerpts, for each source that they may see.
+- Proved: a word is all that lies between two separators, less any formatting characters. It neither
+  starts nor ends on one of those.
+- Only tested: which characters are separators, and which are formatting characters.
 
 **2. A word counts once**
-- Proved: the shared words are counted once each, however many sources match them. If a report has at
-  most 1,000 passages, they're just the words in its passages. A source's own count has each word of
-  its matches once.
-- Only tested, against a slow model: that the index finds every shared word, that each source's count
-  has all the words that are traced to it, and that a word is credited to its oldest source. That
-  credit is what tells a resubmission from shared passages.
-- Only tested: which deposits count as the same student's, as a thesis's other versions do.
+- Proved: each shared word is counted once, however many sources have it. If a report has at most 1,000
+  passages, the shared words are just the words in those. No word counts twice for one source either.
+- Only tested: that each source's count is complete, and that the exact percent is right.
+- Only tested: which words are borrowed, which is what tells a resubmission from shared passages. That
+  takes crediting each word to its oldest source, and knowing which deposits are the same student's.
 
 **3. Standard wording causes no hold**
-- Proved: a comparison marks just the words that are standard wording, as NOTES.md defines it, and
-  that includes all of a declaration that's quoted whole. Marked words are in no passage, and are left
-  out of the total. A finding other than `clear` takes a passage, and 15% or 3,000 of the other words.
+- Proved: a check leaves out standard wording, as NOTES.md defines it, and nothing else. That includes
+  all of a declaration that's quoted whole. Those words are in no passage, and aren't in the total. A
+  finding other than `clear` takes a passage, and 15% or 3,000 of the other words.
 - Proved of any change: a deposit is held only if its recorded overlap is heavy, or it has `replaces`.
-- Only tested: that declarations with blanks, filled in differently by two students, give them no
-  passage, and that a new declaration has held deposits checked again, even through races and crashes.
-- Not covered: what students write in the blanks counts as their own words, even if it's the same.
+- Only tested: that two students who fill in a declaration's ____ blanks differently share no passage,
+  and that a new declaration has held deposits checked again, even through races and crashes.
+- Not covered: blanks that two students fill in alike, or that are declared as words (see Limits).
 
 **4. Only a librarian rejects**
 - Proved of any change: only a librarian can reject or return a deposit, the decision names them, and
@@ -191,88 +204,90 @@ write as well. It says nothing of rows that were saved before the rule was added
 - Only tested: who gets the librarian's role, and that a librarian's valid decision is accepted.
 
 **5. Heavy overlap waits, and stays private**
-- Proved: a comparison that finds 3,000 shared words is never `clear`, and one that finds 3,000
+- Proved: a check that finds 15% or 3,000 of the words shared is never `clear`. One that finds 3,000
   borrowed words is `shared_passages`.
 - Proved of any change: only a librarian can publish a deposit whose recorded overlap is heavy. Only
-  the check can record an overlap or a report, only while the deposit is undecided, and the two agree.
-  package.stet lets no module but src/screening act as the check.
-- Proved of any change: each submission takes the next number, the index takes them in that order and
-  loses no row, and a deposit gets its overlap only once it counts as indexed. It's also proved that
-  the job counts a submission as indexed only after saving all the runs that it listed.
-- Proved: asking for a hidden deposit, or its text, document or report, is refused just as if it
-  didn't exist. For a student or a guest, none of those four replies depends on a hidden deposit's
-  details, text or report, or on its excerpt in their own report, even if it was published when that
-  was made. Nor do those about a published or replaced deposit tell outsiders how its check went. A
-  deposit that isn't hidden is always found.
-- Proved: the four lists have no hidden deposit, and show outsiders no overlap, decision or `replaces`.
-- Only tested: that the listed runs are the right ones, that each route passes the real caller to the
-  proved functions, that the lists are complete, and that the replies to writes and the cursors of
-  lists other than a history give nothing away.
-- Not hidden: what's under Limits. Nothing checks what the time that a reply or a check takes gives away.
+  the check can record an overlap or a report, only while the deposit is `checking` or `held`, and the
+  two agree. package.stet lets no module but src/screening act as the check.
+- Proved of any change: submissions enter the index in the order that they came, and never leave it. A
+  deposit gets its overlap only once it and all the earlier ones have been indexed. What goes into the
+  index for each text is only tested.
+- Proved: asking for a hidden deposit, or its text, document or report, is refused just as if it didn't
+  exist. A deposit that isn't hidden is always found.
+- Proved: none of those four replies shows a student or a guest the details, text or report of a deposit
+  that's hidden from them, even if it's a source that was public when their report was made. Nor do
+  those about a public deposit tell anyone but its owner and the librarians how its check went.
+- Proved: no list has a deposit that's hidden from its reader. Only a deposit's owner and the librarians
+  see its overlap, decision or `replaces` there.
+- Only tested: that the replies to writes, and the `next` of lists other than a history, give nothing
+  away.
+- Not covered: **a student's own finding and percent do depend on hidden texts,** so they can confirm a
+  guess at one (see Limits). Nothing checks whether the time that a reply or a check takes gives
+  anything away.
 
 **6. A submission is kept and checked**
 - Proved of any change: a submitted thesis has a text, and neither that nor its title, author, owner or
   the record of its document is ever changed or removed. Only its owner can touch a draft.
 - Checked at each write, but not proved: a submission is saved with the job that will check it.
-- Only tested: that the document's file is kept and the check finishes, through crashes, power losses,
-  a full disk and races, and for the largest text and document on the built server.
+- Only tested: that the text and the document are saved as they were sent, that the document's file is
+  kept, and that the check finishes. The tests include crashes, power losses, a full disk and races, and
+  the largest text and document on the built server.
 
 **7. Typing changes no overlap**
-- Only tested: on drawn theses and declarations with any mix of apostrophes and invisible characters,
-  and on every character in the category Cf.
+- Only tested: on random theses and declarations with any mix of formatting characters and the
+  apostrophes that NOTES.md lists, and on every character in the category Cf.
 
 **8. Earlier theses are still sources**
-- Only tested, on a data folder that the earlier build wrote: that a copy of each of its theses gets
+- Only tested, on a data folder that an earlier build wrote: that a copy of each of its theses gets
   the report that it would on a new server, that two are found through crashes and disk faults during
   the upgrade, and that checked deposits keep their findings.
 
 **9. A student's report has no hidden source**
-- Proved: a report's view has no passage or entry for a source that's hidden from the caller, and a
-  student's `passage_count` is the number that they're shown. Their view depends on nothing in the stored
-  report but the finding, the percent, the counted words, and the visible sources' counts and passages.
-- Proved: in a report, a deposit or a list, only a librarian gets `shared_words` and `borrowed_words`
-  in an overlap.
-- Not covered: hidden sources can affect which of the visible ones' passages are stored.
+- Proved: a report shows no passage or entry for a source that's hidden from its reader, and a student's
+  `passage_count` is the number that they're shown. Of the saved report, a student learns only the
+  finding, the percent, the counted words, and the counts and passages of the sources that they may see.
+- Proved: only a librarian gets an overlap's `shared_words` and `borrowed_words`, wherever it's shown.
+- Not covered: a hidden source can push a visible one's passages out of the report (see Limits).
 
 **10. Exactly one version is in the catalog**
-- Proved of any change: if every thesis with a published or replaced version had exactly one published,
-  it still has. That's true of a new server, and of data from before there were versions.
+- Proved of any change: every thesis with a public version has exactly one that's published. That holds
+  from the start, on a new server or on data from before there were versions.
 - Proved: a deposit has `replaced_by` just if it's replaced, and that's its thesis's published version.
-- Only tested, against a plain list and through races, crashes and disk faults: that a change is saved
-  whole, that the catalog lists what's published, which version comes back after a rejection, and that
-  a valid correction, approval or link is accepted.
+- Only tested, also through races, crashes and disk faults: that a change is saved whole, that the
+  catalog lists just what's published, which version comes back after a rejection, and that a valid
+  correction, approval or link is accepted.
 - Only tested: that a deposit from an earlier build can be linked.
 
 **11. Only a librarian changes which version**
 - Proved of any change: only a librarian can publish a deposit that has `replaces`, or change one that's
-  published or replaced. With rule 10, nobody else can put a second version beside it either.
+  public. With rule 10, nobody else can put a second version beside it either.
 - Proved of any change: a deposit gets its `replaces` once. Either it's a new draft and names one of its
   owner's submissions, or a librarian is approving it and names a published deposit.
 
 **12. Held and returned versions stay private**
-- Proved: what rules 5 and 9 say of a hidden deposit covers these. No page of a history, with its cursor
-  or its refusal, depends on whether a deposit that's hidden from the caller exists.
+- These are hidden deposits, so rules 5 and 9 cover them, with the same gaps.
+- Proved: no page of a thesis's history shows that a hidden deposit exists, even by its `next` or by a
+  refusal.
 - Proved: only its owner and librarians are shown a deposit's `replaces`. By rule 11, that names the
   owner's own deposit or one that has been published, which is never held or returned afterward.
-- Proved: a search finds a thesis only by a version that the caller may see, and `found_as` has the id
-  and title of such a version of the same thesis.
-- Only tested: the order and the paging of a history, that a search's `next` gives nothing away, and that
-  the replies to writes, such as `version_pending`, say nothing of someone else's version.
+- Proved: a search never matches a version that's hidden from the caller. `found_as` has the id and
+  title of a version of the same thesis that they may see.
+- Only tested: the paging of a history.
 
 **13. A search lists a thesis once, as its published version**
-- Proved: a search lists only published deposits, because it tests each row's status as it goes. By rule
-  10, a thesis has just one of those.
-- Only tested, against a plain list and in a race with decisions: that no deposit is listed twice, and
-  the order. The paging is tested on examples.
+- Proved: a search for one or more words lists only published deposits, because it tests each one's
+  status as it goes. By rule 10, a thesis has just one of those.
+- Only tested, also in a race with decisions: that no deposit is listed twice. The paging is tested on
+  examples.
 - Not covered: a catalog that changes between two pages (see Limits).
 
 **14. A thesis is found by its title**
 - Proved: a title and an author match just if each word of `q` is inside one of their words, apart from
   letter case. So a title that has any words matches itself.
-- Proved: a published deposit that matches is picked with no other version. Otherwise it's picked just
-  if another version that the caller may see matches, and with the latest of those.
-- Only tested: that the pages have every deposit that's picked, with that version as `found_as`, that a
-  `q` with no words lists the whole catalog, and that the route accepts any title as its `q`.
+- Proved: a thesis matches just if one of its versions that the caller may see does. The version that's
+  chosen is the published one if that matches, and otherwise the latest that does.
+- Only tested: that the pages list all the theses that match and no others, with the right `found_as`,
+  that a `q` with no words lists the catalog, and that any title is accepted as a `q`.
 
 ## The code
 
