@@ -2,13 +2,18 @@
 import json
 import server/scenarios { Reply, TestClient, anonymous, as_user, becomes_true }
 
-pub fn sign_up(name: Str) -> TestClient {
-  as_user(name).with_login(anonymous().post("/join", "name={name}&password={name}+password", :form))
+// Posts to /join or /login. The password is "NAME password", unless another is given.
+pub fn post_account(path: Str, name: Str, password: Str? = none) -> Reply {
+  body = json.object().put("name", name).put("password", password else "{name} password")
+  anonymous().post(path, body.finish())
 }
 
-pub fn log_in(name: Str) -> TestClient {
-  as_user(name)
-    .with_login(anonymous().post("/login", "name={name}&password={name}+password", :form))
+pub fn sign_up(name: Str, password: Str? = none) -> TestClient {
+  as_user(name).with_login(post_account("/join", name, password))
+}
+
+pub fn log_in(name: Str, password: Str? = none) -> TestClient {
+  as_user(name).with_login(post_account("/login", name, password))
 }
 
 pub fn declare(librarian: TestClient, text: Str) -> Reply {
