@@ -1,5 +1,5 @@
 // Who is the head librarian after each start.
-import server/scenarios { checkpoint, program_is_running, start }
+import server/scenarios { TestClient, as_user, checkpoint, program_is_running, start }
 import ./clients { deposit, listed, log_in, post_account, series, sign_up, status_of }
 import ./main { with_server }
 
@@ -54,5 +54,110 @@ test "a member who is named takes over, and the earlier head becomes an ordinary
 
     expect new_head.put("/librarians/head", "").status() == 204
     expect head.get("/reviews").status() == 200
+  })
+}
+
+// The rest of this file runs the server beside a plain list of accounts.
+type Person = head | almaz | tigist
+
+table Name    | text: Str           | person: Person? {
+  head        | "head"              | :head
+  in_capitals | "HEAD"              | :head
+  member      | "almaz"             | :almaz
+  address     | "tigist@aau.edu.et" | :tigist
+  invalid     | "a/b"               | none
+  unset       | ""                  | none
+}
+
+table Password | text: Str             | is_usable: Bool {
+  first        | "head password"       | true
+  second       | "another long secret" | true
+  members      | "teff and coffee"     | true
+  short        | "x"                   | false
+  unset        | ""                    | false
+}
+
+type Rank = student | librarian | head
+type Step = start(Name, Password) | appoint_almaz
+type Steps = List<Step> where it.size <= 8
+
+// `sessions` began since its password or the head's role was last given to it.
+data Account { name: Text, password: Password, rank: Rank, sessions: List<TestClient> = [] }
+
+// `accounts` has one for each Person.
+data Model { accounts: List<Account>, ended_sessions: List<TestClient> = [] }
+
+fn Model.start(edit self, name: Name, password: Password) {
+  restart(name.text, password.text)
+  is_usable = name.person is not none and password.is_usable
+  expect program_is_running() == (is_usable or (name is :unset and password is :unset))
+  if not is_usable { return restart("", "") }
+
+  for person in Person.all {
+    edit account = @accounts[Int(person)]
+    if person != name.person {
+      if account.rank is :head { account.rank = :student }
+    } else if account.rank is not :head or account.password != password {
+      @ended_sessions.extend(account.sessions)
+      account = Account { name: account.name, password, rank: :head }
+    }
+  }
+}
+
+fn Model.appoint_almaz(edit self) {
+  head = @accounts.first_where(account => account.rank is :head) else panic("there's always a head")
+  if head.name == "almaz" { return }
+  expect log_in(head.name, head.password.text).put("/librarians/almaz", "").status() == 204
+  @accounts[Int(Person.almaz)].rank = :librarian
+}
+
+// Returns none if the session has ended.
+fn rank_of(client: TestClient) -> Rank? {
+  match (client.get("/reviews").status(), client.delete("/librarians/nobody").status()) {
+    (401, 401) => none
+    (403, 403) => :student
+    (200, 403) => :librarian
+    (200, 404) => :head
+    else => panic("each rank gets one of those")
+  }
+}
+
+// Tries every password and every session there has been, and begins another for each account.
+fn Model.expect_agreement(edit self) {
+  for edit account in @accounts {
+    for password in Password.all.filter(password => password.is_usable) {
+      reply = post_account("/login", account.name, password.text)
+      expect reply.status() == if password == account.password { 200 } else { 401 }
+      if reply.status() == 200 {
+        account.sessions.push(as_user(account.name).with_login(reply))
+      }
+    }
+
+    for session in account.sessions { expect rank_of(session) == account.rank }
+  }
+
+  for session in @ended_sessions { expect rank_of(session) is none }
+}
+
+test "after any starts, only the last usable name and password make anyone head librarian" (
+  steps: Steps,
+) {
+  set_time_limit(5m)
+  with_server(() => {
+    var model = Model { accounts: [Account { name: "head", password: :first, rank: :head }] }
+    for name in [Name.member, :address] {
+      _ = sign_up(name.text, Password.members.text)
+      model.accounts.push(Account { name: name.text, password: :members, rank: :student })
+    }
+
+    model.expect_agreement()
+    for step in steps {
+      match step {
+        :start(name, password) => model.start(name, password)
+        :appoint_almaz => model.appoint_almaz()
+      }
+
+      model.expect_agreement()
+    }
   })
 }
