@@ -25,6 +25,7 @@
 12. A held or returned version is never shown or named to anyone but its owner and the librarians.
 13. A search lists a thesis once at most, and always as its published version.
 14. If my thesis is in the catalog, searching for its title finds it.
+15. Only the name and password that the server was last given make anyone head librarian.
 
 ## Other rules
 - A passage has at least 8 words. Letter case, spelling (ሰ and ሠ), symbols such as + and <, and the
@@ -62,6 +63,11 @@
   may be 200 declarations, of 10,000 bytes each. A title, author, file name or reason may have 1,000
   bytes.
 - A student's unfinished uploads may add up to 20 of the largest documents. One more gets 503.
+- A start with just one of `LIBRARIAN_NAME` and `LIBRARIAN_PASSWORD` is refused. An empty one isn't set.
+  The name is matched in any letter case, as at a login.
+- A head librarian who is replaced keeps their password and their sessions, as an ordinary member.
+- Data from an earlier build may have several head librarians. They stay until the first start that
+  has the two settings, which also ends the sessions of the one that it names.
 - A librarian may decide on a deposit of their own. The latest decision is recorded with their id.
 - A returned deposit is never checked or decided again.
 - A deposit that's replaced, or published again, keeps its own decision.

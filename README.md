@@ -19,8 +19,16 @@ another is held for review whatever its finding.
     stet build
     LIBRARIAN_NAME=head LIBRARIAN_PASSWORD='a long secret' tmp/main
 
-Those two settings create the head librarian. It listens on `HOST` (127.0.0.1) and `PORT` (8080), and
-keeps its data in the folder `DATA` (data). This deposits the same thesis twice, and reads the report:
+At each start, those two settings decide who the one head librarian is:
+- The account that they name has that role and that password. It may be an existing member's. If it
+  gains the role or its password changes, its earlier sessions end.
+- Any other head becomes an ordinary member, and keeps their deposits. Other librarians stay.
+- A start with the same settings, or with neither, changes nothing.
+- If they can't be used, as with a password of under 8 characters, the server says why, changes no
+  account and doesn't start.
+
+It listens on `HOST` (127.0.0.1) and `PORT` (8080), and keeps its data in the folder `DATA` (data). This
+deposits the same thesis twice, and reads the report:
 
     url=127.0.0.1:8080
     field() { python3 -c "import json, sys; print(json.load(sys.stdin)['$1'])"; }
@@ -155,8 +163,8 @@ into the UTF-8 text**, and `end` is just past the last word.
 - Declaring a common word such as "the" breaks up most passages, and can publish held copies.
 - Nothing checks the text against the document. A librarian can reject a published deposit whose text
   turns out to be another.
-- Anyone who can reach the server may sign up, and there's no password reset. Each account may store
-  2,000 MiB of documents, and nothing limits the total.
+- Anyone who can reach the server may sign up, and only the head librarian's password can be reset. Each
+  account may store 2,000 MiB of documents, and nothing limits the total.
 
 ## How sure it is
 
@@ -289,10 +297,17 @@ Several rules depend on these, which are only tested:
 - Only tested: that the pages list all the theses that match and no others, with the right `found_as`,
   that a `q` with no words lists the catalog, and that any title is accepted as a `q`.
 
+**15. The settings decide who is head librarian**
+- Checked at each write, but not proved: only the member who is recorded as the head can be given that
+  role, and no member's request can change that record. package.stet lets no module but src/head
+  lower a head's role.
+- Only tested: that a start records the member whom it names, and locks out earlier heads, passwords and
+  sessions. The tests include random runs of starts, crashes, disk faults and an earlier build's data.
+
 ## The code
 
 src/words, standard, matching, overlap and report compare texts, and know nothing of the server.
 Nor does src/search, which matches a title and an author for the search in src/lists.
 src/holdings has the index, and src/screening the job that runs each check. src/state has the stored
-data and its rules, and src/access says who may do what. src/privacy and src/proofs/ have only proofs.
-The rest is routes and their replies.
+data and its rules, and src/access says who may do what. src/head makes the head librarian at each start.
+src/privacy and src/proofs/ have only proofs. The rest is routes and their replies.

@@ -8,4 +8,6 @@ limits src/main.stet
   may edit ($DATA or data) including $MORE_DATA
   // The store's rules let a change that acts for state.checker record an overlap.
   only src/screening may use saved_state.Database.background, saved_state.Tx.act_for
+  // This permission covers any member's role and password, even the head librarian's.
+  only src/head may use members.allowed_by_app
   nobody may use saved_state.Tx.skip_proof

@@ -1,5 +1,7 @@
 // Who is the head librarian after each start.
-import server/scenarios { TestClient, as_user, checkpoint, program_is_running, start }
+import server/scenarios {
+  TestClient, as_user, checkpoint, send_sigterm, becomes_true, anonymous, start,
+}
 import ./clients { deposit, listed, log_in, post_account, series, sign_up, status_of }
 import ./main { with_server }
 
@@ -8,6 +10,14 @@ with scenarios
 // An empty setting is one that isn't set.
 fn restart(name: Str, password: Str) {
   start(["LIBRARIAN_NAME={name}", "LIBRARIAN_PASSWORD={password}"])
+}
+
+// Expects the server to say which setting is wrong, and not to start.
+fn expect_refused(name: Str, password: Str) {
+  send_sigterm()
+  since = checkpoint()
+  restart(name, password)
+  expect since.exit_codes() == [2] and since.was_logged("LIBRARIAN_")
 }
 
 test "a new password locks out the old one and its sessions, and other starts change nothing" {
@@ -23,9 +33,7 @@ test "a new password locks out the old one and its sessions, and other starts ch
     expect log_in("head", "another long secret").put("/librarians/almaz", "").status() == 204
     expect almaz.get("/reviews").status() == 200
 
-    since = checkpoint()
-    restart("head", "x")
-    expect not program_is_running() and since.was_logged("LIBRARIAN_PASSWORD")
+    expect_refused("head", "x")
     restart("", "")
     expect log_in("head", "another long secret").delete("/librarians/almaz").status() == 204
   })
@@ -54,6 +62,23 @@ test "a member who is named takes over, and the earlier head becomes an ordinary
 
     expect new_head.put("/librarians/head", "").status() == 204
     expect head.get("/reviews").status() == 200
+  })
+}
+
+// This runs many times, with a crash, a power loss, a full disk or a failed sync at each write.
+test "whatever fails as a new head takes over, a server that answers has locked out the earlier one" {
+  set_time_limit(5m)
+  with_server(() => {
+    (head, tigist) = (log_in("head"), sign_up("tigist"))
+    replies = simulate(() => {
+      restart("tigist", "another long secret")
+      [head, tigist].map(client => client.get("/reviews"))
+    })
+
+    for reply in replies { expect reply.end is not :status(200) }
+    expect becomes_true(5m, () => anonymous().get("/healthz").end is :status(200))
+    expect rank_of(head) == Rank.student and rank_of(tigist) is none
+    expect rank_of(log_in("tigist", "another long secret")) == Rank.head
   })
 }
 
@@ -88,11 +113,13 @@ data Account { name: Text, password: Password, rank: Rank, sessions: List<TestCl
 data Model { accounts: List<Account>, ended_sessions: List<TestClient> = [] }
 
 fn Model.start(edit self, name: Name, password: Password) {
-  restart(name.text, password.text)
-  is_usable = name.person is not none and password.is_usable
-  expect program_is_running() == (is_usable or (name is :unset and password is :unset))
-  if not is_usable { return restart("", "") }
+  if name is :unset and password is :unset { return restart("", "") }
+  if name.person is none or not password.is_usable {
+    expect_refused(name.text, password.text)
+    return restart("", "")
+  }
 
+  restart(name.text, password.text)
   for person in Person.all {
     edit account = @accounts[Int(person)]
     if person != name.person {

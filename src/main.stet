@@ -14,6 +14,7 @@ import server/saved_state_disk
 import ./accounts
 import ./declarations
 import ./drafts
+import ./head
 import ./lists
 import ./privacy
 import ./reading
@@ -45,18 +46,14 @@ fn main() {
 
   // Check the settings first, since opening the data may upgrade it, and that can't be undone.
   http_config.validate(host)
+  given_head = head.read_settings()
 
   options = saved_state.Options {
     files: attachments.Options { max_bytes_per_owner: drafts.upload_quota_bytes },
   }
 
   with saved_state.Store = saved_state_disk.open(database, options) {
-    members.add_admin_from_env(
-      "LIBRARIAN_NAME",
-      "LIBRARIAN_PASSWORD",
-      database,
-      roles.head_librarian,
-    )
+    if given_head is some(given) { head.install(given) }
     cores.each(config.core_count(port), _ => {
       http.serve(
         host,

@@ -42,6 +42,10 @@ pub DepositIndexes is store.Indexes<Text, Deposit> {
   }
 }
 
+// The member whom the settings last named. server/members can't say whether a password is theirs,
+// so this has another hash of it, by which a start tells whether it has changed.
+pub data Head { id: Text, password_hash: Text }
+
 pub type State {
   pub deposits: store.Table<Text, Deposit, store.InMemory, DepositIndexes> = store.Table(),
   pub texts: store.Table<Text, Text, store.OnDisk> = store.Table(),      // by deposit
@@ -51,6 +55,7 @@ pub type State {
   // Where a run of words first stands in a submission, by the run's hash and that one's number.
   pub runs: store.Table<(u64, Int), Size, store.OnDisk> = store.Table(),
   pub last_indexed: Int = 0,  // The submissions up to this number have all their runs there.
+  pub head: Head? = none,
 }
 
 // The index depends on the rules for words. To change those, save its two fields under new names,
@@ -161,7 +166,8 @@ pub State is saved_state.Stored {
   keeps_files = true
 
   fn rules(before: State, after: State, edit tx: Tx) {
-    State { deposits, texts, reports, declarations, last_submitted, runs, last_indexed } = after
+    State { deposits, texts, reports, declarations, last_submitted, runs, last_indexed, head } =
+      after
 
     is_by_librarian = tx.role >= roles.librarian
     is_by_check = tx.user_id == checker
@@ -354,6 +360,10 @@ pub State is saved_state.Stored {
     wording = declarations.all_changes(before.declarations, (_, _, _) => is_by_librarian)
     kept_wording = tx.keeps_rule("only a librarian can change the declarations", wording)
     proved require kept_wording
+
+    heads = tx.members.new_roles().all(new => new.role < roles.head_librarian or new.id == head?.id)
+      and (head == before.head or tx.user_id == "")
+    tx.guard_rule("only the settings make a head librarian", heads)
 
     if not tx.skips_proof {
       proved require if before.has_sound_links() { after.has_sound_links() }

@@ -1,6 +1,7 @@
 // These tests break each rule in `State.rules` on purpose. The routes never do, so nothing else
 // would notice if a rule were weakened or removed.
 import server/attachments
+import server/members
 import ./deposit { Decision, Document }
 import ./overlap { Overlap }
 
@@ -326,6 +327,19 @@ test "a thesis with a public version has exactly one in the catalog" {
     expect broken_by_versions("librarian", (:replaced, :published), (first, :rejected))
       == unless(first is not :replaced, one_in_catalog)
   }
+}
+
+test "only the settings make a head librarian" {
+  (who, rule) = (anyone(), "only the settings make a head librarian")
+  expect broken_rule(who, draft(), state => state.head = Head { id: who, password_hash: "" })
+    == unless(who == "", rule)
+
+  (role, is_named) = (each(roles.librarian, roles.head_librarian), each(false, true))
+  expect broken_rule_in(State {}, "", (state, tx) => {
+    id = members.add_account(edit tx, "ann", members.no_password(), database).id
+    members.set_role(edit tx, id, role, members.allowed_by_app(), database)
+    if is_named { state.head = Head { id, password_hash: "" } }
+  }) == unless(role == roles.librarian or is_named, rule)
 }
 
 // Of three submissions, the first is indexed, and the second has one of its runs there.

@@ -38,7 +38,7 @@ fn with_old_data(scene: fn()) {
   with_files(files, scene)
 }
 
-// A scene can't check a real password hash, so this adds a librarian, who can log in as "keeper".
+// A scene can't check a real password hash, so this names a new head librarian, "keeper".
 fn upgrade() {
   start(["LIBRARIAN_NAME=keeper", "LIBRARIAN_PASSWORD=keeper password"])
 }
@@ -64,6 +64,18 @@ test "a thesis from before the upgrade is a source, whichever apostrophe it has"
     report = keeper.get("{copied}/report")
     expect report.text_at("sources.0.deposit.id") == id_of(titled(keeper, "oromo"))
     expect_one_passage(report, ours: (0, 96), theirs: (0, 100))
+  })
+}
+
+test "a head librarian from before the upgrade can be replaced, or given a new password" {
+  with_old_data(() => {
+    if each(false, true) {
+      start(["LIBRARIAN_NAME=head", "LIBRARIAN_PASSWORD=head password"])
+      expect log_in("head").put("/librarians/abebe", "").status() == 204
+    }
+
+    upgrade()
+    expect log_in("keeper").put("/librarians/head", "").status() == 204
   })
 }
 
@@ -207,9 +219,6 @@ test "whatever fails during the upgrade, each later check has all the earlier th
     expect becomes_true(5m, () => anonymous().get("/healthz").end is :status(200))
     copied = deposit(sign_up("chaltu"), oromo)
     wait(10m)
-
-    // A server starts without its new librarian if the disk is full, so this adds them again.
-    upgrade()
     keeper = log_in("keeper")
     expect_whole_copy(keeper, copied, words: 17)
     expect_whole_copy(keeper, titled(keeper, "waiting"), words: 10)
