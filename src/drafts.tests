@@ -1,6 +1,7 @@
-// What a draft takes: uploads that are begun and never finished, and texts that are garbled.
+// What a draft takes: uploads that are begun and never finished, and texts that are garbled or
+// aren't sent whole.
 import server/scenarios { TestClient, close, wait, write }
-import ./clients { complete_draft, log_in, sign_up, start_draft }
+import ./clients { complete_draft, log_in, series, sign_up, start_draft }
 import ./main { with_server }
 
 with scenarios
@@ -75,6 +76,49 @@ test "a librarian may upload more of the back catalog than a student may deposit
   with_server(() => {
     head = log_in("head")
     for i in 0..30 { expect begin_upload(head, start_draft(head), "upload {i}") }
+  })
+}
+
+// Sends a body with these headers and no others, but for those that every request needs.
+fn put_with(client: TestClient, path: Str, headers: [(Text, Text)], body: Str) -> scenarios.Reply {
+  lines = (client.headers + headers).map(((name, value)) => "{name}: {value}\r\n").join("")
+  head = "PUT {path} HTTP/1.1\r\nhost: 127.0.0.1\r\ncontent-length: {body.size}\r\n{lines}"
+  reply = write("upload", "{head}\r\n{body}", 1s)[0]
+  close("upload")
+  reply
+}
+
+fn as_form(text: Str) -> Text {
+  "--b\r\nContent-Disposition: form-data; name=\"f\"\r\n\r\n{text}\r\n--b--\r\n"
+}
+
+test "a part of a text, a form or JSON is refused, and the draft keeps its text" {
+  with_server(() => {
+    (ann, text) = (sign_up("ann"), series("w", 1_000))
+    path = complete_draft(ann, series("a", 10))
+    for (from, until) in [(0, 4_000), (4_000, 4_892), (0, 4_892)] {
+      range = "bytes {from}-{until - 1}/4892"
+      expect put_with(ann, "{path}/text", [("Content-Range", range)], text[from..until]).status()
+        == 400
+    }
+
+    for (content_type, body) in [
+      ("multipart/form-data; boundary=b", as_form(text)),
+      ("application/json; charset=utf-8", `{"text": "w1 w2"}`),
+    ] {
+      expect put_with(ann, "{path}/text", [("Content-Type", content_type)], body).status() == 415
+    }
+
+    expect ann.get("{path}/text").body == series("a", 10)
+    expect ann.get(path).int_at("word_count") == 10
+
+    for reply in [
+      ann.put("{path}/text", text, :text),
+      ann.put("{path}/text", text, :form),
+      put_with(ann, "{path}/text", [], text),
+    ] {
+      expect reply.status() == 200 and reply.int_at("word_count") == 1_000
+    }
   })
 }
 
