@@ -1,5 +1,6 @@
 // What a draft takes: uploads that are begun and never finished, and texts that are garbled or
 // aren't sent whole.
+import json
 import server/scenarios { TestClient, close, wait, write }
 import ./clients { complete_draft, log_in, series, sign_up, start_draft }
 import ./main { with_server }
@@ -118,6 +119,74 @@ test "a part of a text, a form or JSON is refused, and the draft keeps its text"
       put_with(ann, "{path}/text", [], text),
     ] {
       expect reply.status() == 200 and reply.int_at("word_count") == 1_000
+    }
+  })
+}
+
+// What a client may say that it's sending, and what the body is then.
+type Packing = bare | form | json
+
+table ContentType | header: Str?                        | packing: Packing {
+  missing         | none                                | :bare
+  plain           | "text/plain; charset=utf-8"         | :bare
+  bytes           | "application/octet-stream"          | :bare
+  curl_default    | "application/x-www-form-urlencoded" | :bare
+  look_alike      | "text/plain; was=multipart-json"    | :bare
+  form            | "multipart/form-data; boundary=b"   | :form
+  capital_form    | "Multipart/Form-Data;boundary=b"    | :form
+  json            | "application/json"                  | :json
+  spaced_json     | "APPLICATION/JSON ; charset=utf-8"  | :json
+}
+
+table Range | header: Str {
+  first     | "bytes 0-3/*"
+  rest      | "bytes 4-99/100"
+  other     | "words 1-2/2"
+  empty     | ""
+}
+
+type Part = text | document
+data Sending { part: Part, content_type: ContentType, range: Range?, word_count: u8 }
+type Sendings = List<Sending> where it.size <= 10
+
+// A document may be in any format, and so may be JSON.
+fn Sending.expected_status(self) -> Int {
+  if @range is not none { return 400 }
+  match (@content_type.packing, @part) {
+    (:form, _) | (:json, :text) => 415
+    else => if @word_count == 0 and @content_type.packing is :bare { 400 } else { 200 }
+  }
+}
+
+fn contents_of(client: TestClient, path: Str) -> List<Text> {
+  ["", "/text", "/document"].map(part => client.get(path + part).body)
+}
+
+test "however an upload is sent, it's saved whole or it leaves the draft as it was" (
+  sendings: Sendings,
+) {
+  with_server(() => {
+    ann = sign_up("ann")
+    path = complete_draft(ann, "one")
+    for sending in sendings {
+      var headers = List<(Text, Text)>()
+      if sending.content_type.header is some(value) { headers.push(("content-type", value)) }
+      if sending.range is some(range) { headers.push(("content-range", range.header)) }
+      text = series("ጤፍ", sending.word_count)
+      body = match sending.content_type.packing {
+        :bare => text
+        :form => as_form(text)
+        :json => json.object().put("text", text).finish()
+      }
+
+      (before, target) = (contents_of(ann, path), "{path}/{sending.part.name}")
+      status = put_with(ann, target, headers, body).status()
+      expect status == sending.expected_status()
+      if status == 200 {
+        expect ann.get(target).body == body
+      } else {
+        expect contents_of(ann, path) == before
+      }
     }
   })
 }
