@@ -26,6 +26,7 @@
 13. A search lists a thesis once at most, and always as its published version.
 14. If my thesis is in the catalog, searching for its title finds it.
 15. Only the name and password that the server was last given make anyone head librarian.
+16. An upload that's refused leaves my draft as it was.
 
 ## Other rules
 - A passage has at least 8 words. Letter case, spelling (ሰ and ሠ), symbols such as + and <, and the
@@ -62,6 +63,8 @@
 - A student may have 20 deposits, counting drafts and every version, and a librarian any number. There
   may be 200 declarations, of 10,000 bytes each. A title, author, file name or reason may have 1,000
   bytes.
+- A text's headers are tested before its bytes or its draft, and `Content-Range` first. As with a
+  document, a `Content-Type` that's sent twice or isn't UTF-8 gets 400.
 - A student's unfinished uploads may add up to 20 of the largest documents. One more gets 503.
 - A start with just one of `LIBRARIAN_NAME` and `LIBRARIAN_PASSWORD` is refused. An empty one isn't set.
   The name is matched in any letter case, as at a login.

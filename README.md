@@ -132,6 +132,9 @@ on from the example above, and gives the thesis a new title:
 | `PUT /librarians/:name`, `DELETE /librarians/:name` | the head librarian | Appoints or dismisses a member |
 | `GET /healthz` | anyone | Says whether the server is ready |
 
+Send a text or a document whole, as the body of one request. Any `Content-Range` gets 400, and the type
+`multipart/form-data` gets 415, as does `application/json` for a text. The draft then stays as it was.
+
 A list of deposits takes `limit`, and `from`, which is the `next` of the page before. A passage has
 `in_deposit` and `in_source`, each with an `excerpt`, a `start` and an `end`. Those are **byte offsets
 into the UTF-8 text**, and `end` is just past the last word.
@@ -303,6 +306,10 @@ Several rules depend on these, which are only tested:
   lower a head's role.
 - Only tested: that a start records the member whom it names, and locks out earlier heads, passwords and
   sessions. The tests include random runs of starts, crashes, disk faults and an earlier build's data.
+
+**16. A refused upload changes nothing**
+- Only tested: on random texts and documents that are empty, or are sent in part, as a form or as JSON,
+  and on texts in other encodings.
 
 ## The code
 

@@ -67,6 +67,7 @@ fn discard(caller: SignedIn<Text>, request: Request, id: Str) -> Response {
 
 // The text is kept byte for byte, since a report's offsets refer to it.
 fn put_text(caller: SignedIn<Text>, request: Request, id: Str, body: http.Body) -> Response {
+  require_whole_text(request)
   text = body.bytes.utf8() else fail error.bad_request("The text must be UTF-8.", code: "not_utf8")
 
   // English in UTF-16 is valid UTF-8 too, with a zero beside each letter.
@@ -81,6 +82,14 @@ fn put_text(caller: SignedIn<Text>, request: Request, id: Str, body: http.Body) 
     state.texts.put(id, text)
     http.json_of(200, views.of_deposit(state, access.writer(tx), id, draft))
   })
+}
+
+// Refuses a request whose body is only a part of the text, or has it inside a form or JSON.
+fn require_whole_text(request: Request) {
+  error.check(request.header("content-range") is none, "Send the whole text in one request.")
+  if request.media_type() is some("multipart/form-data" | "application/json") {
+    fail error.new(415, "Send just the text as the body, not a form or JSON.", code: "bad_type")
+  }
 }
 
 // The name that the document is downloaded under.
