@@ -122,6 +122,53 @@ test "two students who have only the librarians' forms in common share no words"
   expect compare(state, "2").overlap.shared == 0
 }
 
+// Bo's thesis quotes the first `words` of an earlier one, `times` times over.
+type QuoteLength = Int where 8 <= it <= 12
+type Times = Int where 1 <= it <= 1_100
+data Quote { words: QuoteLength, times: Times }
+type Quotes = List<Quote> where it.size <= 3
+data Quoted { is_own: Bool, quotes: Quotes }
+type Bibliography = List<Quoted> where it.size <= 4
+
+fn expect_others_first(sources: [Quoted]) {
+  var state = State {}, text = "x ", passages = List<(Bool, Int, Text)>()
+  for i, source in sources {
+    submit(edit state, if source.is_own { "bo" } else { "ann" }, prose("source{i}x", 12))
+    for quote in source.quotes {
+      text.add("{prose("source{i}x", quote.words)} x ".repeat(quote.times))
+      passages.grow_by(quote.times, (source.is_own, -quote.words, "{i + 1}"))
+    }
+  }
+
+  submit(edit state, "bo", text)
+  found = compare(state, "{sources.size + 1}")
+  expect found.passage_count == passages.size
+  expect found.passages.map(passage => (passage.source_id, Int(passage.words)))
+    == passages.sorted().first_items(1_000).map(((_, negated, id)) => (id, -negated))
+}
+
+test "a report lists the first 1,000 passages: other people's, and then the student's own" (
+  drawn: Bibliography,
+  borrowed: Quote,
+) {
+  set_time_limit(5m)
+
+  // Whatever is drawn, something is borrowed, and the student's own passages could fill the list.
+  own = Quoted { is_own: true, quotes: [Quote { words: 12, times: 1_000 }] }
+  expect_others_first([own] + drawn + [Quoted { is_own: false, quotes: [borrowed] }])
+}
+
+test "the student's own passages get just the room that other people's leave" {
+  own = Quoted {
+    is_own: true,
+    quotes: [Quote { words: 9, times: 2 }, Quote { words: 12, times: 1 }],
+  }
+
+  older = Quoted { is_own: false, quotes: [Quote { words: 8, times: each(497, 499, 500, 501) }] }
+  newer = Quoted { is_own: false, quotes: [Quote { words: 10, times: 500 }] }
+  expect_others_first([older, own, newer])
+}
+
 // The rest of this file compares the real thing with a slow model, which uses none of its code. A
 // text is made of pieces of a short cycle of words, so that texts often match, in many places.
 type Small = Int where 0 <= it <= 13
@@ -263,7 +310,9 @@ fn expect_model_report(found: Report, ours: Sample, earlier: [Sample], declarati
   sources = model_sources(words, is_standard, earlier)
   expect found.overlap == model_overlap(ours, is_standard, earlier, sources)
   expect found.passages.size == min(found.passage_count, 1_000)
-  expect found.passages.map(passage => -passage.words).is_sorted()
+  own_ids =
+    List.filled_by(earlier.size, i => i).filter(i => earlier[i].is_own(ours)).map(i => "{i + 1}")
+  expect found.passages.map(passage => (own_ids.has(passage.source_id), -passage.words)).is_sorted()
 
   is_all_listed = found.passage_count <= 1_000
   if is_all_listed {
