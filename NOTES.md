@@ -27,6 +27,7 @@
 14. If my thesis is in the catalog, searching for its title finds it.
 15. Only the name and password that the server was last given make anyone head librarian.
 16. An upload that's refused leaves my draft as it was.
+17. A report never leaves out a passage from someone else's thesis to list one of the student's own.
 
 ## Other rules
 - A passage has at least 8 words. Letter case, spelling (ሰ and ሠ), symbols such as + and <, and the
@@ -46,8 +47,9 @@
 - Every earlier submission is a source, in any status. A draft never is.
 - Each run of words is traced to its five oldest sources, hidden or not, so a later one may be missing
   from a report, or show fewer shared words than it has. The overlap is the same either way.
-- A report lists its 1,000 longest passages, and `passage_count` says how many there are. An excerpt
-  stops at 2,000 bytes and then has `is_cut`, but its offsets cover the whole passage.
+- A report lists its first 1,000 passages, and `passage_count` says how many there are. Of two that are
+  as long, the older source's is first. A saved report keeps its order until it's checked again.
+- An excerpt stops at 2,000 bytes and then has `is_cut`, but its offsets cover the whole passage.
 - A student's report goes by what they may see when they ask. Their `passage_count` is the number of
   passages that they're shown, so it's at most 1,000. Their overlap has just `finding`, `percent` and
   `counted_words`, wherever it's shown, and hidden sources count toward those.

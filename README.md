@@ -137,7 +137,8 @@ Send a text or a document whole, as the body of one request. Any `Content-Range`
 
 A list of deposits takes `limit`, and `from`, which is the `next` of the page before. A passage has
 `in_deposit` and `in_source`, each with an `excerpt`, a `start` and an `end`. Those are **byte offsets
-into the UTF-8 text**, and `end` is just past the last word.
+into the UTF-8 text**, and `end` is just past the last word. A report lists 1,000 passages at most:
+first those from sources whose `is_own` is false, and then the student's own, each longest first.
 
 ## Limits
 
@@ -146,7 +147,8 @@ into the UTF-8 text**, and `end` is just past the last word.
   its guesses at 8 words is right, though not which. With enough deposits, that narrows down to one.
 - A run of words is traced to five sources, and a hidden one takes one of those places. So a student
   who deposits the same guesses six times finds the right one missing from their fifth copy's passages.
-  A hidden source's passages can also push others out of the 1,000 that are listed.
+  A hidden source's passages can also push others out of the 1,000 that are listed. So a student who
+  fills the list with their own passages can count the hidden ones.
 - A link can't be undone. If a librarian links the wrong deposit, rejecting it brings the earlier
   version back, but its owner can still submit versions of that thesis for review.
 - A deposit that already has `replaces` can't be linked, even if it only replaces a returned one. So
@@ -155,8 +157,6 @@ into the UTF-8 text**, and `end` is just past the last word.
   theses. Many of those at once slow down `GET /theses` for everyone, and nothing limits their rate.
 - If a published version is rejected while a reader pages through a search or the catalog, the version
   that comes back may be on a later page, so they see that thesis twice.
-- A report lists its 1,000 longest passages. If those are all from the student's own earlier versions,
-  it names the source that they borrowed from, but shows no excerpt of it.
 - A copy isn't found if it's put in capitals, respelled, or has its accents stored in another way. Nor is
   one that's filled with invisible characters outside Unicode's category Cf, such as U+FE0F, or with rare
   apostrophes such as ʽ and ꞌ.

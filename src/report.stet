@@ -20,8 +20,8 @@ pub data Passage { source_id: Text, words: Size, in_deposit: Excerpt, in_source:
 // versions.
 pub data Share { source_id: Text, words: Size, is_own: Bool? = none }
 
-// `shares` has the oldest source first. `passages` has the longest first, of `passage_count` in
-// all.
+// `shares` has the oldest source first. `passages` has other people's and then the student's own,
+// each longest first, of `passage_count` in all. An earlier build's may be just longest first.
 pub data Report {
   overlap: Overlap,
   shares: List<Share>,
@@ -103,6 +103,7 @@ pub type Comparison {
   shares: List<Share> = [],
   pub readonly passages: List<Passage> = [],
   passage_count: Size = 0,
+  others_count: Size = 0,  // how many of those are from other people's theses
 }
   claim @tally.is_shared.size == @subject.words.count()
   // Standard wording is never counted.
@@ -155,8 +156,10 @@ pub fn Comparison.add(edit self, source: Source, seeds: [Seed]) {
 
   @tally.add(matches, source.is_own)
   @shares.push(Share { source_id: source.id, words: words_in(matches), is_own: source.is_own })
+  listed_others = min(@others_count, max_listed_passages)
   @passage_count += matches.size
-  add_longest(edit @passages, passages_of(@subject, source, matches))
+  if not source.is_own { @others_count += matches.size }
+  add_passages(edit @passages, listed_others, passages_of(@subject, source, matches), source.is_own)
 }
 
 // Returns the passages of the longest matches.
@@ -188,6 +191,20 @@ fn passages_of(subject: Subject, source: Source, take matches: List<Match>) -> L
   }
 
   passages
+}
+
+// Adds one source's passages to a list whose first `others` are other people's, and whose rest are
+// the student's own. Those get only the room that's left.
+fn add_passages(
+  edit passages: List<Passage>,
+  others: Size,
+  take more: List<Passage>,
+  is_own: Bool,
+) {
+  var own = passages.split_off(others)
+  if is_own { add_longest(edit own, more) } else { add_longest(edit passages, more) }
+  passages.append(own)
+  passages.truncate(max_listed_passages)
 }
 
 // Adds more passages, and keeps the longest.
