@@ -311,6 +311,13 @@ Several rules depend on these, which are only tested:
 - Only tested: on random texts and documents that are empty, or are sent in part, as a form or as JSON,
   and on texts in other encodings.
 
+**17. Other people's passages come first**
+- Proved: of the passages that a check finds, it lists the student's own only after all of those from
+  other people's theses. If any word is borrowed, its first passage is from someone else's thesis.
+- Only tested: that the longest come first, and which deposits are the same student's.
+- Not covered: a report that an earlier build saved. Nor is a later thesis that has words from five
+  older ones, even if those are the student's own, since a run is traced no further.
+
 ## The code
 
 src/words, standard, matching, overlap and report compare texts, and know nothing of the server.

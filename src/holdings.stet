@@ -102,6 +102,9 @@ pub fn compare(state: State, id: Str) -> Report {
   // So standard wording alone never causes a hold: it takes a passage, and a passage has none.
   claim result.overlap.finding() is :clear or not result.passages.is_empty()
 
+  // If anything is borrowed, the librarian has a passage from someone else's thesis to judge by.
+  claim if result.overlap.borrowed > 0 { result.starts_with_others() }
+
   // No amount of other text gets a copied chapter published, or passed off as the student's own.
   claim if result.overlap.shared >= 3_000 { result.overlap.finding() is not :clear }
   claim if result.overlap.borrowed >= 3_000 { result.overlap.finding() is :shared_passages }

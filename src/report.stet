@@ -72,6 +72,20 @@ pub spec fn Report.adds_up(self, subject: Subject) -> Bool {
         .count(position => is_listed(@passages, subject.words, position)))
 }
 
+// The passages before position `count` are from other people's theses, and the rest are from the
+// student's own. So if `count` is how many of the former there are, none gave way to the latter.
+pub spec fn has_others_first(passages: [Passage], shares: [Share], count: Int) -> Bool {
+  every i, passage in passages { passage.is_from(shares, is_own: i >= count) }
+}
+
+pub spec fn Report.starts_with_others(self) -> Bool {
+  @passages.first() is some(first) and first.is_from(@shares, is_own: false)
+}
+
+spec fn Passage.is_from(self, shares: [Share], is_own: Bool) -> Bool {
+  any share in shares { share.source_id == @source_id and share.is_own == is_own }
+}
+
 fn Excerpt.of(words: Words, at: Size, length: Size) -> Excerpt {
   require length > 0 and at + length <= words.count()
   claim result.shows(words, at, length)
@@ -111,6 +125,8 @@ pub type Comparison {
     not (@tally.is_shared[position] and @subject.is_standard[position])
   }
   claim @passages.size == min(@passage_count, 1_000)
+  claim @others_count <= @passage_count and has_others_first(@passages, @shares, @others_count)
+  claim @tally.borrowed == 0 or @others_count > 0
   // The passages have all the shared words and no others, as long as all of them are listed.
   claim if @passage_count <= 1_000 {
     every position in 0..@tally.is_shared.size {
@@ -135,6 +151,7 @@ pub fn Comparison.add(edit self, source: Source, seeds: [Seed]) {
   // The tally gains just the words of this source's matches, and its share has each of them once.
   claim if matching.extend(@subject, source.words, seeds) returns matches {
     @passage_count == old @passage_count + matches.size
+      and @others_count == old @others_count + (if source.is_own { 0 } else { matches.size })
       and (every position in 0..@tally.is_shared.size {
         @tally.is_shared[position]
           == ((old @tally.is_shared)[position] or any found in matches { found.covers(position) })
@@ -201,6 +218,20 @@ fn add_passages(
   take more: List<Passage>,
   is_own: Bool,
 ) {
+  proved require others <= passages.size <= 1_000
+  claim passages.size == min(old passages.size + old more.size, 1_000)
+  claim every i, passage in passages {
+    if i < others + (if is_own { 0 } else { old more.size }) {
+      (old passages)[..others].has(passage) or (not is_own and (old more).has(passage))
+    } else {
+      (old passages)[others..].has(passage) or (is_own and (old more).has(passage))
+    }
+  }
+
+  claim if old passages.size + old more.size <= 1_000 {
+    every passage in old passages + old more { passages.has(passage) }
+  }
+
   var own = passages.split_off(others)
   if is_own { add_longest(edit own, more) } else { add_longest(edit passages, more) }
   passages.append(own)
@@ -261,6 +292,8 @@ pub fn Comparison.report(self) -> Report {
   claim result.passages == @passages and result.shares == @shares
   claim result.adds_up(@subject) and not result.overlap.goes_by_percent_alone
   claim result.overlap.shared == @tally.is_shared.count(mark => mark)
+  claim has_others_first(result.passages, result.shares, @others_count)
+  claim if result.overlap.borrowed > 0 { result.starts_with_others() }
 
   // Standard wording alone never causes a hold.
   claim if result.overlap.finding() is not :clear {
