@@ -1,6 +1,6 @@
 // Corrected versions of a thesis, from the draft to the catalog.
 import tasks
-import server/scenarios { Reply, TestClient, anonymous, wait }
+import server/scenarios { Reply, TestClient, anonymous, start, wait }
 import ./clients {
   approve, catalog, complete_draft, declare, deposit, id_of, listed, log_in, post_draft, reject,
   send_back, series, sign_up, start_draft, status_of, wait_for_check,
@@ -278,6 +278,40 @@ test "a draft follows the deposit that it replaces into the thesis that a librar
     wait_for_check(chaltu, c2)
     expect approve(head, c2).status() == 200 and catalog() == [c2]
     expect_replaced(loaded, c2)
+  })
+}
+
+test "a correction of a returned deposit can be linked, and its other versions and drafts go with it" {
+  with_server(() => {
+    (head, chaltu, text) = (log_in("head"), sign_up("chaltu"), series("a", 100))
+    loaded = deposit(head, text)
+    c1 = deposit(chaltu, text)
+    returned = send_back(head, c1)
+    c2 = deposit(chaltu, text, replaces: c1)
+    c3 = complete_draft(chaltu, text, replaces: c1)
+    expect_conflict(approve(head, c2, replaces: c1), "not_published")
+    expect status_of(chaltu, c2) == "held" and versions(chaltu, c2) == [c1, c2]
+
+    expect approve(head, c2, replaces: loaded).status() == 200 and catalog() == [c2]
+    expect_replaced(loaded, c2)
+    expect chaltu.get(c2).text_at("replaces") == id_of(c1) and head.get(c1).body == returned.body
+    for path in [loaded, c1, c2, c3] { expect versions(chaltu, path) == [loaded, c1, c2] }
+    expect versions(anonymous(), loaded) == [loaded, c2] and anonymous().get(c1).status() == 404
+
+    start([])
+    expect chaltu.post("{c3}/submit", "").status() == 202
+    wait_for_check(chaltu, c3)
+    expect approve(head, c3).status() == 200 and catalog() == [c3]
+  })
+}
+
+test "a correction of a published thesis can't be linked to another" {
+  with_server(() => {
+    (head, dawit) = (log_in("head"), sign_up("dawit"))
+    (loaded, d1) = (deposit(head, series("a", 100)), deposit(dawit, series("d", 100)))
+    d2 = deposit(dawit, series("d", 100), replaces: d1)
+    expect_conflict(approve(head, d2, replaces: loaded), "already_linked")
+    expect status_of(dawit, d2) == "held" and catalog() == [d1, loaded]
   })
 }
 
