@@ -32,11 +32,13 @@ type Action =
 
 type Actions = List<Action> where it.size <= 12
 
-// `shared` and `counted` are numbers of words, as of its latest check. `replaces` is a position.
+// `shared` and `counted` are numbers of words, as of its latest check. `replaces` is a position,
+// and so is `linked_to`, which is the deposit that its approval named.
 data Entry {
   thesis: Thesis,
   path: Text,
   replaces: Size?,
+  linked_to: Size? = none,
   status: Text = "",
   shared: Int = 0,
   counted: Int = 0,
@@ -64,8 +66,10 @@ fn Model.versions(self, at: Size) -> List<Size> {
   var found = Set.of([at])
   for _ in @entries {
     for later, entry in @entries {
-      earlier = entry.replaces else continue
-      if found.has(later) or found.has(earlier) { found.extend([later, earlier]) }
+      for link in [entry.replaces, entry.linked_to] {
+        earlier = link else continue
+        if found.has(later) or found.has(earlier) { found.extend([later, earlier]) }
+      }
     }
   }
 
@@ -131,11 +135,13 @@ fn is_accepted(reply: Reply, person: Person, is_open: Bool) -> Bool {
 fn Model.approve(edit self, people: [TestClient], person: Person, back: Back, link: Size?) {
   at = @position(back) else return
   (entry, earlier) = (@entries[at], link.map(position => @entries[position]))
-  may_link = earlier is none or (entry.replaces is none and earlier?.status == "published")
+  is_unlisted = not @versions(at).any(version => @entries[version].is_public())
+  may_link = earlier is none or (is_unlisted and earlier?.status == "published")
   reply = approve(people[Int(person)], entry.path, replaces: earlier?.path)
   if not is_accepted(reply, person, entry.status == "held" and may_link) { return }
 
-  if link is not none { @entries[at].replaces = link }
+  @entries[at].linked_to = link
+  if entry.replaces is none { @entries[at].replaces = link }
   if @published_version(at) is some(current) {
     @entries[current].status = "replaced"
     @replacements.push(current)
@@ -310,7 +316,9 @@ test "a held deposit is checked again under the declarations of the day, and a p
 type Step =
   | correct(Person, Back)
   | correct_and_approve(Person, Back)
+  | correct_and_link(Person, Back, Back)
   | copy_and_link(Person, Back)
+  | copy_and_send_back(Person)
   | approve(Back)
   | reject(Back)
   | send_back(Back)
@@ -325,7 +333,9 @@ fn Step.actions(self) -> List<Action> {
   match self {
     :correct(owner, back) => [correct(owner, back)]
     :correct_and_approve(owner, back) => [correct(owner, back), :approve(:head, 0)]
+    :correct_and_link(owner, back, to) => [correct(owner, back), :link(:head, 0, to)]
     :copy_and_link(owner, back) => [submit(owner, [:teff]), :link(:head, 0, back)]
+    :copy_and_send_back(owner) => [submit(owner, [:teff]), :send_back(:head, 0)]
     :approve(back) => [:approve(:head, back)]
     :reject(back) => [:reject(:head, back)]
     :send_back(back) => [:send_back(:head, back)]
@@ -341,4 +351,14 @@ test "the server agrees with the list on a thesis that two people have versions 
   expect_agreement(
     [submit(:ann, [:teff])] + (first + steps + last).flat_map(step => step.actions())
   )
+}
+
+test "the server agrees with the list when corrections of returned copies are linked" (
+  steps: Steps,
+) {
+  set_time_limit(5m)
+
+  // Whatever steps are drawn, one has been linked before them, and another copy returned.
+  first = [Step.copy_and_send_back(:bo), :correct_and_link(:bo, 0, 2), :copy_and_send_back(:ann)]
+  expect_agreement([submit(:ann, [:teff])] + (first + steps).flat_map(step => step.actions()))
 }
