@@ -77,7 +77,9 @@
 - A returned deposit is never checked or decided again.
 - A deposit that's replaced, or published again, keeps its own decision.
 - A deposit that's linked at approval keeps its finding and its report, where `is_own` is as it was in
-  the check. Drafts that replace it join the thesis with it.
+  the check. The versions that join the thesis with it keep theirs too, and their `replaces` or lack of
+  one, and their decisions. They may be anyone's, and may be undecided, so a link can leave a member
+  with two undecided versions of one thesis.
 - An approval is refused with `not_held` first, then `already_linked`, and then `not_published`. If it
   has a body that isn't JSON, or has an unknown field, it gets 400.
 - A draft's versions are those of the thesis that it replaces, or none.

@@ -52,9 +52,9 @@ words a second. Deposits stay `checking` meanwhile. Going back to an earlier bui
 
 ## Correcting a thesis
 
-Deposits that are linked by `replaces`, directly or through others, are the versions of one thesis.
-This goes on from the example above. Abebe corrects his published thesis, a librarian sends that back,
-and then approves his second try:
+Deposits that are linked by `replaces` or at an approval, directly or through others, are the versions
+of one thesis. This goes on from the example above. Abebe corrects his published thesis, a librarian
+sends that back, and then approves his second try:
 
     staff=$(curl -s $url/login --json '{"name": "head", "password": "a long secret"}' | field token)
     librarian() { curl -s -w '\n' -H "Authorization: Bearer $staff" "$@"; }
@@ -88,8 +88,12 @@ it, so that it takes the published version's place too:
 - Rejecting a replaced version hides it. Rejecting the published one brings back the one that was
   replaced most recently, if there is one.
 - `POST /deposits` refuses to replace the caller's own draft with 409 `not_submitted`, and someone
-  else's deposit with 403 or 404. An approval refuses to link with 409 `already_linked` or
-  `not_published`.
+  else's deposit with 403 or 404.
+- A deposit that has `replaces` can be linked too, if none of its thesis's versions is published or
+  replaced. All of them, and drafts that replace them, then join the other thesis. It keeps its own
+  `replaces`, and the others keep their status and stay hidden.
+- An approval refuses to link with 409 `already_linked` if one of its versions is public, and with 409
+  `not_published` if the deposit that it names isn't published.
 
 ## Searching the catalog
 
@@ -151,8 +155,8 @@ first those from sources whose `is_own` is false, and then the student's own, ea
   fills the list with their own passages can count the hidden ones.
 - A link can't be undone. If a librarian links the wrong deposit, rejecting it brings the earlier
   version back, but its owner can still submit versions of that thesis for review.
-- A deposit that already has `replaces` can't be linked, even if it only replaces a returned one. So
-  approving it can put a thesis that the library loaded in the catalog twice.
+- Nothing makes a librarian link a copy. If they approve it without, the thesis is in the catalog twice,
+  and two theses that are both there can't be joined.
 - A search reads the catalog until its page is full. One that finds nothing takes about 0.2 s for 50,000
   theses. Many of those at once slow down `GET /theses` for everyone, and nothing limits their rate.
 - If a published version is rejected while a reader pages through a search or the catalog, the version

@@ -24,7 +24,8 @@ pub data Decision { librarian: Text, at: Moment, reason: Label? }
 // and `overlap` until it has been checked.
 //
 // Deposits that are linked by `replaces` are the versions of one thesis. `first_version` is where
-// those links end. A draft has none yet, since a librarian may still link the one that it replaces.
+// those links end, until a librarian links that thesis to another. Then all its versions take the
+// other's, even the one that has no `replaces`. So a draft has none yet.
 // `edition` is one more than that of the version whose place it took in the catalog, so of those
 // that are replaced, the highest was replaced most recently.
 pub data Deposit {
@@ -44,7 +45,8 @@ pub data Deposit {
   where (status is :draft) == (submission is none)
     and (status is :draft | :checking) == (overlap is none)
     and (status is :draft or (word_count is not none and document is not none))
-    and (first_version is none) == (replaces is none or status is :draft)
+    and ((first_version is none) == (replaces is none or status is :draft)
+      or (replaces is none and status is :rejected | :returned))
 
 // A thesis goes by the id of its first version. That one may be hidden, so never show this.
 pub fn Deposit.thesis(self, id: Str) -> Text { @first_version else copy id }
@@ -78,6 +80,14 @@ pub fn Deposit.is_same_submission(self, other: Deposit) -> Bool {
     and @word_count == other.word_count
     and @document == other.document
     and @submission == other.submission
+}
+
+// Whether its check and its review went the same way.
+pub fn Deposit.has_same_outcome(self, other: Deposit) -> Bool {
+  @status == other.status
+    and @overlap == other.overlap
+    and @decision == other.decision
+    and @edition == other.edition
 }
 
 pub fn Deposit.record_check(edit self, overlap: Overlap) {

@@ -88,16 +88,18 @@ test "others can't tell from a search that a thesis has a hidden version, even b
 
 test "others can't tell that a thesis began with a version that was returned" {
   set_time_limit(5m)
+  is_linked = each(false, true)
   two_worlds.run(with_server, worlds => {
     (head, ann, bo) = (log_in("head"), sign_up("ann"), sign_up("bo"))
-    _ = deposit(bo, prose("teff", 20))
+    source = deposit(bo, prose("teff", 20))
+    link = if is_linked { some(source) } else { none }
     returned = deposit(ann, prose("teff", 20))
     expect send_back(head, returned).status() == 200
     second = worlds.secretly_either(
       owner: ann,
       outsiders: [bo, anonymous()],
-      () => approve(head, deposit(ann, prose("teff", 20), replaces: returned)),
-      () => approve(head, deposit(ann, prose("teff", 20))),
+      () => approve(head, deposit(ann, prose("teff", 20), replaces: returned), link),
+      () => approve(head, deposit(ann, prose("teff", 20)), link),
     )
 
     path = "/deposits/{second.text_at("id")}"

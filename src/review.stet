@@ -5,7 +5,7 @@ import server/http { Request, Response, Staff }
 import server/saved_state { Tx }
 import server/verbs { Verbs }
 import ./access
-import ./deposit { Decision, Deposit, Label }
+import ./deposit { Decision, Deposit, Label, Status }
 import ./state { database, State }
 import ./views
 
@@ -36,25 +36,33 @@ fn approve(
   replaces = if body.bytes.is_empty() { none } else { approval.read().replaces }
   database.write(request, caller, (state, tx) => {
     var held = held_for_decision(state, tx, id)
-    if replaces is some(earlier) { held = linked(state, held, earlier) }
+    if replaces is some(earlier) { held = link(edit state, id, held, earlier) }
     decision = Decision { librarian: tx.user_id, at: tx.now, reason: none }
     approved = publish(edit state, id, held, decision)
     http.json_of(200, views.of_deposit(state, access.writer(tx), id, approved))
   })
 }
 
-// Returns the held deposit as a version of a published one. It's the only submission of its own
-// thesis, since a later one would have got `version_pending`, so no other has to move with it.
-fn linked(state: State, held: Deposit, id: Str) -> Deposit {
-  if held.replaces is not none {
-    fail error.conflict("It replaces a deposit already.", code: "already_linked")
+// Joins the held deposit's thesis to that of a published one. This saves its other versions, and
+// returns the held one for the caller to publish. Drafts follow when they're submitted.
+fn link(edit state: State, id: Str, held: Deposit, earlier_id: Str) -> Deposit {
+  versions = state.deposits.all_with_key(it => it.versions, held.thesis(id)).to_list()
+  if versions.any(((_, version)) => version.is_public()) {
+    fail error.conflict("Its thesis has a public version already.", code: "already_linked")
   }
 
-  if state.deposits.get(id) is some(earlier) and earlier.status is :published {
-    return Deposit { ..held, replaces: id, first_version: earlier.thesis(id) }
+  if state.deposits.get(earlier_id)?.status != Status.published {
+    fail error.conflict("It can only replace a published deposit.", code: "not_published")
   }
 
-  fail error.conflict("It can only replace a published deposit.", code: "not_published")
+  first_version = state.submitted(earlier_id).thesis(earlier_id)
+  for (version_id, version) in versions {
+    if version_id != id {
+      state.deposits.put(version_id, Deposit { ..version, first_version })
+    }
+  }
+
+  Deposit { ..held, replaces: held.replaces else earlier_id, first_version }
 }
 
 // Publishes a held deposit in place of its thesis's published version, and returns it.

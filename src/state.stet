@@ -116,8 +116,8 @@ spec fn State.has_one_in_catalog(self) -> Bool {
     }
 }
 
-// A first version has no later ones while it's undecided, so a check can publish it, and a
-// librarian can link it, without looking for others.
+// A first version has no later ones while it's undecided, so a check can publish it without looking
+// for others.
 spec fn State.has_sound_links(self) -> Bool {
   every id: Text {
     if @deposits.row(id) is some(row) {
@@ -136,7 +136,9 @@ spec fn State.has_sound_links(self) -> Bool {
 // This covers a new server, and data from before there were versions.
 pub proof fn unlinked_state_is_valid(state: State) {
   require every id: Text {
-    if state.deposits.row(id) is some(row) { row.replaces is none and row.status is not :replaced }
+    if state.deposits.row(id) is some(row) {
+      row.replaces is none and row.first_version is none and row.status is not :replaced
+    }
   }
 
   claim state.has_sound_links() and state.has_one_in_catalog()
@@ -198,8 +200,13 @@ pub State is saved_state.Stored {
     kept_submissions = tx.keeps_rule("a submitted thesis is never changed or removed", submissions)
     proved require kept_submissions
 
-    finality =
-      deposits.all_old_rows(before.deposits, row => row.status is not :rejected | :returned)
+    // It may still join another thesis.
+    finality = deposits.all_changes(before.deposits, (_, old_row, new_row) => {
+      was = old_row else return true
+      was.status is not :rejected | :returned
+        or (new_row is some(now) and now.has_same_outcome(was))
+    })
+
     kept_finality = tx.keeps_rule("a rejection or a return is final", finality)
     proved require kept_finality
 
@@ -292,7 +299,7 @@ pub State is saved_state.Stored {
       now = new_row else return true
       is_newly_published = now.status is :published and old_row?.status != Status.replaced
       is_decided = now.decision != old_row?.decision
-        or now.status is :rejected | :returned
+        or (now.status is :rejected | :returned and now.status != old_row?.status)
         or (is_newly_published and not (now.is_clear() and now.replaces is none))
       not is_decided or (is_by_librarian and now.decision?.librarian == tx.user_id)
     })
@@ -315,12 +322,42 @@ pub State is saved_state.Stored {
     theses = deposits.all_changes(before.deposits, (_, old_row, new_row) => {
       now = new_row else return true
       if now.first_version == old_row?.first_version { return true }
+
+      // A submission that keeps its `replaces` is going with its thesis. The next rules cover that.
+      if old_row is some(was) and was.status is not :draft and now.replaces == was.replaces {
+        return true
+      }
+
       earlier = now.replaces else return false
       now.first_version == before.deposits.get(earlier).map(row => row.thesis(earlier))
     })
 
     kept_theses = tx.keeps_rule("a version joins the thesis of the one that it replaces", theses)
     proved require kept_theses
+
+    moves = deposits.all_changes(before.deposits, (id, old_row, new_row) => {
+      (some(was), some(now)) = (old_row, new_row) else return true
+      was.status is :draft
+        or now.first_version == was.first_version
+        or (is_by_librarian
+          and not was.is_public()
+          and before.published_version(now.thesis(id)) is not none)
+    })
+
+    kept_moves = tx.keeps_rule(
+      "only a librarian moves a version, if it's hidden, to a thesis in the catalog",
+      moves,
+    )
+    proved require kept_moves
+
+    together = deposits.all_changes(before.deposits, (id, old_row, new_row) => {
+      (some(was), some(now)) = (old_row, new_row) else return true
+      was.status is :draft
+        or now.thesis(id) == was.thesis(id)
+        or deposits.count_by(it => it.versions, was.thesis(id)) == 0
+    })
+
+    tx.guard_rule("a thesis's versions move together", together)
 
     public = deposits.all_old_rows(before.deposits, row => not row.is_public() or is_by_librarian)
     kept_public = tx.keeps_rule("only a librarian can change a public version", public)

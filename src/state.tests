@@ -248,8 +248,15 @@ test "a decision names the librarian who made it" {
 }
 
 test "a rejection or a return is final" {
-  expect broken_by_change(anyone(), submitted(each(:rejected, :returned)), submitted(:published))
-    == "a rejection or a return is final"
+  (who, row) = (anyone(), decided(each(:rejected, :returned), "librarian"))
+  for changed in [
+    submitted(:published),
+    decided(row.status, "another"),
+    Deposit { ..row, overlap: report_of(0).overlap },
+    Deposit { ..row, edition: 1 },
+  ] {
+    expect broken_by_change(who, row, changed) == "a rejection or a return is final"
+  }
 }
 
 const links = "a deposit is linked once, by its owner or at its approval"
@@ -293,6 +300,40 @@ test "a version joins the thesis of the one that it replaces" {
     state.last_submitted = 2
     screening.request_check(edit tx, "2")
   }) == unless(first_version == "0", "a version joins the thesis of the one that it replaces")
+}
+
+// Deposit "0" is a thesis of its own, and "2" replaces "1". Returns the first rule that's broken by
+// moving some of those two to the thesis of "0".
+fn broken_by_moving(user_id: Str, ids: [Str], target: Status, second: Status = :returned) -> Text {
+  var before = state_with(decided(:returned, "another"))
+  for (number, row) in [
+    (0, decided(target, user_id)),
+    (2, Deposit { ..decided(second, user_id), replaces: "1", first_version: "1" }),
+  ] {
+    submission = Submission { number, at: Moment.epoch() }
+    before.deposits.insert("{number}", Deposit { ..row, submission })
+  }
+
+  broken_rule_in(
+    before,
+    user_id,
+    (state, _) => for id in ids {
+      state.deposits.put(id, Deposit { ..state.submitted(id), first_version: "0" })
+    },
+  )
+}
+
+test "only a librarian moves a version, if it's hidden, to a thesis in the catalog" {
+  (who, target) = (anyone(), each(Status.published, :rejected))
+  rule = "only a librarian moves a version, if it's hidden, to a thesis in the catalog"
+  expect broken_by_moving(who, ["1", "2"], target)
+    == unless(who == "librarian" and target is :published, rule)
+  expect broken_by_moving("librarian", ["1", "2"], :published, second: :replaced) == rule
+}
+
+test "a thesis's versions move together" {
+  expect broken_by_moving("librarian", [each("1", "2")], :published)
+    == "a thesis's versions move together"
 }
 
 // Returns the first rule that's broken by changing the statuses of a thesis's two versions.

@@ -305,6 +305,33 @@ test "a correction of a returned deposit can be linked, and its other versions a
   })
 }
 
+test "a thesis whose public versions were all rejected can be linked, with everyone's versions" {
+  with_server(() => {
+    (head, abebe, bontu, keeper) =
+      (log_in("head"), sign_up("abebe"), sign_up("bontu"), sign_up("keeper"))
+    expect head.put("/librarians/keeper", "").status() == 204
+    (loaded, text) = (deposit(head, series("l", 100)), series("a", 100))
+    (a1, b1) = (deposit(abebe, text), deposit(bontu, text))
+    expect approve(head, b1, replaces: a1).status() == 200
+    (a2, b2) = (deposit(abebe, text, replaces: a1), deposit(bontu, text, replaces: b1))
+    for path in [b1, a1] {
+      expect_conflict(approve(keeper, b2, replaces: loaded), "already_linked")
+      expect reject(head, path).status() == 200
+    }
+
+    others = [a1, b1, a2].map(path => head.get(path).body)
+    expect approve(keeper, b2, replaces: loaded).status() == 200 and catalog() == [b2]
+    expect [a1, b1, a2].map(path => head.get(path).body) == others
+    expect versions(head, loaded) == [loaded, a1, b1, a2, b2]
+    expect versions(abebe, loaded) == [loaded, a1, a2, b2]
+
+    expect approve(head, a2).status() == 200 and catalog() == [a2]
+    for (path, next) in [(a2, b2), (b2, loaded)] {
+      expect reject(head, path).status() == 200 and catalog() == [next]
+    }
+  })
+}
+
 test "a correction of a published thesis can't be linked to another" {
   with_server(() => {
     (head, dawit) = (log_in("head"), sign_up("dawit"))
@@ -434,5 +461,25 @@ test "whatever fails during an approval or a rejection, just one version is in t
     if approval.end is :status(200) { expect status != "held" }
     if rejection.end is :status(200) { expect status == "rejected" }
     expect only_published(head, [a1, a2]) == if status == "published" { a2 } else { a1 }
+  })
+}
+
+// This runs many times, with a crash, a power loss, a full disk or a failed sync at each write.
+test "whatever fails as a link races with a submission, a thesis's versions stay together" {
+  set_time_limit(5m)
+  with_server(() => {
+    (head, chaltu, text) = (log_in("head"), sign_up("chaltu"), series("a", 20))
+    (loaded, c1) = (deposit(head, text), deposit(chaltu, text))
+    expect send_back(head, c1).status() == 200
+    (c2, c3) = (deposit(chaltu, text, replaces: c1), complete_draft(chaltu, text, replaces: c1))
+    replies = simulate(() => tasks.map_index(2, i => {
+      if i == 0 { approve(head, c2, replaces: loaded) } else { chaltu.post("{c3}/submit", "") }
+    }))
+
+    is_linked = status_of(head, c2) == "published"
+    if replies[0].end is :status(200) { expect is_linked }
+    later: List<Text> = if status_of(chaltu, c3) == "draft" { [c1, c2] } else { [c1, c2, c3] }
+    expect versions(chaltu, c3) == if is_linked { [loaded] + later } else { [c1, c2] }
+    expect only_published(head, [loaded, c1, c2]) == if is_linked { c2 } else { loaded }
   })
 }
