@@ -46,8 +46,7 @@ fn approve(
 // Joins the held deposit's thesis to that of a published one. This saves its other versions, and
 // returns the held one for the caller to publish. Drafts follow when they're submitted.
 fn link(edit state: State, id: Str, held: Deposit, earlier_id: Str) -> Deposit {
-  versions = state.deposits.all_with_key(it => it.versions, held.thesis(id)).to_list()
-  if versions.any(((_, version)) => version.is_public()) {
+  if state.has_public_version(held.thesis(id)) {
     fail error.conflict("Its thesis has a public version already.", code: "already_linked")
   }
 
@@ -56,13 +55,46 @@ fn link(edit state: State, id: Str, held: Deposit, earlier_id: Str) -> Deposit {
   }
 
   first_version = state.submitted(earlier_id).thesis(earlier_id)
-  for (version_id, version) in versions {
-    if version_id != id {
-      state.deposits.put(version_id, Deposit { ..version, first_version })
+  move_others(edit state, id, held.thesis(id), first_version)
+  Deposit { ..held, replaces: held.replaces else earlier_id, first_version }
+}
+
+// Moves all the submitted versions of a thesis to another, apart from `kept`.
+fn move_others(edit state: State, kept: Str, from: Str, to: Str) {
+  claim identical(state, State { ..old state, deposits: state.deposits })
+  claim state.deposits.sum_change(old state.deposits, row => Int(row.submission is not none)) == 0
+  claim every id: Text {
+    if id != kept and (old state).is_version_in(id, from) {
+      is_moved(state.deposits.row(id), (old state).deposits.row(id), to)
+    } else {
+      state.deposits.row(id) == (old state).deposits.row(id)
     }
   }
 
-  Deposit { ..held, replaces: held.replaces else earlier_id, first_version }
+  ids = state.deposits.all_with_key(it => it.versions, from).keys()
+  prove every id: Text { ids.has(id) == state.is_version_in(id, from) }
+  for done, id in ids {
+    invariant every other: Text {
+      if other != kept and ids[..done].has(other) {
+        is_moved(state.deposits.row(other), (old state).deposits.row(other), to)
+      } else {
+        state.deposits.row(other) == (old state).deposits.row(other)
+      }
+    }
+
+    if id != kept {
+      state.deposits.put(id, Deposit { ..state.submitted(id), first_version: to })
+    }
+  }
+}
+
+spec fn is_moved(new_row: Deposit?, old_row: Deposit?, thesis: Str) -> Bool {
+  new_row is some(now)
+    and old_row is some(was)
+    and now.is_same_submission(was)
+    and now.has_same_outcome(was)
+    and now.replaces == was.replaces
+    and now.first_version == thesis
 }
 
 // Publishes a held deposit in place of its thesis's published version, and returns it.

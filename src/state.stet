@@ -87,6 +87,20 @@ pub fn State.published_version(self, thesis: Str) -> (Text, Deposit)? {
   @deposits.find(it => it.published, thesis)
 }
 
+pub spec fn State.is_version_in(self, id: Str, thesis: Str) -> Bool {
+  @deposits.row(id) is some(row)
+    and row.status is not :draft
+    and (row.first_version else id) == thesis
+}
+
+pub fn State.has_public_version(self, thesis: Str) -> Bool {
+  claim result == any id: Text {
+    @is_version_in(id, thesis) and @deposits.row(id) is some(row) and row.is_public()
+  }
+
+  @deposits.all_with_key(it => it.versions, thesis).values().any(row => row.is_public())
+}
+
 pub fn State.has_pending_version(self, thesis: Str, owner: Str) -> Bool {
   @deposits.count_by(it => it.pending, (thesis, owner)) > 0
 }
