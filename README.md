@@ -267,6 +267,7 @@ Several rules depend on these, which are only tested:
 **10. Exactly one version is in the catalog**
 - Proved of any change: every thesis with a public version has exactly one that's published. That holds
   from the start, on a new server or on data from before there were versions.
+- Proved: no change parts a submission from the one that it replaces, so a link leaves none behind.
 - Proved: a deposit has `replaced_by` just if it's replaced, and that's its thesis's published version.
 - Only tested, also through races, crashes and disk faults: that a change is saved whole, that the
   catalog lists just what's published, which version comes back after a rejection, and that a valid
@@ -278,6 +279,8 @@ Several rules depend on these, which are only tested:
   public. With rule 10, nobody else can put a second version beside it either.
 - Proved of any change: a deposit gets its `replaces` once. Either it's a new draft and names one of its
   owner's submissions, or a librarian is approving it and names a published deposit.
+- Proved of any change: only a librarian can move a submission to another thesis. It has to be hidden,
+  and the other thesis has to be in the catalog.
 
 **12. Held and returned versions stay private**
 - These are hidden deposits, so rules 5 and 9 cover them, with the same gaps.

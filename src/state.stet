@@ -147,6 +147,16 @@ spec fn State.has_sound_links(self) -> Bool {
   }
 }
 
+// A submission is a version of the same thesis as the one that it replaces, so a link leaves none
+// behind.
+spec fn State.has_whole_theses(self) -> Bool {
+  every id: Text {
+    if @deposits.row(id) is some(row) and row.status is not :draft and row.replaces is some(named) {
+      @is_version_in(named, row.first_version else id)
+    }
+  }
+}
+
 // This covers a new server, and data from before there were versions.
 pub proof fn unlinked_state_is_valid(state: State) {
   require every id: Text {
@@ -155,7 +165,7 @@ pub proof fn unlinked_state_is_valid(state: State) {
     }
   }
 
-  claim state.has_sound_links() and state.has_one_in_catalog()
+  claim state.has_sound_links() and state.has_one_in_catalog() and state.has_whole_theses()
 }
 
 // Whether one change may take a deposit from one status to another. None is no deposit.
@@ -420,6 +430,10 @@ pub State is saved_state.Stored {
       proved require if before.has_sound_links() { after.has_sound_links() }
       proved require if before.has_sound_links() and before.has_one_in_catalog() {
         after.has_one_in_catalog()
+      }
+
+      proved require if before.has_sound_links() and before.has_whole_theses() {
+        after.has_whole_theses()
       }
     }
   }
