@@ -1,6 +1,6 @@
 // The names by which the head librarian appoints and dismisses members.
-import server/scenarios { start }
-import ./clients { sign_up }
+import server/scenarios { as_user, start }
+import ./clients { post_account, sign_up }
 import ./main { with_server }
 
 with scenarios
@@ -14,5 +14,42 @@ test "a member whose name is an email address can be appointed and dismissed" {
     expect head.delete("/librarians/Almaz%40aau.edu.et").status() == 204
     expect clients.log_in("almaz@aau.edu.et").get("/reviews").status() == 403
     expect head.put("/librarians/nobody@aau.edu.et", "").status() == 404
+  })
+}
+
+// What may mean something to a lookup or to a path.
+table Piece | text: Str {
+  latin     | "Almaz"
+  ethiopic  | "አልማዝ"
+  domain    | "@aau.edu.et"
+  at        | "@"
+  dots      | ".."
+  slash     | "/"
+  backslash | "\\"
+  escape    | "%2F"
+  space     | " "
+  plus      | "+"
+  query     | "?a#"
+  semicolon | ";"
+}
+
+type Name = List<Piece> where 1 <= it.size <= 4
+type Names = List<Name> where it.size <= 10
+
+test "whatever name can join can be appointed and dismissed" (names: Names) {
+  with_server(() => {
+    head = clients.log_in("head")
+    for pieces in names {
+      name = pieces.map(piece => piece.text).join("")
+      joined = post_account("/join", name, "teff and coffee")
+      if joined.status() != 200 {
+        expect joined.text_at("error") is "bad_name" | "taken"
+        continue
+      }
+
+      (member, path) = (as_user(name).with_login(joined), "/librarians/{name.percent_encode()}")
+      expect head.put(path, "").status() == 204 and member.get("/reviews").status() == 200
+      expect head.delete(path).status() == 204 and member.get("/reviews").status() == 403
+    }
   })
 }
