@@ -136,6 +136,9 @@ on from the example above, and gives the thesis a new title:
 | `PUT /librarians/:name`, `DELETE /librarians/:name` | the head librarian | Appoints or dismisses a member |
 | `GET /healthz` | anyone | Says whether the server is ready |
 
+**Nothing checks who owns a name or an email address,** so the head librarian should ask the person
+which account is theirs before appointing it. In a path, a name is percent-encoded, in any letter case.
+
 Send a text or a document whole, as the body of one request. Any `Content-Range` gets 400, and the type
 `multipart/form-data` gets 415, as does `application/json` for a text. The draft then stays as it was.
 

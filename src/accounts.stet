@@ -43,7 +43,9 @@ fn dismiss(caller: Staff<Text>, request: Request, name: Str) -> Response {
 fn set_role(caller: Staff<Text>, request: Request, name: Str, role: Int) -> Response {
   database.write(request, caller, (_, tx) => {
     access.require_head_librarian(tx)
-    member = error.found(tx.members.by_name(name))
+
+    // `by_name` would skip a name that's an email address, since this server confirms none.
+    member = error.found(tx.members.any_by_name(name))
     members.set_role(edit tx, member.id, role, members.as_staff(caller), database)
     tx.withhold_stored_responses(member.id)
     http.empty(204)
