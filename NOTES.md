@@ -1,10 +1,7 @@
 # Notes
 
 ## Open questions for the owner
-- Should a search go by versions that aren't public? The ticket says that a thesis is found by its other
-  versions, but rule 12 hides some. For now a search goes by the submitted versions that the caller may
-  see, as a history does. So a checking, held, returned or rejected version finds its thesis for its
-  owner and the librarians, and for nobody else. A draft never does.
+None.
 
 ## Rules that must always hold
 1. A passage that's reported really is in both texts, at the stated positions, apart from spacing,
@@ -59,6 +56,8 @@
 - Declarations are read by the same rules for words as theses.
 - The catalog is in the order of `submitted_at`, so an approved deposit takes its place by when it
   was submitted, and so does a version that's published again.
+- A search goes by the submitted versions that the caller may see, and never by a draft. So a checking,
+  held, returned or rejected version finds its thesis for its owner and the librarians, and nobody else.
 - A search ignores letter case one character at a time, as standard wording does, so "ss" doesn't find
   "ß". Spelling and accents count. Some of its words may be in the title and the rest in the author.
 - Checks run one at a time, so a deposit may stay `checking` behind others.
