@@ -1,10 +1,12 @@
 // Runs the built server on the largest text, document and search that it accepts, and kills it
-// during a check and after an approval. It's given the program's path in PROGRAM, a free port in
-// PORT, and its address in URL.
+// during a check and after an approval. It also changes the head librarian's password, since a
+// scene has no real hashes. It's given the program's path in PROGRAM, a free port in PORT, and its
+// address in URL.
 import exec
 import json { Json }
 import random
 import settings
+import system
 import tasks
 import web
 
@@ -22,14 +24,14 @@ fn ensure(holds: Bool, what: Str) {
 }
 
 // Starts the server, and waits until it says that it's ready.
-fn start() -> exec.Child {
+fn start(password: system.Setting = "a long secret") -> exec.Child {
   program = settings.program("PROGRAM") else panic("PROGRAM isn't set")
   options = exec.Start {
     output: :pipe,
     error: :inherit,
     settings: [
       exec.EnvVar { name: "LIBRARIAN_NAME", value: "head" },
-      exec.EnvVar { name: "LIBRARIAN_PASSWORD", value: "a long secret" },
+      exec.EnvVar { name: "LIBRARIAN_PASSWORD", value: password },
     ],
     overrides: exec.any_environment(),
   }
@@ -63,6 +65,8 @@ fn status_once_checked(api: web.Client, id: Str) -> Text {
 
   panic("the check didn't finish")
 }
+
+fn reviews_status(api: web.Client) -> u16? { api.send("/reviews", web.Request {}).status() }
 
 // No word comes twice, so this has the most runs to index.
 fn largest_text() -> Text {
@@ -121,6 +125,7 @@ fn main() {
   )
   _ = exec.stop(server, :kill, 0s)
   server = start()
+  ensure(reviews_status(api) == 200, "a start with the same password keeps the head's session")
   history = api.get("/deposits/{again}/versions").json().at("deposits")
   ensure(history.item(0).at("replaced_by").text() == again, "the original is replaced")
   ensure(history.item(1).at("status").text() == "published", "its copy is published")
@@ -128,6 +133,13 @@ fn main() {
   found = api.get("/theses?q={longest_title}").json().at("deposits").item(0)
   ensure(longest_title.size == 1_000 and found.at("id").text() == again, "the old title finds it")
   ensure(found.at("found_as").at("title").text() == longest_title, "it's found as the original")
+
+  _ = exec.stop(server, :kill, 0s)
+  server = start("another long secret")
+  ensure(reviews_status(api) == 401, "a new password ends the head's session")
+  new_head = json.encode(Login { ..head, password: "another long secret" })
+  api.auth = web.bearer_from_secret(api.post_json<Joined>("/login", new_head).token, url)
+  ensure(reviews_status(api) == 200, "the head logs in with the new password")
 
   ensure(exec.stop(server, :term, 20s) is :exited(0), "the server stops cleanly")
 }
