@@ -1,9 +1,32 @@
-// The names by which the head librarian appoints and dismisses members.
+// Sessions, and how the head librarian appoints and dismisses members.
 import server/scenarios { as_user, start }
 import ./clients { post_account, sign_up }
 import ./main { with_server }
 
 with scenarios
+
+test "logging out ends just that session, even after a restart" {
+  with_server(() => {
+    (first, second) = (sign_up("abebe"), clients.log_in("abebe"))
+    expect first.post("/logout", "").status() == 204
+    expect first.get("/deposits").status() == 401 and second.get("/deposits").status() == 200
+
+    start([])
+    expect first.get("/deposits").status() == 401 and second.get("/deposits").status() == 200
+  })
+}
+
+test "the head librarian can't change their own role" {
+  with_server(() => {
+    (head, almaz) = (clients.log_in("head"), sign_up("almaz"))
+    for reply in [head.delete("/librarians/head"), head.put("/librarians/head", "")] {
+      expect reply.status() == 403 and reply.text_at("error") == "outranked"
+    }
+
+    expect head.put("/librarians/almaz", "").status() == 204
+    expect almaz.get("/reviews").status() == 200
+  })
+}
 
 test "a member whose name is an email address can be appointed and dismissed" {
   with_server(() => {

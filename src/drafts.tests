@@ -1,11 +1,48 @@
-// What a draft takes: uploads that are begun and never finished, and texts that are garbled or
-// aren't sent whole.
+// Putting a draft together: its limits, uploads that are begun and never finished, and texts that
+// are garbled or aren't sent whole.
 import json
 import server/scenarios { TestClient, close, wait, write }
-import ./clients { complete_draft, log_in, series, sign_up, start_draft }
+import ./clients { complete_draft, log_in, post_draft, series, sign_up, start_draft }
 import ./main { with_server }
 
 with scenarios
+
+test "a title or an author may have 1,000 bytes" {
+  with_server(() => {
+    ann = sign_up("ann")
+    for (size, status) in [(1_000, 201), (1_001, 400)] {
+      expect post_draft(ann, title: "x".repeat(size)).status() == status
+      expect post_draft(ann, author: "x".repeat(size), title: "Teff").status() == status
+    }
+  })
+}
+
+test "a student with 20 drafts can start another once they've discarded one" {
+  with_server(() => {
+    ann = sign_up("ann")
+    paths = List.filled_by(20, _ => start_draft(ann))
+    refused = post_draft(ann)
+    expect refused.status() == 409 and refused.text_at("error") == "too_many_deposits"
+    expect ann.delete(paths[0]).status() == 204 and post_draft(ann).status() == 201
+  })
+}
+
+test "a document has a default name and a hash, and its download resumes only with If-Range" {
+  with_server(() => {
+    ann = sign_up("ann")
+    path = "{start_draft(ann)}/document"
+    saved = ann.put(path, "0123456789", :text)
+    expect saved.text_at("document.name") == "thesis" and saved.int_at("document.bytes") == 10
+    expect saved.text_at("document.sha256")
+      == "84d89877f0d4041efb6bf91a16f0248f2fd573e6af05c19f96bedb9f882f7882"
+
+    resuming = ann.with_header("range", "bytes=4-")
+    whole = resuming.get(path)
+    expect whole.status() == 200 and whole.body == "0123456789"
+    rest = resuming.with_header("if-range", whole.header("etag")).get(path)
+    expect rest.status() == 206 and rest.body == "456789"
+  })
+}
 
 // Begins to upload the largest document, on a connection that stays open. Returns whether the
 // server is waiting for the rest of it.

@@ -332,6 +332,22 @@ test "a thesis whose public versions were all rejected can be linked, with every
   })
 }
 
+test "a thesis can be linked to one that was submitted after its first version" {
+  with_server(() => {
+    (head, chaltu) = (log_in("head"), sign_up("chaltu"))
+    c1 = deposit(chaltu, series("c", 100))
+    expect status_of(chaltu, c1) == "published" and reject(head, c1).status() == 200
+    loaded = deposit(head, series("l", 100))
+    c2 = deposit(chaltu, series("l", 100), replaces: c1)
+    expect approve(head, c2, replaces: loaded).status() == 200
+
+    start([])
+    expect versions(chaltu, loaded) == [c1, loaded, c2]
+    expect versions(anonymous(), loaded) == [loaded, c2]
+    expect reject(head, c2).status() == 200 and catalog() == [loaded]
+  })
+}
+
 test "a correction of a published thesis can't be linked to another" {
   with_server(() => {
     (head, dawit) = (log_in("head"), sign_up("dawit"))
