@@ -1,6 +1,7 @@
 // A deposit, and the steps that it goes through.
 import unicode
 import server/attachments
+import server/store
 import ./overlap { Overlap }
 
 pub const max_text_bytes = 4 << 20
@@ -23,9 +24,12 @@ pub data Decision { librarian: Text, at: Moment, reason: Label? }
 // `owner` is the id of the member who made the deposit. `word_count` is none until it has a text,
 // and `overlap` until it has been checked.
 //
-// Deposits that are linked by `replaces` are the versions of one thesis. `first_version` is where
-// those links end, until a librarian links that thesis to another. Then all its versions take the
-// other's, even the one that has no `replaces`. So a draft has none yet.
+// Each submission is a version of one thesis. One that replaces nothing begins a thesis, which
+// takes its id. One that replaces another joins that one's thesis, whose id is then in
+// `joined_thesis`. When a librarian links two theses, every version of one joins the other, so the
+// deposit that a thesis is named after needn't be its oldest. It may be hidden too, so never show a
+// thesis's id.
+//
 // `edition` is one more than that of the version whose place it took in the catalog, so of those
 // that are replaced, the highest was replaced most recently.
 pub data Deposit {
@@ -39,17 +43,28 @@ pub data Deposit {
   overlap: Overlap? = none,
   decision: Decision? = none,
   replaces: Text? = none,
-  first_version: Text? = none,
+  joined_thesis: Text? = none,
   edition: Int = 0,
 }
   where (status is :draft) == (submission is none)
     and (status is :draft | :checking) == (overlap is none)
     and (status is :draft or (word_count is not none and document is not none))
-    and ((first_version is none) == (replaces is none or status is :draft)
-      or (replaces is none and status is :rejected | :returned))
+    and match (status, replaces) {
+      (:draft, _) => joined_thesis is none  // It joins when it's submitted.
+      (_, some(_)) => joined_thesis is not none
+      // It began a thesis, and goes along if a later version is linked. It's decided by then, and
+      // none of a linked thesis's versions is public.
+      (:rejected | :returned, none) => true
+      (_, none) => joined_thesis is none
+    }
 
-// A thesis goes by the id of its first version. That one may be hidden, so never show this.
-pub fn Deposit.thesis(self, id: Str) -> Text { @first_version else copy id }
+pub Deposit is store.Row { joined_thesis as "first_version" }
+
+// The thesis of a submission that has this id. `State.thesis_of` covers drafts too.
+pub fn Deposit.thesis(self, id: Str) -> Text { @joined_thesis else copy id }
+
+// The same for claims, so that a slip in `thesis` can't change them too.
+pub spec fn Deposit.true_thesis(self, id: Str) -> Str { @joined_thesis else id }
 
 pub fn Deposit.is_clear(self) -> Bool { @overlap is some(overlap) and overlap.finding() is :clear }
 

@@ -131,8 +131,8 @@ fn submit(caller: SignedIn<Text>, request: Request, id: Str) -> Response {
       fail error.conflict("Upload both the text and the document first.", code: "incomplete")
     }
 
-    first_version = draft.replaces.map(earlier => state.submitted(earlier).thesis(earlier))
-    if first_version is some(thesis) and state.has_pending_version(thesis, draft.owner) {
+    joined_thesis = if draft.replaces is none { none } else { some(state.thesis_of(id)) }
+    if joined_thesis is some(thesis) and state.has_pending_version(thesis, draft.owner) {
       fail error.conflict("Another of your versions is still undecided.", code: "version_pending")
     }
 
@@ -143,7 +143,7 @@ fn submit(caller: SignedIn<Text>, request: Request, id: Str) -> Response {
       is_by_librarian: access.deposits_for_others(tx),
     }
 
-    submitted = Deposit { ..draft, status: :checking, submission, first_version }
+    submitted = Deposit { ..draft, status: :checking, submission, joined_thesis }
     state.deposits.put(id, submitted)
     screening.request_check(edit tx, id)
     http.json_of(202, views.of_deposit(state, access.writer(tx), id, submitted))

@@ -9,7 +9,7 @@ pub fn submit(edit state: State, owner: Str, text: Str, replaces: Text? = none) 
   state.last_submitted += 1
   number = state.last_submitted
   state.texts.insert("{number}", text)
-  first_version = replaces.map(earlier => state.submitted(earlier).thesis(earlier))
+  joined_thesis = replaces.map(earlier => state.thesis_of(earlier))
   state.deposits.insert("{number}", Deposit {
     owner,
     title: "Teff",
@@ -19,7 +19,7 @@ pub fn submit(edit state: State, owner: Str, text: Str, replaces: Text? = none) 
     status: :checking,
     submission: Submission { number, at: Moment.epoch() },
     replaces,
-    first_version,
+    joined_thesis,
   })
 
   runs = runs_to_index(state, number)

@@ -196,18 +196,19 @@ fn list_versions(
 pub fn versions_for(state: State, viewer: Viewer, id: Str, paging: Paging) -> DepositList {
   claim if succeeds { result.is_fit_for(state, viewer) }
 
-  versions = visible_versions(state, viewer, thesis_of(state, viewer, id))
+  versions = visible_versions(state, viewer, visible_thesis(state, viewer, id))
   DepositList.of(state, viewer, page_of(versions, paging))
 }
 
-// A draft belongs to the thesis of the deposit that it replaces.
-pub fn thesis_of(state: State, viewer: Viewer, id: Str) -> Text {
+// Returns the thesis of a deposit, or refuses if the answer would come from one that's hidden.
+pub fn visible_thesis(state: State, viewer: Viewer, id: Str) -> Text {
   deposit = access.find(state, viewer, id)
   if deposit.status is :draft and deposit.replaces is some(earlier) {
-    return access.find(state, viewer, earlier).thesis(earlier)
+    // It's the viewer's own, but the proof can't tell that.
+    _ = access.find(state, viewer, earlier)
   }
 
-  deposit.thesis(id)
+  state.thesis_of(id)
 }
 
 pub data Version { id: Text, submission: Submission }
@@ -215,7 +216,7 @@ pub data Version { id: Text, submission: Submission }
 pub spec fn Version.is_shown(self, state: State, viewer: Viewer, thesis: Str) -> Bool {
   state.deposits.row(@id) is some(row)
     and row.submission == @submission
-    and (row.first_version else @id) == thesis
+    and row.true_thesis(@id) == thesis
     and not access.is_hidden_from(row, viewer)
 }
 

@@ -165,7 +165,9 @@ fn history_of(state: State, viewer: Viewer, id: Str, paging: Paging) -> History 
 // The versions that a history is made from. It takes a lemma to show that a table that has changed
 // gives the same ones in the same order.
 fn versions_in(state: State, viewer: Viewer, id: Str) -> List<Version> {
-  lists.visible_versions(state, viewer, lists.thesis_of(state, viewer, id) catch _ { return [] })
+  lists.visible_versions(state, viewer, lists.visible_thesis(state, viewer, id) catch _ {
+    return []
+  })
 }
 
 // No page of a history shows that there's a hidden deposit at all, even by its cursor or a refusal.

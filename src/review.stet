@@ -54,9 +54,9 @@ fn link(edit state: State, id: Str, held: Deposit, earlier_id: Str) -> Deposit {
     fail error.conflict("It can only replace a published deposit.", code: "not_published")
   }
 
-  first_version = state.submitted(earlier_id).thesis(earlier_id)
-  move_others(edit state, id, held.thesis(id), first_version)
-  Deposit { ..held, replaces: held.replaces else earlier_id, first_version }
+  joined_thesis = state.thesis_of(earlier_id)
+  move_others(edit state, id, held.thesis(id), joined_thesis)
+  Deposit { ..held, replaces: held.replaces else earlier_id, joined_thesis }
 }
 
 // Moves all the submitted versions of a thesis to another, apart from `kept`.
@@ -83,7 +83,7 @@ fn move_others(edit state: State, kept: Str, from: Str, to: Str) {
     }
 
     if id != kept {
-      state.deposits.put(id, Deposit { ..state.submitted(id), first_version: to })
+      state.deposits.put(id, Deposit { ..state.submitted(id), joined_thesis: to })
     }
   }
 }
@@ -94,7 +94,7 @@ spec fn is_moved(new_row: Deposit?, old_row: Deposit?, thesis: Str) -> Bool {
     and now.is_same_submission(was)
     and now.has_same_outcome(was)
     and now.replaces == was.replaces
-    and now.first_version == thesis
+    and now.joined_thesis == thesis
 }
 
 // Publishes a held deposit in place of its thesis's published version, and returns it.

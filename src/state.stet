@@ -74,10 +74,18 @@ pub fn State.submitted(self, id: Str) -> Deposit {
   @deposits.get(id) else panic("submissions are kept")
 }
 
+// A draft goes with the deposit that it replaces, even if that has been linked since it was made.
+pub fn State.thesis_of(self, id: Str) -> Text {
+  row = @deposits.get(id) else panic("the caller has found it")
+  if row.status is :draft and row.replaces is some(earlier) {
+    return @submitted(earlier).thesis(earlier)
+  }
+
+  row.thesis(id)
+}
+
 pub spec fn State.is_published_in(self, id: Str, thesis: Str) -> Bool {
-  @deposits.row(id) is some(row)
-    and row.status is :published
-    and (row.first_version else id) == thesis
+  @deposits.row(id) is some(row) and row.status is :published and row.true_thesis(id) == thesis
 }
 
 // Returns the version of the thesis that's in the catalog, and its id.
@@ -91,9 +99,7 @@ pub fn State.published_version(self, thesis: Str) -> (Text, Deposit)? {
 }
 
 pub spec fn State.is_version_in(self, id: Str, thesis: Str) -> Bool {
-  @deposits.row(id) is some(row)
-    and row.status is not :draft
-    and (row.first_version else id) == thesis
+  @deposits.row(id) is some(row) and row.status is not :draft and row.true_thesis(id) == thesis
 }
 
 pub fn State.has_public_version(self, thesis: Str) -> Bool {

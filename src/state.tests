@@ -202,7 +202,7 @@ test "a deposit's overlap is that of its report" {
 }
 
 // Makes the row a later version of deposit "0".
-fn version(row: Deposit) -> Deposit { Deposit { ..row, replaces: "0", first_version: "0" } }
+fn version(row: Deposit) -> Deposit { Deposit { ..row, replaces: "0", joined_thesis: "0" } }
 
 test "only a librarian can publish heavy overlap or a new version" {
   (who, rule) = (anyone(), "only a librarian can publish heavy overlap or a new version")
@@ -271,7 +271,7 @@ test "a new draft may replace one of its owner's submissions" {
 
 test "an approval may link a deposit to a published one, unless it's linked already" {
   (earlier, to) = (each(Status.published, :rejected), each(Status.published, :held))
-  held = each(submitted(:held), Deposit { ..submitted(:held), replaces: "9", first_version: "9" })
+  held = each(submitted(:held), Deposit { ..submitted(:held), replaces: "9", joined_thesis: "9" })
   var before = state_with(held)
   first = Deposit { ..submitted(earlier), submission: Submission { number: 0, at: Moment.epoch() } }
   before.deposits.insert("0", first)
@@ -285,7 +285,7 @@ test "an approval may link a deposit to a published one, unless it's linked alre
 }
 
 test "a version joins the thesis of the one that it replaces" {
-  first_version = each("0", "1", "2")
+  joined_thesis = each("0", "1", "2")
   var before = state_with(version(submitted(:returned)))
   before.deposits.insert("2", Deposit { ..draft_with_text(), replaces: "1" })
   submission = Submission { number: 2, at: Moment.epoch() }
@@ -294,12 +294,12 @@ test "a version joins the thesis of the one that it replaces" {
       ..submitted(:checking),
       submission,
       replaces: "1",
-      first_version,
+      joined_thesis,
     })
 
     state.last_submitted = 2
     screening.request_check(edit tx, "2")
-  }) == unless(first_version == "0", "a version joins the thesis of the one that it replaces")
+  }) == unless(joined_thesis == "0", "a version joins the thesis of the one that it replaces")
 }
 
 // Deposit "0" is a thesis of its own, and "2" replaces "1". Returns the first rule that's broken by
@@ -308,7 +308,7 @@ fn broken_by_moving(user_id: Str, ids: [Str], target: Status, second: Status = :
   var before = state_with(decided(:returned, "another"))
   for (number, row) in [
     (0, decided(target, user_id)),
-    (2, Deposit { ..decided(second, user_id), replaces: "1", first_version: "1" }),
+    (2, Deposit { ..decided(second, user_id), replaces: "1", joined_thesis: "1" }),
   ] {
     submission = Submission { number, at: Moment.epoch() }
     before.deposits.insert("{number}", Deposit { ..row, submission })
@@ -318,7 +318,7 @@ fn broken_by_moving(user_id: Str, ids: [Str], target: Status, second: Status = :
     before,
     user_id,
     (state, _) => for id in ids {
-      state.deposits.put(id, Deposit { ..state.submitted(id), first_version: "0" })
+      state.deposits.put(id, Deposit { ..state.submitted(id), joined_thesis: "0" })
     },
   )
 }

@@ -23,8 +23,8 @@ fn keep_links(before: State, after: State, edit tx: Tx) {
     is_submitted = old_row?.submission is none and now.submission is not none
     is_linked = old_row is some(was) and now.replaces != was.replaces
     if not (is_submitted or is_linked) { return true }
-    earlier = now.replaces else return now.first_version is none
-    before.deposits.get(earlier) is some(row) and now.first_version == row.thesis(earlier)
+    earlier = now.replaces else return now.joined_thesis is none
+    before.deposits.get(earlier) is some(row) and now.joined_thesis == row.thesis(earlier)
   })
 
   kept_theses = tx.keeps_rule("a version joins the thesis of the one that it replaces", theses)
@@ -34,7 +34,7 @@ fn keep_links(before: State, after: State, edit tx: Tx) {
   moves = deposits.all_changes(before.deposits, (id, old_row, new_row) => {
     (some(was), some(now)) = (old_row, new_row) else return true
     was.status is :draft
-      or now.first_version == was.first_version
+      or now.joined_thesis == was.joined_thesis
       or (is_by_librarian(tx)
         and not was.is_public()
         and before.published_version(now.thesis(id)) is not none)
@@ -80,24 +80,24 @@ spec fn State.has_one_in_catalog(self) -> Bool {
   (every id: Text, other: Text {
     if @deposits.row(id) is some(row)
         and row.status is :published
-        and @is_published_in(other, row.first_version else id) {
+        and @is_published_in(other, row.true_thesis(id)) {
       other == id
     }
   })
     and every id: Text {
       if @deposits.row(id) is some(row) and row.status is :replaced {
-        any other: Text { @is_published_in(other, row.first_version else id) }
+        any other: Text { @is_published_in(other, row.true_thesis(id)) }
       }
     }
 }
 
-// A first version has no later ones while it's undecided, so a check can publish it without looking
-// for others.
+// Nothing joins a thesis while the deposit that began it is undecided, so a check can publish that
+// one without looking for other versions. A draft replaces one of its owner's submissions.
 spec fn State.has_sound_links(self) -> Bool {
   every id: Text {
     if @deposits.row(id) is some(row) {
-      (if row.first_version is some(first) {
-        @deposits.row(first) is some(earliest) and earliest.status is not :draft | :checking | :held
+      (if row.joined_thesis is some(thesis) {
+        @deposits.row(thesis) is some(founder) and founder.status is not :draft | :checking | :held
       })
         and if row.status is :draft and row.replaces is some(named) {
           @deposits.row(named) is some(earlier)
@@ -113,7 +113,7 @@ spec fn State.has_sound_links(self) -> Bool {
 spec fn State.has_whole_theses(self) -> Bool {
   every id: Text {
     if @deposits.row(id) is some(row) and row.status is not :draft and row.replaces is some(named) {
-      @is_version_in(named, row.first_version else id)
+      @is_version_in(named, row.true_thesis(id))
     }
   }
 }
@@ -122,7 +122,7 @@ spec fn State.has_whole_theses(self) -> Bool {
 pub proof fn unlinked_state_is_valid(state: State) {
   require every id: Text {
     if state.deposits.row(id) is some(row) {
-      row.replaces is none and row.first_version is none and row.status is not :replaced
+      row.replaces is none and row.joined_thesis is none and row.status is not :replaced
     }
   }
 
