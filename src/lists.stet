@@ -4,7 +4,8 @@ import server/http { IfSignedIn, Request, SignedIn, Staff }
 import server/store
 import server/verbs { Verbs }
 import ./access { Viewer }
-import ./deposit { Deposit, Status, Submission }
+import ./deposit { Deposit, Status }
+import ./history { Version }
 import ./overlap { Finding }
 import ./search { Query }
 import ./state { database, State }
@@ -14,7 +15,6 @@ pub fn add_routes(edit router: http.Router<Text>) {
   router.read("GET /theses", list_published)
   router.read("GET /deposits", list_own)
   router.read("GET /reviews", list_held)
-  router.read("GET /deposits/:id/versions", list_versions)
 }
 
 type PageSize = Int where 1 <= it <= 200
@@ -29,7 +29,7 @@ data Search is http.Query { q: SearchText = "" }
 pub data DepositList is Json { deposits: List<DepositView>, next: Text? }
 
 // Each item is the viewer's view of a stored deposit that isn't hidden from them.
-spec fn DepositList.is_fit_for(self, state: State, viewer: Viewer) -> Bool {
+pub spec fn DepositList.is_fit_for(self, state: State, viewer: Viewer) -> Bool {
   every item in @deposits {
     state.deposits.row(item.id) is some(row)
       and not access.is_hidden_from(row, viewer)
@@ -131,7 +131,7 @@ fn if_found(state: State, viewer: Viewer, query: Query, id: Str, published: Depo
   if query.matches(published.title, published.author) { return Found { id, other: none } }
 
   var latest: Version? = none
-  versions = visible_versions(state, viewer, published.thesis(id))
+  versions = history.visible_versions(state, viewer, published.thesis(id))
   for done, version in versions {
     invariant every other in versions[..done] {
       if other.id != id
@@ -179,99 +179,4 @@ fn held_page(state: State, viewer: Viewer, paging: HeldPaging) -> DepositList {
 
   page = rows.page(paging.from, paging.limit, (id, row) => if_visible(viewer, id, row))
   DepositList.of(state, viewer, page)
-}
-
-// A thesis's submitted versions, oldest first.
-fn list_versions(
-  asker: IfSignedIn<Text>,
-  request: Request,
-  id: Str,
-  paging: Paging,
-) -> DepositList {
-  database.read(request, state => versions_for(state, access.visitor(asker), id, paging))
-}
-
-// privacy.stet proves that this gives nothing away, so put any new logic here and not in the
-// handler.
-pub fn versions_for(state: State, viewer: Viewer, id: Str, paging: Paging) -> DepositList {
-  claim if succeeds { result.is_fit_for(state, viewer) }
-
-  versions = visible_versions(state, viewer, visible_thesis(state, viewer, id))
-  DepositList.of(state, viewer, page_of(versions, paging))
-}
-
-// Returns the thesis of a deposit, or refuses if the answer would come from one that's hidden.
-pub fn visible_thesis(state: State, viewer: Viewer, id: Str) -> Text {
-  deposit = access.find(state, viewer, id)
-  if deposit.status is :draft and deposit.replaces is some(earlier) {
-    // It's the viewer's own, but the proof can't tell that.
-    _ = access.find(state, viewer, earlier)
-  }
-
-  state.thesis_of(id)
-}
-
-pub data Version { id: Text, submission: Submission }
-
-pub spec fn Version.is_shown(self, state: State, viewer: Viewer, thesis: Str) -> Bool {
-  state.deposits.row(@id) is some(row)
-    and row.submission == @submission
-    and row.true_thesis(@id) == thesis
-    and not access.is_hidden_from(row, viewer)
-}
-
-// They come in the order of their ids.
-pub fn visible_versions(state: State, viewer: Viewer, thesis: Str) -> List<Version> {
-  claim every version: Version {
-    result.has(version) == version.is_shown(state, viewer, thesis)
-  }
-
-  claim result.strictly_sorted((a, b) => a.id < b.id)
-
-  rows = state.deposits.all_with_key(it => it.versions, thesis).to_list()
-  var versions = List<Version>()
-  for done, (id, row) in rows {
-    invariant versions.strictly_sorted((a, b) => a.id < b.id)
-    invariant every version in versions { version.is_shown(state, viewer, thesis) }
-    invariant every version in versions {
-      every i in done..rows.size { version.id < rows[i].0 }
-    }
-
-    invariant every i in 0..done {
-      if rows[i].1.submission is some(submission) and not access.is_hidden_from(rows[i].1, viewer) {
-        versions.has(Version { id: rows[i].0, submission })
-      }
-    }
-
-    if viewer.may_see(row) and row.submission is some(submission) {
-      versions.push(Version { id, submission })
-    }
-  }
-
-  versions
-}
-
-// The store's cursor would show the index's key, which names the first version even if that's
-// hidden. This one has just the time and the id of the version that comes next.
-pub fn page_of(versions: [Version], paging: Paging) -> store.Page<Text> {
-  claim every id in result.items { versions.any(version => version.id == id) }
-
-  in_order = versions.sorted_by(version => version.submission.number)
-  rest = in_order[start_of(in_order, paging.from)..]
-  store.Page {
-    items: rest.first_items(paging.limit).map(version => version.id),
-    next: rest.get(paging.limit).map(next => "{next.submission.at.micros()}_{next.id}"),
-  }
-}
-
-// If the cursor's version has been hidden since, its time says where to go on. Anything that isn't
-// a cursor gets the first page, as in the other lists.
-fn start_of(versions: [Version], cursor: Str) -> Size {
-  claim result <= versions.size
-
-  (time, id) = cursor.cut('_')
-  (some(micros), some(next_id)) = (time.to_int(), id) else return 0
-  versions.find_where(version => version.id == next_id)
-    else versions.find_where(version => version.submission.at.micros() >= micros)
-    else versions.size
 }

@@ -15,6 +15,7 @@ import ./accounts
 import ./declarations
 import ./drafts
 import ./head
+import ./history
 import ./lists
 import ./privacy
 import ./reading
@@ -27,6 +28,7 @@ fn add_routes(edit router: http.Router<Text>) {
   accounts.add_routes(edit router)
   declarations.add_routes(edit router)
   drafts.add_routes(edit router)
+  history.add_routes(edit router)
   lists.add_routes(edit router)
   reading.add_routes(edit router)
   review.add_routes(edit router)

@@ -4,7 +4,8 @@
 import error
 import ./access { is_hidden_from, is_outsider, Viewer }
 import ./deposit { Deposit, Document }
-import ./lists { DepositList, Paging, Version }
+import ./history { Version }
+import ./lists { DepositList, Paging }
 import ./reading
 import ./report { Excerpt, Report }
 import ./report_views { open_passages, open_shares, ReportView }
@@ -157,7 +158,7 @@ pub fn check_changes_no_public_reply(
 type History = listed(DepositList) | refused(error.Error)
 
 fn history_of(state: State, viewer: Viewer, id: Str, paging: Paging) -> History {
-  :listed(lists.versions_for(state, viewer, id, paging) catch error.Error(refusal) {
+  :listed(history.versions_for(state, viewer, id, paging) catch error.Error(refusal) {
     return :refused(refusal)
   })
 }
@@ -165,7 +166,7 @@ fn history_of(state: State, viewer: Viewer, id: Str, paging: Paging) -> History 
 // The versions that a history is made from. It takes a lemma to show that a table that has changed
 // gives the same ones in the same order.
 fn versions_in(state: State, viewer: Viewer, id: Str) -> List<Version> {
-  lists.visible_versions(state, viewer, lists.visible_thesis(state, viewer, id) catch _ {
+  history.visible_versions(state, viewer, history.visible_thesis(state, viewer, id) catch _ {
     return []
   })
 }
@@ -184,7 +185,7 @@ pub fn hidden_deposit_changes_no_history(
   spec is_secret = is_hidden_from(hidden, viewer)
   before = history_of(state, viewer, asked_id, paging)
   versions_before = versions_in(state, viewer, asked_id)
-  page = lists.page_of(versions_before, paging)
+  page = history.page_of_versions(versions_before, paging)
   list_before = DepositList.of(state, viewer, page)
   prove if before is :listed(list) { identical(list, list_before) }
   state.deposits.remove(id)
