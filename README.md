@@ -331,7 +331,7 @@ Several rules depend on these, which are only tested:
 ## The code
 
 src/words, standard, matching, overlap and report compare texts, and know nothing of the server.
-Nor does src/search, which matches a title and an author for the search in src/lists.
+Nor does src/query, which matches a title and an author for the search in src/search.
 src/holdings has the index, and src/screening the job that runs each check. src/state has the stored
 data and its rules, and src/access says who may do what. src/head makes the head librarian at each start.
 src/privacy and src/proofs/ have only proofs. The rest is routes and their replies.

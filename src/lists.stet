@@ -1,13 +1,13 @@
-// The routes that list deposits, a page at a time.
+// The routes that list the catalog, a member's deposits and the review queue, a page at a time.
 import json { Json }
 import server/http { IfSignedIn, Request, SignedIn, Staff }
 import server/store
 import server/verbs { Verbs }
 import ./access { Viewer }
 import ./deposit { Deposit, Status }
-import ./history { Version }
 import ./overlap { Finding }
-import ./search { Query }
+import ./query { Query }
+import ./search
 import ./state { database, State }
 import ./views { DepositView }
 
@@ -66,7 +66,7 @@ fn list_published(
 ) -> DepositList {
   viewer = access.visitor(asker)
   database.read(request, state => match Query.of(given.q) {
-    some(query) => found_page(state, viewer, query, paging)
+    some(query) => search.page_of_matches(state, viewer, query, paging)
     none => published_page(state, viewer, paging)
   })
 }
@@ -77,77 +77,6 @@ fn published_page(state: State, viewer: Viewer, paging: Paging) -> DepositList {
   rows = state.deposits.all_by(it => it.catalog).reversed()
   page = rows.page(paging.from, paging.limit, (id, row) => if_visible(viewer, id, row))
   DepositList.of(state, viewer, page)
-}
-
-fn found_page(state: State, viewer: Viewer, query: Query, paging: Paging) -> DepositList {
-  claim result.is_fit_for(state, viewer)
-  claim every item in result.deposits { item.status is :published }
-
-  rows = state.deposits.all_by(it => it.catalog).reversed()
-  page = rows.page(paging.from, paging.limit, (id, row) => {
-    // The index has no other rows, but the proof can't tell that.
-    if row.status is :published { if_found(state, viewer, query, id, row) } else { none }
-  })
-
-  prove every found in page.items {
-    state.deposits.row(found.id) is some(row) and row.status is :published
-  }
-
-  prove every found in page.items {
-    state.deposits.row(found.id) is some(row)
-      and if found.other is some(other) { other.is_shown(state, viewer, row.thesis(found.id)) }
-  }
-
-  deposits = page.items.map(found => views.of_found(state, viewer, found.id, found.other?.id))
-  DepositList { deposits, next: page.next }
-}
-
-// A published deposit that a search lists. If it doesn't match, `other` is the version that does.
-data Found { id: Text, other: Version? }
-
-// A thesis is found by any version that the viewer may see. The published one comes first, and then
-// the latest.
-fn if_found(state: State, viewer: Viewer, query: Query, id: Str, published: Deposit) -> Found? {
-  spec thesis = published.thesis(id)
-  claim if result is some(found) { found.id == id }
-  claim (result is some(found) and found.other is none)
-    == query.matches(published.title, published.author)
-  claim if result?.other is some(other) {
-    other.is_shown(state, viewer, thesis)
-      and state.deposits.row(other.id) is some(row)
-      and query.matches(row.title, row.author)
-  }
-
-  claim every other: Version {
-    if other.id != id
-        and other.is_shown(state, viewer, thesis)
-        and state.deposits.row(other.id) is some(row)
-        and query.matches(row.title, row.author) {
-      result is some(found)
-        and if found.other is some(latest) { other.submission.number <= latest.submission.number }
-    }
-  }
-
-  if query.matches(published.title, published.author) { return Found { id, other: none } }
-
-  var latest: Version? = none
-  versions = history.visible_versions(state, viewer, published.thesis(id))
-  for done, version in versions {
-    invariant every other in versions[..done] {
-      if other.id != id
-          and state.deposits.row(other.id) is some(row)
-          and query.matches(row.title, row.author) {
-        latest is some(found) and other.submission.number <= found.submission.number
-      }
-    }
-
-    if version.id == id { continue }
-    if latest is some(found) and found.submission.number > version.submission.number { continue }
-    row = state.submitted(version.id)
-    if query.matches(row.title, row.author) { latest = version }
-  }
-
-  Found { id, other: try latest }
 }
 
 fn list_own(caller: SignedIn<Text>, request: Request, paging: Paging) -> DepositList {

@@ -1,6 +1,6 @@
 // Proves that showing or downloading a deposit or a report gives away nothing of a hidden deposit,
 // even by a refusal. Each proof makes a reply, changes the secret, and makes the reply again.
-// Nothing calls this code. The lists have claims of their own, in lists.stet.
+// Nothing calls this code. The lists and the search have claims of their own.
 import error
 import ./access { is_hidden_from, is_outsider, Viewer }
 import ./deposit { Deposit, Document }

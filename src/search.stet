@@ -1,59 +1,79 @@
-// Decides whether a title and an author have the words that a reader is looking for.
-part proofs/search
+// Finds the theses in the catalog that match a query, by any version that the reader may see.
+import ./access { Viewer }
+import ./deposit { Deposit }
+import ./history { Version }
+import ./lists { DepositList, Paging }
+import ./query { Query }
+import ./state { State }
+import ./views
 
-import unicode
-import ./words { Words }
+pub fn page_of_matches(state: State, viewer: Viewer, query: Query, paging: Paging) -> DepositList {
+  claim result.is_fit_for(state, viewer)
+  claim every item in result.deposits { item.status is :published }
 
-pub type Query { words: List<Text> }
-  claim every word in @words { word.size > 0 and not word.bytes.has(' ') }
+  rows = state.deposits.all_by(it => it.catalog).reversed()
+  page = rows.page(paging.from, paging.limit, (id, row) => {
+    // The index has no other rows, but the proof can't tell that.
+    if row.status is :published { match_thesis(state, viewer, query, id, row) } else { none }
+  })
 
-// This is none if the text has no words.
-pub fn Query.of(text: Str) -> Query? {
-  claim (result is none) == (Words.of(text).count() == 0)
-  claim if result is some(query) { query.words == folded_words(text) }
+  prove every found in page.items {
+    state.deposits.row(found.id) is some(row) and row.status is :published
+  }
 
-  words = folded_words(text)
-  if words.is_empty() { none } else { Query { words } }
+  prove every found in page.items {
+    state.deposits.row(found.id) is some(row)
+      and if found.other is some(other) { other.is_shown(state, viewer, row.thesis(found.id)) }
+  }
+
+  deposits = page.items.map(found => views.of_found(state, viewer, found.id, found.other?.id))
+  DepositList { deposits, next: page.next }
 }
 
-// Whether each of the query's words is somewhere inside a word of the title or the author.
-pub fn Query.matches(self, title: Str, author: Str) -> Bool {
-  claim result == every part in @words {
-    any word in folded_words(title) + folded_words(author) { word.bytes.contains(part) }
+// A published deposit that a search lists. If it doesn't match, `other` is the version that does.
+data Found { id: Text, other: Version? }
+
+// A thesis is found by any version that the viewer may see. The published one comes first, and then
+// the latest.
+fn match_thesis(state: State, viewer: Viewer, query: Query, id: Str, published: Deposit) -> Found? {
+  spec thesis = published.thesis(id)
+  claim if result is some(found) { found.id == id }
+  claim (result is some(found) and found.other is none)
+    == query.matches(published.title, published.author)
+  claim if result?.other is some(other) {
+    other.is_shown(state, viewer, thesis)
+      and state.deposits.row(other.id) is some(row)
+      and query.matches(row.title, row.author)
   }
 
-  // No word has a space, so none is found across two of these.
-  words = folded_words(title) + folded_words(author)
-  line = words.join(" ")
-  prove every part in @words {
-    line.bytes.contains(part) == any word in words { word.bytes.contains(part) }
-  } by {
-    found_in_one_word(words, part)
+  claim every other: Version {
+    if other.id != id
+        and other.is_shown(state, viewer, thesis)
+        and state.deposits.row(other.id) is some(row)
+        and query.matches(row.title, row.author) {
+      result is some(found)
+        and if found.other is some(latest) { other.submission.number <= latest.submission.number }
+    }
   }
 
-  @words.all(part => line.contains(part))
-}
+  if query.matches(published.title, published.author) { return Found { id, other: none } }
 
-// A title with no words is no query, and then the whole catalog is listed.
-pub proof fn title_finds_itself(title: Str, author: Str) {
-  claim if Query.of(title) is some(query) and query.matches(title, author) returns is_match {
-    is_match
+  var latest: Version? = none
+  versions = history.visible_versions(state, viewer, published.thesis(id))
+  for done, version in versions {
+    invariant every other in versions[..done] {
+      if other.id != id
+          and state.deposits.row(other.id) is some(row)
+          and query.matches(row.title, row.author) {
+        latest is some(found) and other.submission.number <= found.submission.number
+      }
+    }
+
+    if version.id == id { continue }
+    if latest is some(found) and found.submission.number > version.submission.number { continue }
+    row = state.submitted(version.id)
+    if query.matches(row.title, row.author) { latest = version }
   }
 
-  words = folded_words(title)
-  prove every i, word in words {
-    appears_at(word, word, 0) and (words + folded_words(author))[i] == word
-  }
-}
-
-fn folded_words(text: Str) -> List<Text> {
-  claim result.size == Words.of(text).count()
-  claim every position, word in result {
-    word.bytes == unicode.folded(Words.of(text).word(position))
-      and word.size > 0
-      and not word.bytes.has(' ')
-  }
-
-  words = Words.of(text)
-  List.filled_by(words.count(), position => unicode.fold_simple(words.word(position)))
+  Found { id, other: try latest }
 }

@@ -1,5 +1,5 @@
 // Shows that searching words that are joined by spaces is the same as searching each one.
-part of search
+part of query
 
 proof fn found_in_one_word(words: [Text], part: [u8]) {
   require part.size > 0 and not part.has(' ')
