@@ -1,6 +1,6 @@
 // Sessions, and how the head librarian appoints and dismisses members.
 import server/scenarios { as_user, start }
-import ./clients { post_account, sign_up }
+import ./clients { declare, post_account, sign_up }
 import ./main { with_server }
 
 with scenarios
@@ -13,6 +13,21 @@ test "logging out ends just that session, even after a restart" {
 
     start([])
     expect first.get("/deposits").status() == 401 and second.get("/deposits").status() == 200
+  })
+}
+
+test "only the head librarian appoints and dismisses librarians" {
+  with_server(() => {
+    (head, ann, bo) = (clients.log_in("head"), sign_up("ann"), sign_up("bo"))
+    expect ann.put("/librarians/ann", "").status() == 403
+    expect head.put("/librarians/nobody", "").status() == 404
+    expect head.put("/librarians/ann", "").status() == 204
+    expect declare(ann, "my own work").status() == 201
+    expect ann.put("/librarians/bo", "").status() == 403
+    expect declare(bo, "my own work").status() == 403
+
+    expect head.delete("/librarians/ann").status() == 204
+    expect declare(ann, "my own work").status() == 403
   })
 }
 

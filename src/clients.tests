@@ -75,6 +75,13 @@ pub fn deposit(
   path
 }
 
+// Returns the path of a deposit that's held, because the student has sent the same text before.
+pub fn held_deposit(student: TestClient) -> Text {
+  text = prose(student.name, 20)
+  _ = deposit(student, text)
+  deposit(student, text)
+}
+
 pub fn status_of(client: TestClient, path: Str) -> Text { client.get(path).text_at("status") }
 
 // Returns `count` words that no other topic has.

@@ -1,11 +1,81 @@
-// Putting a draft together: its limits, uploads that are begun and never finished, and texts that
-// are garbled or aren't sent whole.
+// Putting a draft together and submitting it, uploads that are begun and never finished, and texts
+// that are garbled or aren't sent whole.
 import json
-import server/scenarios { TestClient, close, wait, write }
+import server/scenarios { TestClient, anonymous, close, kill, start, wait, write }
 import ./clients { complete_draft, log_in, post_draft, series, sign_up, start_draft }
 import ./main { with_server }
 
 with scenarios
+
+test "a student who has signed in can start a deposit" {
+  with_server(() => {
+    (ann, body) = (sign_up("ann"), `{"title":"የጤፍ ምርት","author":"Ann"}`)
+    expect ann.post("/deposits", body).text_at("title") == "የጤፍ ምርት"
+    expect ann.post("/deposits", `{"title":" ","author":"Ann"}`).status() == 400
+    expect anonymous().post("/deposits", body).status() == 401
+  })
+}
+
+test "a draft's text and document come back as they were sent, even after a crash" {
+  with_server(() => {
+    ann = sign_up("ann")
+    path = complete_draft(ann, "\u{feff}ጤፍ፡ነው።\r\n")
+    expect ann.call_with_bytes("PUT", "{path}/document?name=teff.pdf", [0, 255]).status() == 200
+
+    kill()
+    start([])
+    expect ann.get(path).int_at("word_count") == 2
+    expect ann.get("{path}/text").body == "\u{feff}ጤፍ፡ነው።\r\n"
+    download = ann.get("{path}/document")
+    expect download.bytes() == [0, 255]
+      and download.header("content-disposition").contains("teff.pdf")
+  })
+}
+
+test "only its owner can see, change or discard a draft" {
+  with_server(() => {
+    (ann, bo) = (sign_up("ann"), sign_up("bo"))
+    path = complete_draft(ann, "teff")
+    for part in ["/text", "/document"] {
+      expect bo.put(path + part, "mine", :text).status() == 404
+      expect bo.get(path + part).status() == 404 and anonymous().get(path + part).status() == 404
+    }
+
+    expect bo.delete(path).status() == 404
+    expect ann.delete(path).status() == 204
+    expect ann.get(path).status() == 404
+  })
+}
+
+test "a draft is submitted once it has both parts, and then can't be changed" {
+  with_server(() => {
+    ann = sign_up("ann")
+    half = start_draft(ann)
+    expect ann.put("{half}/{each("text", "document")}", "teff", :text).status() == 200
+    expect ann.post("{half}/submit", "").text_at("error") == "incomplete"
+
+    path = complete_draft(ann, "teff")
+    expect sign_up("bo").post("{path}/submit", "").status() == 404
+    expect ann.post("{path}/submit", "").text_at("status") == "checking"
+    for reply in [
+      ann.post("{path}/submit", ""),
+      ann.put("{path}/text", "barley", :text),
+      ann.put("{path}/document", "barley", :text),
+      ann.delete(path),
+    ] {
+      expect reply.text_at("error") == "submitted"
+    }
+  })
+}
+
+test "a student has at most 20 deposits, and a librarian may have more" {
+  with_server(() => {
+    (head, ann, body) = (log_in("head"), sign_up("ann"), `{"title":"Teff","author":"Ann"}`)
+    for _ in 0..20 { _ = (start_draft(ann), start_draft(head)) }
+    expect ann.post("/deposits", body).text_at("error") == "too_many_deposits"
+    expect head.post("/deposits", body).status() == 201
+  })
+}
 
 test "a title or an author may have 1,000 bytes" {
   with_server(() => {
@@ -225,6 +295,30 @@ test "however an upload is sent, it's saved whole or it leaves the draft as it w
         expect contents_of(ann, path) == before
       }
     }
+  })
+}
+
+test "an unusable text or document is refused" {
+  with_server(() => {
+    ann = sign_up("ann")
+    path = start_draft(ann)
+    expect ann.call_with_bytes("PUT", "{path}/text", [255, 254]).text_at("error") == "not_utf8"
+    expect ann.put("{path}/text", " ።። ", :text).text_at("error") == "no_words"
+    expect ann.put("{path}/text", "a ".repeat(500_001), :text).text_at("error") == "too_many_words"
+    expect ann.put("{path}/document", "", :text).text_at("error") == "empty_document"
+    for part in ["text", "document"] { expect ann.get("{path}/{part}").status() == 404 }
+  })
+}
+
+test "English in UTF-16 with no byte order mark is refused, and the draft keeps its text" {
+  with_server(() => {
+    ann = sign_up("ann")
+    path = complete_draft(ann, "one two three")
+    garbled = "hello there".bytes.flat_map(byte => [byte, 0])
+    reply = ann.call_with_bytes("PUT", "{path}/text", garbled)
+    expect reply.status() == 400 and reply.text_at("error") == "not_utf8"
+    expect ann.get(path).int_at("word_count") == 3
+    expect ann.get("{path}/text").body == "one two three"
   })
 }
 

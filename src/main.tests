@@ -3,10 +3,10 @@ import json
 import tasks
 import server/access_test { Customer }
 import server/request_search
-import server/scenarios { Reply, TestClient, anonymous, kill, start, wait }
+import server/scenarios { Reply, anonymous, wait }
 import ./clients {
-  approve, catalog, complete_draft, declare, deposit, id_of, listed, log_in, prose, reject,
-  send_back, sign_up, start_draft, status_of, wait_for_check,
+  approve, catalog, complete_draft, declare, deposit, held_deposit, id_of, listed, log_in, prose,
+  reject, send_back, sign_up, start_draft, status_of, wait_for_check,
 }
 
 with scenarios
@@ -20,85 +20,6 @@ pub fn with_files(files: [(Str, [u8])], scene: fn()) {
   scenarios.run(main, autostart: false, files: files, scene)
 }
 
-test "a student who has signed in can start a deposit" {
-  with_server(() => {
-    (ann, body) = (sign_up("ann"), `{"title":"የጤፍ ምርት","author":"Ann"}`)
-    expect ann.post("/deposits", body).text_at("title") == "የጤፍ ምርት"
-    expect ann.post("/deposits", `{"title":" ","author":"Ann"}`).status() == 400
-    expect anonymous().post("/deposits", body).status() == 401
-  })
-}
-
-test "a draft's text and document come back as they were sent, even after a crash" {
-  with_server(() => {
-    ann = sign_up("ann")
-    path = complete_draft(ann, "\u{feff}ጤፍ፡ነው።\r\n")
-    expect ann.call_with_bytes("PUT", "{path}/document?name=teff.pdf", [0, 255]).status() == 200
-
-    kill()
-    start([])
-    expect ann.get(path).int_at("word_count") == 2
-    expect ann.get("{path}/text").body == "\u{feff}ጤፍ፡ነው።\r\n"
-    download = ann.get("{path}/document")
-    expect download.bytes() == [0, 255]
-      and download.header("content-disposition").contains("teff.pdf")
-  })
-}
-
-test "an unusable text or document is refused" {
-  with_server(() => {
-    ann = sign_up("ann")
-    path = start_draft(ann)
-    expect ann.call_with_bytes("PUT", "{path}/text", [255, 254]).text_at("error") == "not_utf8"
-    expect ann.put("{path}/text", " ።። ", :text).text_at("error") == "no_words"
-    expect ann.put("{path}/text", "a ".repeat(500_001), :text).text_at("error") == "too_many_words"
-    expect ann.put("{path}/document", "", :text).text_at("error") == "empty_document"
-    for part in ["text", "document"] { expect ann.get("{path}/{part}").status() == 404 }
-  })
-}
-
-test "English in UTF-16 with no byte order mark is refused, and the draft keeps its text" {
-  with_server(() => {
-    ann = sign_up("ann")
-    path = complete_draft(ann, "one two three")
-    garbled = "hello there".bytes.flat_map(byte => [byte, 0])
-    reply = ann.call_with_bytes("PUT", "{path}/text", garbled)
-    expect reply.status() == 400 and reply.text_at("error") == "not_utf8"
-    expect ann.get(path).int_at("word_count") == 3
-    expect ann.get("{path}/text").body == "one two three"
-  })
-}
-
-test "only its owner can see, change or discard a draft" {
-  with_server(() => {
-    (ann, bo) = (sign_up("ann"), sign_up("bo"))
-    path = complete_draft(ann, "teff")
-    for part in ["/text", "/document"] {
-      expect bo.put(path + part, "mine", :text).status() == 404
-      expect bo.get(path + part).status() == 404 and anonymous().get(path + part).status() == 404
-    }
-
-    expect bo.delete(path).status() == 404
-    expect ann.delete(path).status() == 204
-    expect ann.get(path).status() == 404
-  })
-}
-
-test "only the head librarian appoints and dismisses librarians" {
-  with_server(() => {
-    (head, ann, bo) = (log_in("head"), sign_up("ann"), sign_up("bo"))
-    expect ann.put("/librarians/ann", "").status() == 403
-    expect head.put("/librarians/nobody", "").status() == 404
-    expect head.put("/librarians/ann", "").status() == 204
-    expect declare(ann, "my own work").status() == 201
-    expect ann.put("/librarians/bo", "").status() == 403
-    expect declare(bo, "my own work").status() == 403
-
-    expect head.delete("/librarians/ann").status() == 204
-    expect declare(ann, "my own work").status() == 403
-  })
-}
-
 test "librarians keep a list of declarations that anyone can read" {
   with_server(() => {
     (head, ann) = (log_in("head"), sign_up("ann"))
@@ -110,36 +31,6 @@ test "librarians keep a list of declarations that anyone can read" {
 
     for i in 0..200 { expect declare(head, "form {i}").status() == 201 }
     expect declare(head, "one more").text_at("error") == "too_many_declarations"
-  })
-}
-
-test "a draft is submitted once it has both parts, and then can't be changed" {
-  with_server(() => {
-    ann = sign_up("ann")
-    half = start_draft(ann)
-    expect ann.put("{half}/{each("text", "document")}", "teff", :text).status() == 200
-    expect ann.post("{half}/submit", "").text_at("error") == "incomplete"
-
-    path = complete_draft(ann, "teff")
-    expect sign_up("bo").post("{path}/submit", "").status() == 404
-    expect ann.post("{path}/submit", "").text_at("status") == "checking"
-    for reply in [
-      ann.post("{path}/submit", ""),
-      ann.put("{path}/text", "barley", :text),
-      ann.put("{path}/document", "barley", :text),
-      ann.delete(path),
-    ] {
-      expect reply.text_at("error") == "submitted"
-    }
-  })
-}
-
-test "a student has at most 20 deposits, and a librarian may have more" {
-  with_server(() => {
-    (head, ann, body) = (log_in("head"), sign_up("ann"), `{"title":"Teff","author":"Ann"}`)
-    for _ in 0..20 { _ = (start_draft(ann), start_draft(head)) }
-    expect ann.post("/deposits", body).text_at("error") == "too_many_deposits"
-    expect head.post("/deposits", body).status() == 201
   })
 }
 
@@ -352,13 +243,6 @@ fn shown_sources(reply: Reply) -> List<Text> {
 
   expect quoted == Set.of(ids)
   ids.map(id => "/deposits/{id}")
-}
-
-// Returns the path of a deposit that's held, because the student has sent the same text before.
-fn held_deposit(student: TestClient) -> Text {
-  text = prose(student.name, 20)
-  _ = deposit(student, text)
-  deposit(student, text)
 }
 
 test "a librarian's approval makes a held deposit downloadable" {
