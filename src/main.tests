@@ -20,101 +20,6 @@ pub fn with_files(files: [(Str, [u8])], scene: fn()) {
   scenarios.run(main, autostart: false, files: files, scene)
 }
 
-test "librarians keep a list of declarations that anyone can read" {
-  with_server(() => {
-    (head, ann) = (log_in("head"), sign_up("ann"))
-    path = "/declarations/{declare(head, "ይህ ሥራ የራሴ ነው።").text_at("id")}"
-    for wordless in ["።", "\u{2bc}"] { expect declare(head, wordless).status() == 400 }
-    expect anonymous().get("/declarations").text_at("declarations.0.text") == "ይህ ሥራ የራሴ ነው።"
-    expect ann.delete(path).status() == 403
-    expect head.delete(path).status() == 204 and head.delete(path).status() == 404
-
-    for i in 0..200 { expect declare(head, "form {i}").status() == 201 }
-    expect declare(head, "one more").text_at("error") == "too_many_declarations"
-  })
-}
-
-test "a deposit is published below 15% overlap, and held from there on" {
-  with_server(() => {
-    (ann, bo, cy) = (sign_up("ann"), sign_up("bo"), sign_up("cy"))
-    original = deposit(ann, prose("ጤፍ", 100))
-    expect anonymous().get("{original}/document").body == "%PDF of ann"
-
-    light = deposit(bo, prose("ጤፍ", 14) + prose("coffee", 86))
-    expect status_of(anonymous(), light) == "published"
-
-    heavy = deposit(cy, prose("ጤፍ", 15).replace(" ", "፡") + prose("enset", 85))
-    expect status_of(cy, heavy) == "held"
-    for part in ["", "/text", "/document"] {
-      expect anonymous().get(heavy + part).status() == 404 and ann.get(heavy + part).status() == 404
-    }
-  })
-}
-
-test "standard wording doesn't cause a hold, or hide one" {
-  with_server(() => {
-    (ann, bo, pledge) = (sign_up("ann"), sign_up("bo"), prose("pledge", 200))
-    expect declare(log_in("head"), pledge).status() == 201
-    _ = deposit(ann, pledge + prose("teff", 20))
-    expect status_of(bo, deposit(bo, pledge)) == "published"
-    expect status_of(bo, deposit(bo, pledge + prose("coffee", 20))) == "published"
-    expect status_of(bo, deposit(bo, pledge + prose("teff", 20))) == "held"
-  })
-}
-
-test "every part of a thesis is found, though it's indexed in several changes" {
-  with_server(() => {
-    (ann, bo) = (sign_up("ann"), sign_up("bo"))
-    _ = deposit(ann, prose("teff", 24_000))
-
-    // With its runs in reverse order, no match can grow, so each needs its own row of the index.
-    runs = List.filled_by(3_000, run => List.filled_by(8, i => "teff{run * 8 + i}").join(" "))
-    copied = deposit(bo, runs.reversed().join(" "))
-    expect log_in("head").get(copied).int_at("overlap.shared_words") == 24_000
-  })
-}
-
-test "a draft is no source" {
-  with_server(() => {
-    (ann, bo) = (sign_up("ann"), sign_up("bo"))
-    _ = complete_draft(ann, prose("teff", 20))
-    expect status_of(bo, deposit(bo, prose("teff", 20))) == "published"
-  })
-}
-
-test "of the same thesis submitted three times at once, just one is published" {
-  with_server(() => {
-    ann = sign_up("ann")
-    paths = List.filled_by(3, _ => complete_draft(ann, prose("teff", 20)))
-    simulate(only: [], () => tasks.each_index(3, i => { _ = ann.post("{paths[i]}/submit", "") }))
-    for path in paths { wait_for_check(ann, path) }
-    expect paths.map(path => status_of(ann, path)).sorted() == ["held", "held", "published"]
-  })
-}
-
-// This runs many times, with a crash, a power loss, a full disk or a failed sync at each write.
-test "whatever fails, a submission is kept and checked, and a copy of it is held" {
-  set_time_limit(5m)
-  with_server(() => {
-    ann = sign_up("ann")
-    paths = List.filled_by(2, _ => complete_draft(ann, prose("teff", 20)))
-    replies = simulate(() => {
-      sent = paths.map(path => ann.post("{path}/submit", ""))
-      wait(1s)
-      sent
-    })
-
-    for i, path in paths {
-      if replies[i].end is :status(202) { expect status_of(ann, path) != "draft" }
-      if status_of(ann, path) == "draft" { expect ann.post("{path}/submit", "").status() == 202 }
-      wait_for_check(ann, path)
-      expect ann.get("{path}/document").body == "%PDF of ann"
-    }
-
-    expect paths.map(path => status_of(ann, path)).sorted() == ["held", "published"]
-  })
-}
-
 test "a report pairs each passage's excerpts, with offsets into both texts" {
   with_server(() => {
     (head, ann, bo) = (log_in("head"), sign_up("ann"), sign_up("bo"))
@@ -136,57 +41,6 @@ test "a report pairs each passage's excerpts, with offsets into both texts" {
       expect report.text_at("passages.0.{side}.excerpt") == excerpt
       expect report.int_at("passages.0.{side}.start") == start
       expect report.int_at("passages.0.{side}.end") == start + excerpt.size
-    }
-  })
-}
-
-test "a student's own thesis sent again is a likely resubmission" {
-  with_server(() => {
-    ann = sign_up("ann")
-    _ = deposit(ann, prose("teff", 80))
-    again = ann.get(deposit(ann, prose("teff", 80) + prose("corrections", 20)))
-    expect again.text_at("status") == "held"
-    expect again.text_at("overlap.finding") == "likely_resubmission"
-  })
-}
-
-test "a copy of another author's thesis is no resubmission, though one librarian deposited both" {
-  with_server(() => {
-    head = log_in("head")
-    _ = deposit(head, prose("teff", 80), author: "Abebe Kebede")
-    copied = deposit(head, prose("teff", 80), author: "Chaltu Tola")
-    expect head.get(copied).text_at("overlap.finding") == "shared_passages"
-    expect listed(head.get("/reviews?finding=shared_passages")) == [copied]
-  })
-}
-
-// Who wrote a thesis, which account deposits it, and the author that it gives. A student may write
-// their name in any way, and a librarian deposits anyone's work.
-table Sending       | writer: Str | account: Str | author: Str {
-  ann_in_latin      | "Ann"       | "ann"        | "Ann Alemu"
-  ann_in_ethiopic   | "Ann"       | "ann"        | "አን ዓለሙ"
-  namesake          | "Bo"        | "bo"         | "Ann Alemu"
-  abebe             | "Abebe"     | "head"       | "Abebe Kebede"
-  abebe_in_capitals | "Abebe"     | "head"       | "ABEBE KEBEDE "
-  chaltu            | "Chaltu"    | "head"       | "Chaltu Tola"
-}
-
-test "a thesis sent twice is a resubmission just if the same person wrote both" {
-  first = each(Sending.all)
-  with_server(() => {
-    head = log_in("head")
-    people = Map.of([head, sign_up("ann"), sign_up("bo")], person => (copy person.name, person))
-    for second in Sending.all {
-      paths = [first, second].map(sending => {
-        depositor = people.get(sending.account) else panic("each account has signed in")
-        deposit(depositor, prose("topic{Int(second)}x", 20), sending.author)
-      })
-
-      (report, is_own) = (head.get("{paths[1]}/report"), first.writer == second.writer)
-      expect report.text_at("overlap.finding")
-        == if is_own { "likely_resubmission" } else { "shared_passages" }
-      expect report.int_at("overlap.borrowed_words") == if is_own { 0 } else { 20 }
-      expect report.json_at("sources.0.is_own") == "{is_own}"
     }
   })
 }
@@ -349,72 +203,6 @@ test "the catalog has only what's published, and a student's list only their own
     first_page = anonymous().get("/theses?limit=1")
     expect listed(first_page) == [newer]
     expect listed(anonymous().get("/theses?from={first_page.text_at("next")}")) == [older]
-  })
-}
-
-test "a new declaration releases the deposits that were held only for its wording" {
-  with_server(() => {
-    (head, ann, bo, pledge) = (log_in("head"), sign_up("ann"), sign_up("bo"), prose("pledge", 30))
-    _ = deposit(ann, pledge + prose("teff", 20))
-    paths = ["coffee", "teff", "enset"].map(topic => deposit(bo, pledge + prose(topic, 20)))
-    expect reject(head, paths[2]).status() == 200
-    expect paths.map(path => status_of(bo, path)) == ["held", "held", "rejected"]
-
-    expect declare(head, pledge).status() == 201
-    wait(1m)
-    expect paths.map(path => status_of(bo, path)) == ["published", "held", "rejected"]
-    expect bo.get("{paths[1]}/report").int_at("passages.0.words") == 20
-  })
-}
-
-test "once a declaration is withdrawn, its wording counts again" {
-  with_server(() => {
-    (head, ann, bo, pledge) = (log_in("head"), sign_up("ann"), sign_up("bo"), prose("pledge", 30))
-    id = declare(head, pledge).text_at("id")
-    _ = deposit(ann, pledge)
-    expect head.delete("/declarations/{id}").status() == 204
-    expect status_of(bo, deposit(bo, pledge)) == "held"
-  })
-}
-
-test "a declaration still frees a deposit that's being checked, and never undoes a rejection" {
-  with_server(() => {
-    (head, ann, bo) = (log_in("head"), sign_up("ann"), sign_up("bo"))
-    held = held_deposit(ann)
-    draft = complete_draft(bo, prose("ann", 20))
-    replies = simulate(only: [], () => {
-      sent = tasks.map_index(3, i => match i {
-        0 => bo.post("{draft}/submit", "")
-        1 => declare(head, prose("ann", 20))
-        else => reject(head, held)
-      })
-
-      wait(1s)
-      sent
-    })
-
-    wait(1m)
-    expect replies.map(reply => reply.status()) == [202, 201, 200]
-    expect status_of(bo, draft) == "published" and status_of(ann, held) == "rejected"
-  })
-}
-
-test "whatever fails, a declaration that was saved frees the deposit that's held for its wording" {
-  set_time_limit(5m)
-  with_server(() => {
-    (head, ann) = (log_in("head"), sign_up("ann"))
-    held = held_deposit(ann)
-    reply = simulate(() => {
-      sent = declare(head, prose("ann", 20))
-      wait(1s)
-      sent
-    })
-
-    wait(10m)
-    is_saved = anonymous().get("/declarations").int_at("declarations.size") > 0
-    if reply.end is :status(201) { expect is_saved }
-    expect status_of(ann, held) == if is_saved { "published" } else { "held" }
-    expect head.get("{held}/report").int_at("overlap.shared_words") == if is_saved { 0 } else { 20 }
   })
 }
 

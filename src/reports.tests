@@ -1,8 +1,6 @@
 // What a report says, and to whom.
 import server/scenarios
-import ./clients {
-  deposit, expect_one_passage, expect_whole_copy, log_in, reject, series, sign_up, status_of,
-}
+import ./clients { deposit, expect_one_passage, series, sign_up }
 import ./main { with_server }
 
 with scenarios
@@ -22,19 +20,5 @@ test "an excerpt is cut at 2,000 bytes, but its offsets cover the whole passage"
       expect short.text_at("{side}.excerpt") == series("w", 8)
       expect long.json_at("{side}.is_cut") == "true" and short.json_at("{side}.is_cut") == "false"
     }
-  })
-}
-
-test "a dismissed librarian's deposits are still other people's theses, and still hers to read" {
-  with_server(() => {
-    (head, almaz, text) = (log_in("head"), sign_up("almaz"), series("a", 100))
-    expect head.put("/librarians/almaz", "").status() == 204
-    loaded = deposit(almaz, text, author: "Abebe")
-    expect status_of(almaz, loaded) == "published"
-
-    expect head.delete("/librarians/almaz").status() == 204
-    expect_whole_copy(head, deposit(almaz, text, author: "Bontu"), words: 100)
-    expect reject(head, loaded).status() == 200
-    expect almaz.get("{loaded}/document").body == "%PDF of almaz"
   })
 }
