@@ -84,11 +84,6 @@ pub fn held_deposit(student: TestClient) -> Text {
 
 pub fn status_of(client: TestClient, path: Str) -> Text { client.get(path).text_at("status") }
 
-// Returns `count` words that no other topic has.
-pub fn prose(topic: Str, count: Size) -> Text {
-  List.filled_by(count, i => "{topic}{i}").join(" ") + ". "
-}
-
 pub fn id_of(path: Str) -> Text { path.trim_prefix("/deposits/") }
 
 // Returns the paths of the deposits on a page.
@@ -114,10 +109,13 @@ pub fn send_back(librarian: TestClient, path: Str) -> Reply {
   librarian.post("{path}/return", `{"reason":"Cite chapter 2"}`)
 }
 
-// Returns "a1 a2 … a20" for ("a", 20).
-pub fn series(letter: Str, count: Size) -> Text {
-  List.filled_by(count, i => "{letter}{i + 1}").join(" ")
+// Returns "a1 a2 … a20" for ("a", 20). Series with different prefixes have no word in common.
+pub fn series(prefix: Str, count: Size, from: Int = 1) -> Text {
+  List.filled_by(count, i => "{prefix}{from + i}").join(" ")
 }
+
+// A series that ends as a sentence does, so that another can be added to it.
+pub fn prose(topic: Str, count: Size) -> Text { "{series(topic, count, from: 0)}. " }
 
 // This has 17 words, since an apostrophe separates two.
 pub const oromo = "Qorannoon kun bu'aa qonnaa baay'ee ta'e irratti xiyyeeffata, akkasumas ga'ee dubartootaa ni ibsa."

@@ -96,7 +96,7 @@ test "a report has other people's passages first, and then the student's own, ea
   with_server(() => {
     bontu = sign_up("bontu")
     (a, b) = (deposit(sign_up("abebe"), series("a", 100)), deposit(bontu, series("b", 100)))
-    later = List.filled_by(20, i => "a{21 + i}").join(" ")
+    later = series("a", 20, from: 21)
     b2 = deposit(bontu, "{series("b", 100)} {series("a", 10)} x {later}", replaces: b)
     expect passages_in(bontu.get("{b2}/report")) == [(a, 20), (a, 10), (b, 100)]
   })

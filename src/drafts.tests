@@ -114,13 +114,17 @@ test "a document has a default name and a hash, and its download resumes only wi
   })
 }
 
+// The start of a PUT whose body has `size` bytes. It has these headers and no others, but for those
+// that every request needs.
+fn start_of_put(client: TestClient, path: Str, size: Int, headers: [(Text, Text)] = []) -> Text {
+  lines = (client.headers + headers).map(((name, value)) => "{name}: {value}\r\n").join("")
+  "PUT {path} HTTP/1.1\r\nhost: 127.0.0.1\r\ncontent-length: {size}\r\n{lines}\r\n"
+}
+
 // Begins to upload the largest document, on a connection that stays open. Returns whether the
 // server is waiting for the rest of it.
 fn begin_upload(client: TestClient, path: Str, connection: Str) -> Bool {
-  headers = client.headers.map(((name, value)) => "{name}: {value}\r\n").join("")
-  head =
-    "PUT {path}/document HTTP/1.1\r\nhost: 127.0.0.1\r\ncontent-length: {100 << 20}\r\n{headers}"
-  reply = write(connection, "{head}\r\n%PDF", 100ms)[0]
+  reply = write(connection, start_of_put(client, "{path}/document", 100 << 20) + "%PDF", 100ms)[0]
   if reply.end is :gave_up { return true }
 
   expect reply.status() == 503
@@ -187,11 +191,8 @@ test "a librarian may upload more of the back catalog than a student may deposit
   })
 }
 
-// Sends a body with these headers and no others, but for those that every request needs.
 fn put_with(client: TestClient, path: Str, headers: [(Text, Text)], body: Str) -> scenarios.Reply {
-  lines = (client.headers + headers).map(((name, value)) => "{name}: {value}\r\n").join("")
-  head = "PUT {path} HTTP/1.1\r\nhost: 127.0.0.1\r\ncontent-length: {body.size}\r\n{lines}"
-  reply = write("upload", "{head}\r\n{body}", 1s)[0]
+  reply = write("upload", start_of_put(client, path, body.size, headers) + body, 1s)[0]
   close("upload")
   reply
 }

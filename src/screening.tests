@@ -32,7 +32,7 @@ test "every part of a thesis is found, though it's indexed in several changes" {
     _ = deposit(ann, prose("teff", 24_000))
 
     // With its runs in reverse order, no match can grow, so each needs its own row of the index.
-    runs = List.filled_by(3_000, run => List.filled_by(8, i => "teff{run * 8 + i}").join(" "))
+    runs = List.filled_by(3_000, run => series("teff", 8, from: run * 8))
     copied = deposit(bo, runs.reversed().join(" "))
     expect log_in("head").get(copied).int_at("overlap.shared_words") == 24_000
   })

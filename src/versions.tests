@@ -138,7 +138,7 @@ test "an approved version takes the published one's place, which can still be re
     expect versions(anonymous(), a1) == [a1, a2]
     expect not anonymous().get("{a1}/versions").contains("replaces")
 
-    ending = List.filled_by(20, i => "a{81 + i}").join(" ")
+    ending = series("a", 20, from: 81)
     b1 = deposit(bontu, "{ending} {series("b", 80)}")
     expect_held(head, b1, "shared_passages", 20)
     report = bontu.get("{b1}/report")
