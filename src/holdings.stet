@@ -116,7 +116,8 @@ pub fn compare(state: State, id: Str) -> Report {
   spec ours = subject
   var seeds = find_seeds(state, subject, number), comparison = Comparison(subject)
   for source_number in seeds.keys().sorted() {
-    invariant identical(comparison.subject, ours) and are_real(comparison.passages, state, id, ours)
+    invariant identical(comparison.subject, ours)
+      and are_real(comparison.candidates(), state, id, ours)
 
     var source_seeds = seeds.swap_remove(source_number) else panic("it's one of the keys")
     source_seeds.sort_by(seed => seed.at)

@@ -110,33 +110,107 @@ fn Passage.of(subject: Subject, source: Source, found: Match) -> Passage {
   }
 }
 
+// The passages from some of the sources. Of `count` in all, this keeps as many as a report could
+// list, longest first.
+type Group { longest: List<Passage> = [], count: Size = 0 }
+  claim @longest.size == min(@count, 1_000)
+
+// Adds one source's matches.
+fn Group.add(edit self, subject: Subject, source: Source, take matches: List<Match>) {
+  proved require every found in matches {
+    found.length >= run_length
+      and is_shared(subject, source.words, found.at, found.source_at, found.length)
+  }
+
+  claim @count == old @count + old matches.size
+  claim every passage in @longest {
+    (old @longest).has(passage) or passage.is_real(subject, source)
+  }
+
+  claim if @count <= 1_000 {
+    every position in 0..subject.words.count() {
+      is_listed(@longest, subject.words, position)
+        == (is_listed(old @longest, subject.words, position)
+          or any found in old matches { found.covers(position) })
+    }
+  }
+
+  @count += matches.size
+  keep_longest(edit matches, found => found.length)  // Don't quote what could never be listed.
+  @longest.append(passages_of(subject, source, matches))
+  keep_longest(edit @longest, passage => passage.words)
+}
+
+// Of two that are as long, the earlier stays ahead.
+fn keep_longest<T>(edit items: List<T>, length: fn(T) -> Size) {
+  items.sort_by(item => -length(item))
+  items.truncate(max_listed_passages)
+}
+
+fn passages_of(subject: Subject, source: Source, matches: [Match]) -> List<Passage> {
+  proved require every found in matches {
+    found.length >= run_length
+      and is_shared(subject, source.words, found.at, found.source_at, found.length)
+  }
+
+  claim result.size == matches.size
+  claim every passage in result { passage.is_real(subject, source) }
+  claim every position in 0..subject.words.count() {
+    is_listed(result, subject.words, position) == any found in matches { found.covers(position) }
+  }
+
+  var passages = List<Passage>()
+  for done, found in matches {
+    invariant every position in 0..subject.words.count() {
+      is_listed(passages, subject.words, position)
+        == any earlier in matches[..done] { earlier.covers(position) }
+    }
+
+    passages.push(Passage.of(subject, source, found))
+  }
+
+  passages
+}
+
 // A comparison that's under way. It takes one source at a time, so that only one is in memory.
 pub type Comparison {
   pub readonly subject: Subject,
   tally: Tally,
   shares: List<Share> = [],
-  pub readonly passages: List<Passage> = [],
-  passage_count: Size = 0,
-  others_count: Size = 0,  // how many of those are from other people's theses
+  others: Group = Group {},  // the passages from other people's theses
+  own: Group = Group {},     // and those from the student's own
 }
   claim @tally.is_shared.size == @subject.words.count()
   // Standard wording is never counted.
   claim every position in 0..@tally.is_shared.size {
     not (@tally.is_shared[position] and @subject.is_standard[position])
   }
-  claim @passages.size == min(@passage_count, 1_000)
-  claim @others_count <= @passage_count and has_others_first(@passages, @shares, @others_count)
-  claim @tally.borrowed == 0 or @others_count > 0
+  claim every passage in @others.longest { passage.is_from(@shares, is_own: false) }
+  claim every passage in @own.longest { passage.is_from(@shares, is_own: true) }
+  claim @tally.borrowed == 0 or @others.count > 0
   // The passages have all the shared words and no others, as long as all of them are listed.
-  claim if @passage_count <= 1_000 {
+  claim if @others.count + @own.count <= 1_000 {
     every position in 0..@tally.is_shared.size {
-      @tally.is_shared[position] == is_listed(@passages, @subject.words, position)
+      @tally.is_shared[position]
+        == (is_listed(@others.longest, @subject.words, position)
+          or is_listed(@own.longest, @subject.words, position))
     }
   }
 
+// Every passage that the report may yet list.
+pub spec fn Comparison.candidates(self) -> [Passage] { @others.longest + @own.longest }
+
+// A report lists other people's passages first, and the student's own get the room that's left.
+fn Comparison.passages_to_list(self) -> List<Passage> {
+  claim result == @candidates().first_items(1_000)
+
+  room = max_listed_passages - @others.longest.size
+  @others.longest + @own.longest.first_items(room)
+}
+
 pub fn Comparison.new(take subject: Subject) -> Comparison {
   claim identical(result.subject, old subject)
-  claim result.tally.shared == 0 and result.passages.is_empty()
+  claim result.tally.shared == 0 and result.candidates().is_empty()
 
   Comparison { tally: Tally(subject.words.count()), subject }
 }
@@ -144,14 +218,14 @@ pub fn Comparison.new(take subject: Subject) -> Comparison {
 // Add the sources from the oldest on, each with its seeds in the subject's order.
 pub fn Comparison.add(edit self, source: Source, seeds: [Seed]) {
   claim identical(@subject, old @subject)
-  claim every passage in @passages {
-    (old @passages).has(passage) or passage.is_real(@subject, source)
+  claim every passage in @candidates() {
+    (old self).candidates().has(passage) or passage.is_real(@subject, source)
   }
 
   // The tally gains just the words of this source's matches, and its share has each of them once.
   claim if matching.extend(@subject, source.words, seeds) returns matches {
-    @passage_count == old @passage_count + matches.size
-      and @others_count == old @others_count + (if source.is_own { 0 } else { matches.size })
+    @others.count == old @others.count + (if source.is_own { 0 } else { matches.size })
+      and @own.count == old @own.count + (if source.is_own { matches.size } else { 0 })
       and (every position in 0..@tally.is_shared.size {
         @tally.is_shared[position]
           == ((old @tally.is_shared)[position] or any found in matches { found.covers(position) })
@@ -173,82 +247,8 @@ pub fn Comparison.add(edit self, source: Source, seeds: [Seed]) {
 
   @tally.add(matches, source.is_own)
   @shares.push(Share { source_id: source.id, words: words_in(matches), is_own: source.is_own })
-  listed_others = min(@others_count, max_listed_passages)
-  @passage_count += matches.size
-  if not source.is_own { @others_count += matches.size }
-  add_passages(edit @passages, listed_others, passages_of(@subject, source, matches), source.is_own)
-}
-
-// Returns the passages of the longest matches.
-fn passages_of(subject: Subject, source: Source, take matches: List<Match>) -> List<Passage> {
-  proved require every found in matches {
-    found.length >= run_length
-      and is_shared(subject, source.words, found.at, found.source_at, found.length)
-  }
-
-  claim result.size == min(old matches.size, 1_000)
-  claim every passage in result { passage.is_real(subject, source) }
-  claim if old matches.size <= 1_000 {
-    every position in 0..subject.words.count() {
-      is_listed(result, subject.words, position)
-        == any found in old matches { found.covers(position) }
-    }
-  }
-
-  matches.sort_by(found => -found.length)
-  var passages = List<Passage>()
-  longest = matches.first_items(max_listed_passages)
-  for done, found in longest {
-    invariant every position in 0..subject.words.count() {
-      is_listed(passages, subject.words, position)
-        == any earlier in longest[..done] { earlier.covers(position) }
-    }
-
-    passages.push(Passage.of(subject, source, found))
-  }
-
-  passages
-}
-
-// Adds one source's passages to a list whose first `others` are other people's, and whose rest are
-// the student's own. Those get only the room that's left.
-fn add_passages(
-  edit passages: List<Passage>,
-  others: Size,
-  take more: List<Passage>,
-  is_own: Bool,
-) {
-  proved require others <= passages.size <= 1_000
-  claim passages.size == min(old passages.size + old more.size, 1_000)
-  claim every i, passage in passages {
-    if i < others + (if is_own { 0 } else { old more.size }) {
-      (old passages)[..others].has(passage) or (not is_own and (old more).has(passage))
-    } else {
-      (old passages)[others..].has(passage) or (is_own and (old more).has(passage))
-    }
-  }
-
-  claim if old passages.size + old more.size <= 1_000 {
-    every passage in old passages + old more { passages.has(passage) }
-  }
-
-  var own = passages.split_off(others)
-  if is_own { add_longest(edit own, more) } else { add_longest(edit passages, more) }
-  passages.append(own)
-  passages.truncate(max_listed_passages)
-}
-
-// Adds more passages, and keeps the longest.
-fn add_longest(edit passages: List<Passage>, take more: List<Passage>) {
-  claim passages.size == min(old passages.size + old more.size, 1_000)
-  claim every passage in passages { (old passages).has(passage) or (old more).has(passage) }
-  claim if old passages.size + old more.size <= 1_000 {
-    every passage in old passages + old more { passages.has(passage) }
-  }
-
-  passages.append(more)
-  passages.sort_by(passage => -passage.words)
-  passages.truncate(max_listed_passages)
+  edit group = if source.is_own { @own } else { @others }
+  group.add(@subject, source, matches)
 }
 
 // How many of the positions in `from..until` are in any of the matches.
@@ -289,10 +289,10 @@ fn words_in(matches: [Match]) -> Size {
 }
 
 pub fn Comparison.report(self) -> Report {
-  claim result.passages == @passages and result.shares == @shares
+  claim result.passages == @candidates().first_items(1_000) and result.shares == @shares
   claim result.adds_up(@subject) and not result.overlap.goes_by_percent_alone
   claim result.overlap.shared == @tally.is_shared.count(mark => mark)
-  claim has_others_first(result.passages, result.shares, @others_count)
+  claim has_others_first(result.passages, result.shares, @others.count)
   claim if result.overlap.borrowed > 0 { result.starts_with_others() }
 
   // Standard wording alone never causes a hold.
@@ -306,7 +306,7 @@ pub fn Comparison.report(self) -> Report {
   Report {
     overlap: Overlap { words, shared: @tally.shared, borrowed: @tally.borrowed },
     shares: @shares,
-    passages: @passages,
-    passage_count: @passage_count,
+    passages: @passages_to_list(),
+    passage_count: @others.count + @own.count,
   }
 }
