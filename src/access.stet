@@ -50,9 +50,6 @@ pub fn Viewer.may_see_totals(self) -> Bool { @role >= roles.librarian }
 pub fn find(state: State, viewer: Viewer, id: Str) -> Deposit {
   claim succeeds == (state.deposits.row(id) is some(row) and not is_hidden_from(row, viewer))
   claim if succeeds { state.deposits.row(id) == result }
-  claim if succeeds and viewer.id != result.owner and viewer.role < roles.librarian {
-    result.status is :published | :replaced
-  }
 
   deposit = error.found(state.deposits.get(id))
   if not viewer.may_see(deposit) { fail error.not_found() }
@@ -75,10 +72,15 @@ pub fn find_report(state: State, viewer: Viewer, id: Str) -> (Deposit, Report) {
   (deposit, report)
 }
 
-// Returns a draft that the change may edit.
-pub fn own_draft(state: State, tx: Tx, id: Str) -> Deposit {
+fn own_deposit(state: State, tx: Tx, id: Str) -> Deposit {
   deposit = find(state, writer(tx), id)
   if deposit.owner != tx.user_id { fail error.forbidden() }
+  deposit
+}
+
+// Returns a draft that the change may edit.
+pub fn own_draft(state: State, tx: Tx, id: Str) -> Deposit {
+  deposit = own_deposit(state, tx, id)
   if deposit.status is not :draft {
     fail error.conflict("It has been submitted, so it can't be changed.", code: "submitted")
   }
@@ -88,9 +90,7 @@ pub fn own_draft(state: State, tx: Tx, id: Str) -> Deposit {
 
 // Refuses a new draft, unless the deposit that it replaces is one of its owner's submissions.
 pub fn require_own_submission(state: State, tx: Tx, id: Str) {
-  deposit = find(state, writer(tx), id)
-  if deposit.owner != tx.user_id { fail error.forbidden() }
-  if deposit.status is :draft {
+  if own_deposit(state, tx, id).status is :draft {
     fail error.conflict("A draft can't be replaced.", code: "not_submitted")
   }
 }

@@ -5,7 +5,7 @@ import server/http { Anyone, Created, Reply, Request, Response, Staff }
 import server/verbs { Verbs }
 import ./access
 import ./screening
-import ./state { database }
+import ./state { database, max_declaration_bytes }
 import ./words { Words }
 
 const max_declarations = 200
@@ -28,7 +28,8 @@ fn list(_: Anyone, request: Request) -> DeclarationList {
 }
 
 type Wording = Text
-  where it.size <= 10_000 and Words.of(it).count() > 0, "must have a word, and at most 10,000 bytes"
+  where it.size <= max_declaration_bytes and Words.of(it).count() > 0,
+    "must have a word, and at most 10,000 bytes"
 
 data NewDeclaration is Json { text: Wording }
 

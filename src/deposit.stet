@@ -16,6 +16,9 @@ pub type Status = draft | checking | held | published | rejected | returned | re
 
 // Submissions are numbered from 1, and each is compared with those that have a lower number.
 // `is_by_librarian` is as of then, so a later change of role doesn't change whose work it is.
+//
+// Its default is only for the earliest builds' data, which didn't record it, so always give it. A
+// librarian's deposits from then read as a student's, and count as one person's in any later check.
 pub data Submission { number: Int, at: Moment, is_by_librarian: Bool = false }
 
 // A librarian's approval, rejection or return. The last two have a reason.

@@ -9,8 +9,10 @@ import ./report { Report }
 import ./roles
 import ./screening
 
+pub const max_declaration_bytes = 10_000
+
 // It may have no word, if it was saved under other rules for words. Then it marks nothing.
-pub type Declaration = Text where it.size <= 10_000
+pub type Declaration = Text where it.size <= max_declaration_bytes
 
 pub data DepositIndexes {
   owner: store.Index<Text>,

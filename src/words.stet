@@ -7,12 +7,12 @@ import unicode
 // A word's place in its text, as offsets into the UTF-8 bytes. `end` is just past the word.
 pub data Span { start: Size, end: Size } where start < end
 
-// `respelled` has the letters of each word that has invisible characters inside it, by its
-// position.
+// `visible_letters` has the letters of each word that has invisible characters inside it, by its
+// position. Any other word is just what its span has.
 pub type Words {
   pub readonly text: Text,
   pub readonly spans: List<Span>,
-  respelled: Map<Size, Text>,
+  visible_letters: Map<Size, Text>,
 }
   // The words are in order, with a separator between each two, and none inside any.
   claim every span in @spans { is_word(@text, span) }
@@ -27,7 +27,7 @@ pub type Words {
     }
   }
   claim every position, span in @spans {
-    if @respelled.get(position) is some(letters) {
+    if @visible_letters.get(position) is some(letters) {
       letters.bytes == letters_in(@text, span.start, span.end)
     } else {
       is_plain(@text, span)
@@ -101,7 +101,7 @@ spec fn is_plain(text: Str, span: Span) -> Bool {
 pub fn Words.of(take text: Text) -> Words {
   claim result.text == old text
 
-  var spans = List<Span>(), to_respell = Set<Size>(), word: Span? = none, at: Size = 0
+  var spans = List<Span>(), with_invisibles = Set<Size>(), word: Span? = none, at: Size = 0
   while at < text.size {
     invariant at <= text.size
     invariant every span in spans { is_word(text, span) and span.end < (word?.start else at) }
@@ -114,13 +114,16 @@ pub fn Words.of(take text: Text) -> Words {
       has_separator_in(text, last.end, word?.start else at)
     }
 
-    invariant every position, span in spans { to_respell.has(position) or is_plain(text, span) }
-    invariant every position in to_respell { position < spans.size + Int(word is not none) }
+    invariant every position, span in spans {
+      with_invisibles.has(position) or is_plain(text, span)
+    }
+
+    invariant every position in with_invisibles { position < spans.size + Int(word is not none) }
     invariant if word is some(span) {
       span.end <= at
         and is_word(text, span)
         and not has_separator_in(text, span.start, at)
-        and (to_respell.has(spans.size) or is_plain(text, span))
+        and (with_invisibles.has(spans.size) or is_plain(text, span))
     }
 
     invariant every done in 0..at {
@@ -134,7 +137,7 @@ pub fn Words.of(take text: Text) -> Words {
     (character, size) = text.bytes.decode_char(at) else panic("a text is made of characters")
     match kind_of(character) {
       :letter => {
-        if word is some(so_far) and so_far.end < at { to_respell.add(spans.size) }
+        if word is some(so_far) and so_far.end < at { with_invisibles.add(spans.size) }
         word = Span { start: word?.start else at, end: at + size }
       }
       :separator => if word.take() is some(span) { spans.push(span) }
@@ -145,20 +148,20 @@ pub fn Words.of(take text: Text) -> Words {
   }
 
   if word is some(span) { spans.push(span) }
-  var respelled = Map<Size, Text>()
-  for position in to_respell {
+  var visible_letters = Map<Size, Text>()
+  for position in with_invisibles {
     invariant every i, span in spans {
-      if respelled.get(i) is some(letters) {
+      if visible_letters.get(i) is some(letters) {
         letters.bytes == letters_in(text, span.start, span.end)
       } else {
         _rest.has(i) or is_plain(text, span)
       }
     }
 
-    respelled[position] = letters_of(text, spans[position])
+    visible_letters[position] = letters_of(text, spans[position])
   }
 
-  Words { text, spans, respelled }
+  Words { text, spans, visible_letters }
 }
 
 fn letters_of(text: Str, span: Span) -> Text {
@@ -185,6 +188,6 @@ pub fn Words.word(self, position: Size) -> Str {
   claim not result.bytes.has(' ')
 
   proof letters_have_no_space(@text, @spans[position].start, @spans[position].end)
-  if @respelled.get(position) is some(letters) { return letters }
+  if @visible_letters.get(position) is some(letters) { return letters }
   @text[@spans[position].start..@spans[position].end]
 }
