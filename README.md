@@ -1,9 +1,88 @@
 # Thesis deposit overlap check
 
-An HTTP thesis repository. A student uploads a document and its plain text, and the server compares
-the text with every earlier submission. It finds passages of 8 or more words in a row, treats Ethiopic
-and other punctuation as spaces, ignores formatting characters such as soft hyphens, and leaves out the
-standard declarations that librarians supply.
+This is an HTTP thesis repository for a university whose students write in several languages. A student
+uploads a document and its plain text, and the server compares the text with every earlier submission.
+A thesis with little overlap is published at once. One with heavy overlap waits for a librarian, who
+gets a report of the passages that it shares.
+
+## A first deposit
+
+Build the server and start it:
+
+    stet build
+    tmp/main
+
+In another terminal, Abebe deposits a thesis. Then Bontu deposits one that has a sentence of his, with
+other punctuation, and reads her report. This needs bash, curl 7.82 and Python 3.9, or later ones.
+
+    url=127.0.0.1:8080
+    field() { python3 -c "import json, sys; print(json.load(sys.stdin)['$1'])"; }
+    join() { curl -s $url/join --json '{"name": "'$1'", "password": "teff and coffee"}' | field token; }
+    as() { curl -s -w '\n' -H "Authorization: Bearer $1" "${@:2}"; }
+    deposit() {  # Takes a token, the details and the text, and prints the deposit's id.
+      id=$(as $1 $url/deposits --json "$2" | field id)
+      as $1 -X PUT $url/deposits/$id/text --data-binary "$3" > /dev/null
+      as $1 -X PUT "$url/deposits/$id/document?name=thesis.pdf" --data-binary '%PDF' > /dev/null
+      as $1 -X POST $url/deposits/$id/submit | field id
+      sleep 1  # The check runs in the background.
+    }
+
+    abebe=$(join abebe)
+    bontu=$(join bontu)
+    text='ጤፍ፡በኢትዮጵያ፡ውስጥ፡በስፋት፡የሚመረት፡የእህል፡ዓይነት፡ነው።'
+    first=$(deposit $abebe '{"title": "የጤፍ ምርት", "author": "Abebe Kebede"}' "$text")
+    copy=$(deposit $bontu '{"title": "Grains", "author": "Bontu Tola"}' "Chapter 1: ${text//፡/ }")
+    as $bontu $url/deposits/$copy/report | python3 -m json.tool --no-ensure-ascii --indent 2
+
+It prints this, with another id:
+
+    {
+      "overlap": {
+        "finding": "shared_passages",
+        "percent": 80,
+        "counted_words": 10
+      },
+      "sources": [
+        {
+          "shared_words": 8,
+          "is_own": false,
+          "deposit": {
+            "id": "06647caefd0df00e4448e6b21e769799",
+            "title": "የጤፍ ምርት",
+            "author": "Abebe Kebede",
+            "status": "published"
+          }
+        }
+      ],
+      "passage_count": 1,
+      "passages": [
+        {
+          "words": 8,
+          "in_deposit": {
+            "start": 11,
+            "end": 108,
+            "excerpt": "ጤፍ በኢትዮጵያ ውስጥ በስፋት የሚመረት የእህል ዓይነት ነው",
+            "is_cut": false
+          },
+          "source_id": "06647caefd0df00e4448e6b21e769799",
+          "in_source": {
+            "start": 0,
+            "end": 111,
+            "excerpt": "ጤፍ፡በኢትዮጵያ፡ውስጥ፡በስፋት፡የሚመረት፡የእህል፡ዓይነት፡ነው",
+            "is_cut": false
+          }
+        }
+      ]
+    }
+
+Abebe's thesis is published. Eight of Bontu's ten words are his, so hers is held for review. To upload
+real files, use `curl -T thesis.txt` in place of `-X PUT --data-binary`.
+
+## How a deposit is checked
+
+The check finds passages of 8 or more words in a row. It treats Ethiopic and other punctuation as
+spaces, ignores formatting characters such as soft hyphens, and leaves out the standard declarations
+that librarians supply. A number of words is heavy at 15% of the counted words, or at 3,000 words.
 
 | Finding | When | The deposit is |
 |-|-|-|
@@ -11,13 +90,20 @@ standard declarations that librarians supply.
 | `likely_resubmission` | At least half first appeared in the same student's deposits, and the number in other people's isn't heavy | held for review |
 | `shared_passages` | Otherwise | held for review |
 
-A number of words is heavy at 15% of the counted words, or at 3,000 words. A deposit that `replaces`
-another is held for review whatever its finding.
+A deposit that `replaces` another is held for review whatever its finding.
 
-## Running it
+## Reviewing deposits
 
-    stet build
+Held deposits wait for a librarian, and a head librarian appoints those. To have one, stop the server
+and start it with two settings:
+
     LIBRARIAN_NAME=head LIBRARIAN_PASSWORD='a long secret' tmp/main
+
+The head can review too. Each example from here on goes on from the one before, in the same terminal.
+
+    head=$(curl -s $url/login --json '{"name": "head", "password": "a long secret"}' | field token)
+    as $head $url/reviews                             # Bontu's deposit
+    as $head $url/deposits/$copy/reject --json '{"reason": "Chapter 1 is copied"}'
 
 At each start, those two settings decide who the one head librarian is:
 - The account that they name has that role and that password. It may be an existing member's. If it
@@ -27,59 +113,29 @@ At each start, those two settings decide who the one head librarian is:
 - If they can't be used, as with a password of under 8 characters, the server says why, changes no
   account and doesn't start.
 
-It listens on `HOST` (127.0.0.1) and `PORT` (8080), and keeps its data in the folder `DATA` (data). This
-deposits the same thesis twice, and reads the report:
-
-    url=127.0.0.1:8080
-    field() { python3 -c "import json, sys; print(json.load(sys.stdin)['$1'])"; }
-    token=$(curl -s $url/join --json '{"name": "abebe", "password": "teff and coffee"}' | field token)
-    api() { curl -s -w '\n' -H "Authorization: Bearer $token" "$@"; }
-
-    echo 'ጤፍ፡በኢትዮጵያ፡ውስጥ፡በስፋት፡የሚመረት፡የእህል፡ዓይነት፡ነው።' > thesis.txt
-    echo '%PDF' > thesis.pdf
-    for try in 1 2; do
-      id=$(api $url/deposits --json '{"title": "የጤፍ ምርት", "author": "Abebe Kebede"}' | field id)
-      api -T thesis.txt $url/deposits/$id/text
-      api -T thesis.pdf "$url/deposits/$id/document?name=thesis.pdf"
-      api -X POST $url/deposits/$id/submit
-    done
-    sleep 1
-    api $url/deposits/$id/report
-
-Data from an earlier build opens with no step by hand. If that build had other rules for words, its
-index is dropped, and the next check first indexes every earlier submission again, at about 200,000
-words a second. Deposits stay `checking` meanwhile. Going back to an earlier build takes a backup.
-
 ## Correcting a thesis
 
 Deposits that are linked by `replaces` or at an approval, directly or through others, are the versions
-of one thesis. This goes on from the example above. Abebe corrects his published thesis, a librarian
-sends that back, and then approves his second try:
+of one thesis. Here Abebe corrects his published thesis, a librarian sends that back, and then approves
+his second try:
 
-    staff=$(curl -s $url/login --json '{"name": "head", "password": "a long secret"}' | field token)
-    librarian() { curl -s -w '\n' -H "Authorization: Bearer $staff" "$@"; }
     correct() {  # Submits a version that replaces $1, with any new title $2, and prints its id.
-      body='{"title": "'${2:-የጤፍ ምርት}'", "author": "Abebe Kebede", "replaces": "'$1'"}'
-      new=$(api $url/deposits --json "$body" | field id)
-      api -T thesis.txt $url/deposits/$new/text > /dev/null
-      api -T thesis.pdf "$url/deposits/$new/document?name=thesis.pdf" > /dev/null
-      api -X POST $url/deposits/$new/submit | field id
-      sleep 1
+      deposit $abebe '{"title": "'"${2:-የጤፍ ምርት}"'", "author": "Abebe Kebede", "replaces": "'$1'"}' "$text"
     }
 
-    first=$(curl -s $url/theses | python3 -c "import json, sys; print(json.load(sys.stdin)['deposits'][0]['id'])")
     second=$(correct $first)                          # It's held, and the catalog still has the first.
-    librarian $url/deposits/$second/return --json '{"reason": "Cite chapter 2"}'
-    api $url/deposits/$second                         # `returned`, with the reason in its `decision`
+    as $head $url/deposits/$second/return --json '{"reason": "Cite chapter 2"}'
+    as $abebe $url/deposits/$second                   # `returned`, with the reason in its `decision`
     third=$(correct $second)
-    librarian -X POST $url/deposits/$third/approve
+    as $head -X POST $url/deposits/$third/approve
     curl -s -w '\n' $url/theses                       # just the third
     curl -s -w '\n' $url/deposits/$first/versions     # the first, with `replaced_by`, and the third
 
-The copy that he sent earlier without `replaces` is still held. A librarian can link it as they approve
-it, so that it takes the published version's place too:
+If he sends it again without `replaces`, it's held as a likely resubmission. A librarian can link it as
+they approve it, so that it takes the published version's place too:
 
-    librarian $url/deposits/$id/approve --json '{"replaces": "'$third'"}'
+    fourth=$(deposit $abebe '{"title": "የጤፍ ምርት", "author": "Abebe Kebede"}' "$text")
+    as $head $url/deposits/$fourth/approve --json '{"replaces": "'$third'"}'
 
 - A member may have one version of a thesis `checking` or `held`. Submitting another gets 409
   `version_pending`.
@@ -98,12 +154,12 @@ it, so that it takes the published version's place too:
 ## Searching the catalog
 
 `GET /theses` takes a `q` of up to 1,000 bytes. It's split into words as a text is, and a deposit
-matches if each of them is somewhere inside a word of its title or author, in any letter case. This goes
-on from the example above, and gives the thesis a new title:
+matches if each of them is somewhere inside a word of its title or author, in any letter case. Here
+Abebe gives his thesis a new title, and it's still found by the old one:
 
     search() { curl -s -w '\n' -G $url/theses --data-urlencode "q=$1"; }
     search 'ጤፍ kebede'                                # the published version, since የጤፍ has ጤፍ in it
-    librarian -X POST $url/deposits/$(correct $id 'Teff Yields')/approve
+    as $head -X POST $url/deposits/$(correct $fourth 'Teff Yields')/approve
     search 'ምርት'                                      # "Teff Yields", with `found_as`
 
 - A thesis is found by any one of its submitted versions that the caller may see, and is listed as its
@@ -146,6 +202,15 @@ A list of deposits takes `limit`, and `from`, which is the `next` of the page be
 `in_deposit` and `in_source`, each with an `excerpt`, a `start` and an `end`. Those are **byte offsets
 into the UTF-8 text**, and `end` is just past the last word. A report lists 1,000 passages at most:
 first those from sources whose `is_own` is false, and then the student's own, each longest first.
+
+## Settings and upgrades
+
+The server listens on `HOST` (127.0.0.1) and `PORT` (8080), and keeps its data in the folder `DATA`
+(data).
+
+Data from an earlier build opens with no step by hand. If that build had other rules for words, its
+index is dropped, and the next check first indexes every earlier submission again, at about 200,000
+words a second. Deposits stay `checking` meanwhile. Going back to an earlier build takes a backup.
 
 ## Limits
 
