@@ -214,6 +214,27 @@ words a second. Deposits stay `checking` meanwhile. Going back to an earlier bui
 
 ## Limits
 
+**Copies that aren't caught**
+- A copy isn't found if it's put in capitals, respelled (ሠ for ሰ), or has its accents stored in another
+  way. Nor is one that's filled with invisible characters outside Unicode's category Cf, such as U+FE0F,
+  or with rare apostrophes such as ʽ and ꞌ.
+- A copy that arrives before its source stays published. The source is held instead, and only its report
+  points to the copy.
+- Nothing checks the text against the document. A librarian can reject a published deposit whose text
+  turns out to be another.
+- Declaring a common word such as "the" breaks up most passages, and can publish held copies.
+- The earliest builds didn't record that a deposit was a librarian's. So a librarian's deposits from then
+  count as one student's when they're checked again, and a copy among them is held as a resubmission.
+
+**Holds and waits that aren't the student's fault**
+- The same advisor or department in a declaration's blanks can make a passage, which can hold a text
+  that has little else. So can a blank that's declared as a word, such as [name], and left empty. Declare
+  blanks as ____.
+- Tables of zeros or borders can cause a hold, since numbers and symbols such as + and | are words.
+- Checks run one at a time, and a new declaration has every held deposit checked again. That can keep new
+  deposits waiting for minutes.
+
+**Hidden theses**
 - A student's finding and percent count hidden sources, so they still tell a little about a held,
   returned or rejected thesis. A deposit that's padded to the edge of a percent shows whether any of
   its guesses at 8 words is right, though not which. With enough deposits, that narrows down to one.
@@ -221,25 +242,31 @@ words a second. Deposits stay `checking` meanwhile. Going back to an earlier bui
   who deposits the same guesses six times finds the right one missing from their fifth copy's passages.
   A hidden source's passages can also push others out of the 1,000 that are listed. So a student who
   fills the list with their own passages can count the hidden ones.
+- A dismissed librarian still owns what they deposited. They can read it and its report even once it's
+  rejected, and can submit versions of it.
+
+**Versions**
 - A link can't be undone. If a librarian links the wrong deposit, rejecting it brings the earlier
   version back, but its owner can still submit versions of that thesis for review.
 - Nothing makes a librarian link a copy. If they approve it without, the thesis is in the catalog twice,
   and two theses that are both there can't be joined.
+- If two members each have a version waiting, the older one can be approved over the newer, with no
+  warning.
+- A student with 20 submissions can't send a correction, even one that a librarian asked for.
+
+**Searches and downloads**
 - A search reads the catalog until its page is full. One that finds nothing takes about 0.2 s for 50,000
   theses. Many of those at once slow down `GET /theses` for everyone, and nothing limits their rate.
+- A search doesn't find a title with ligatures by its plain spelling, so "coffee" misses "Coﬀee".
 - If a published version is rejected while a reader pages through a search or the catalog, the version
   that comes back may be on a later page, so they see that thesis twice.
-- A copy isn't found if it's put in capitals, respelled, or has its accents stored in another way. Nor is
-  one that's filled with invisible characters outside Unicode's category Cf, such as U+FE0F, or with rare
-  apostrophes such as ʽ and ꞌ.
-- The same advisor or department in a declaration's blanks can make a passage, which can hold a text
-  that has little else. So can a blank that's declared as a word, such as [name], and left empty. Declare
-  blanks as ____.
-- Declaring a common word such as "the" breaks up most passages, and can publish held copies.
-- Nothing checks the text against the document. A librarian can reject a published deposit whose text
-  turns out to be another.
+- A download resumes only if its `ETag` is sent as `If-Range`, so `curl -C -` and `wget -c` can't resume.
+
+**Accounts**
 - Anyone who can reach the server may sign up, and only the head librarian's password can be reset. Each
   account may store 2,000 MiB of documents, and nothing limits the total.
+- Junk that copies nothing is published unseen. A flood of it has to be rejected one deposit at a time,
+  and no account can be closed.
 
 ## How sure it is
 
