@@ -270,160 +270,86 @@ words a second. Deposits stay `checking` meanwhile. Going back to an earlier bui
 
 ## How sure it is
 
-The numbers are those of the rules in NOTES.md. A deposit is *public* while it's published or replaced.
-Otherwise it's *hidden* from everyone but its owner and, once it's submitted, the librarians.
+The compiler proves some of the rules in NOTES.md for every input, and the rest are only tested. The
+proofs assume that the library's store works as its authors say. Those about what may be saved cover
+every route and job, but not data that was saved before the rule was added. A deposit is *public* while
+it's published or replaced. Otherwise it's *hidden* from all but its owner and, once it's submitted, the
+librarians.
 
-What's "proved of any change" holds for every route and job, and is checked at each write as well. It
-says nothing of data that was saved before the rule was added. All the proofs assume that the library's
-store works as its authors say.
+**That a check finds what was copied is only tested,** against a slow model. The proofs would still hold
+if it found nothing. It's also only tested that the saved report is the one that the check made, that
+each route acts for the real caller and sends the right JSON, and that a list has all that it should, in
+order.
 
-Several rules depend on these, which are only tested:
-- **A check finds what was copied.** The proofs say that what it finds is real and is counted properly.
-  They would still hold if it found nothing. The tests compare it with a slow model.
-- The report that's saved is the one that the check made.
-- Each route acts for the real caller, and sends the right JSON.
-- A list has all that it should, in order.
+**Passages and counts (rules 1 to 5).** It's proved that each passage has the same 8 or more words in
+both texts, at the offsets that a reader is shown, and that each shared word counts once. Standard
+wording, as NOTES.md defines it, is in no passage and no total, and a deposit is held only if its
+recorded overlap is heavy or it has `replaces`. A check lists the student's own passages only after all
+of those from other people's theses.
 
-**1. Passages are real**
-- Proved: each passage has the same 8 or more words in the deposit's text and in an earlier
-  submission's. Its offsets are those of its first and last words, and its excerpts quote the texts
-  there. A reader is shown those same offsets and excerpts, for each source that they may see.
-- Proved: a word is all that lies between two separators, less any formatting characters. It neither
-  starts nor ends on one of those.
-- Only tested: which characters are separators, and which are formatting characters.
+It's only tested which characters separate words or are ignored, and so that typing changes no overlap.
+So are the exact percent, each source's full count, which words are borrowed, which deposits are the same
+student's, and that the longest passages come first. So is that students who fill in a form differently
+share no passage, and that a new declaration has held deposits checked again. Nothing covers blanks that
+are filled in alike or declared as words, the order of a report that an earlier build saved, or a source
+that comes after a run's five oldest, even if those are the student's own.
 
-**2. A word counts once**
-- Proved: each shared word is counted once, however many sources have it. If a report has at most 1,000
-  passages, the shared words are just the words in those. No word counts twice for one source either.
-- Only tested: that each source's count is complete, and that the exact percent is right.
-- Only tested: which words are borrowed, which is what tells a resubmission from shared passages. That
-  takes crediting each word to its oldest source, and knowing which deposits are the same student's.
+**Holds and decisions (rules 6 and 7).** It's proved that a check never calls 15% or 3,000 shared words
+clear, and that only a librarian can publish a deposit whose recorded overlap is heavy. Only the check
+records one, and only once every earlier submission has been indexed. Only a librarian can reject or
+return a deposit, and that decision names them and is final. It's only tested what goes into the index,
+who gets the librarian's role, and that a valid decision is accepted.
 
-**3. Standard wording causes no hold**
-- Proved: a check leaves out standard wording, as NOTES.md defines it, and nothing else. That includes
-  all of a declaration that's quoted whole. Those words are in no passage, and aren't in the total. A
-  finding other than `clear` takes a passage, and 15% or 3,000 of the other words.
-- Proved of any change: a deposit is held only if its recorded overlap is heavy, or it has `replaces`.
-- Only tested: that two students who fill in a declaration's ____ blanks differently share no passage,
-  and that a new declaration has held deposits checked again, even through races and crashes.
-- Not covered: blanks that two students fill in alike, or that are declared as words (see Limits).
+**Hidden deposits (rule 8).** It's proved that a hidden deposit, with its text, document and report, is
+refused just as a missing one is. No list, search, history or report shows it to an outsider, and a
+history's `next` doesn't depend on it. Only its owner and the librarians see a deposit's overlap,
+decision or `replaces`, though that may name someone else's deposit that has since been rejected. Only
+librarians see the exact totals. It's only tested that the replies to writes, and the `next` of the other
+lists, give nothing away.
 
-**4. Only a librarian rejects**
-- Proved of any change: only a librarian can reject or return a deposit, the decision names them, and
-  it's final.
-- Only tested: who gets the librarian's role, and that a librarian's valid decision is accepted.
+**A student's own finding and percent do depend on hidden texts,** and a hidden source can push visible
+passages out of their report (see Limits). Nothing checks whether the time that a reply or a check takes
+gives anything away.
 
-**5. Heavy overlap waits, and stays private**
-- Proved: a check that finds 15% or 3,000 of the words shared is never `clear`. One that finds 3,000
-  borrowed words is `shared_passages`.
-- Proved of any change: only a librarian can publish a deposit whose recorded overlap is heavy. Only
-  the check can record an overlap or a report, only while the deposit is `checking` or `held`, and the
-  two agree. package.stet lets no module but src/screening act as the check.
-- Proved of any change: submissions enter the index in the order that they came, and never leave it. A
-  deposit gets its overlap only once it and all the earlier ones have been indexed. What goes into the
-  index for each text is only tested.
-- Proved: asking for a hidden deposit, or its text, document or report, is refused just as if it didn't
-  exist. A deposit that isn't hidden is always found.
-- Proved: none of those four replies shows a student or a guest the details, text or report of a deposit
-  that's hidden from them, even if it's a source that was public when their report was made. Nor do
-  those about a public deposit tell anyone but its owner and the librarians how its check went.
-- Proved: no list has a deposit that's hidden from its reader. Only a deposit's owner and the librarians
-  see its overlap, decision or `replaces` there.
-- Only tested: that the replies to writes, and the `next` of lists other than a history, give nothing
-  away.
-- Not covered: **a student's own finding and percent do depend on hidden texts,** so they can confirm a
-  guess at one (see Limits). Nothing checks whether the time that a reply or a check takes gives
-  anything away.
+**Submissions and upgrades (rules 9 and 10).** It's proved that only its owner can touch a draft, and that
+a submission's text, details and record of its document are never changed or removed. Each write checks
+that a submission is saved with the job that will check it, but that isn't proved. It's only tested that
+uploads are saved as they were sent or change nothing, that a document's file is kept, and that a check
+finishes. So is all that's said of an earlier build's data, on one folder that such a build wrote.
 
-**6. A submission is kept and checked**
-- Proved of any change: a submitted thesis has a text, and neither that nor its title, author, owner or
-  the record of its document is ever changed or removed. Only its owner can touch a draft.
-- Checked at each write, but not proved: a submission is saved with the job that will check it.
-- Only tested: that the text and the document are saved as they were sent, that the document's file is
-  kept, and that the check finishes. The tests include crashes, power losses, a full disk and races, and
-  the largest text and document on the built server.
+**Versions (rule 11).** It's proved that a thesis with a public version has exactly one that's published,
+which is the one that `replaced_by` names, and that a link leaves no version behind. Only a librarian can
+publish a new version, change a public one or move a submission to another thesis. It's only tested that
+a change is saved whole, that the catalog lists just what's published, which version comes back after a
+rejection, that a valid correction or link is accepted, and how a history is paged.
 
-**7. Typing changes no overlap**
-- Only tested: on random theses and declarations with any mix of formatting characters and the
-  apostrophes that NOTES.md lists, and on every character in the category Cf.
+**Searches (rule 12).** It's proved that a search for one or more words lists only published deposits,
+since it tests each one as it goes. A thesis matches just if a version that the caller may see has each
+of the words, so a title with any words matches itself. It's only tested that the pages list each thesis
+that matches once and no others, with the right `found_as`, that any title is accepted as a `q`, and that
+a `q` with no words lists the catalog. Nothing covers a catalog that changes between two pages.
 
-**8. Earlier theses are still sources**
-- Only tested, on a data folder that an earlier build wrote: that a copy of each of its theses gets
-  the report that it would on a new server, that two are found through crashes and disk faults during
-  the upgrade, and that checked deposits keep their findings.
+**The head librarian (rule 13).** None of this is proved. Each write checks that only the member who is
+recorded as the head is given that role, and that no member's request changes that record. It's only
+tested that a start records the member whom it names, and locks out earlier heads, passwords and sessions.
 
-**9. A student's report has no hidden source**
-- Proved: a report shows no passage or entry for a source that's hidden from its reader, and a student's
-  `passage_count` is the number that they're shown. Of the saved report, a student learns only the
-  finding, the percent, the counted words, and the counts and passages of the sources that they may see.
-- Proved: only a librarian gets an overlap's `shared_words` and `borrowed_words`, wherever it's shown.
-- Not covered: a hidden source can push a visible one's passages out of the report (see Limits).
+The tests include races, crashes, power losses and disk faults, and the largest text and document on the
+built server. To run the proofs and the tests, which takes about 15 minutes:
 
-**10. Exactly one version is in the catalog**
-- Proved of any change: every thesis with a public version has exactly one that's published. That holds
-  from the start, on a new server or on data from before there were versions.
-- Proved: no change parts a submission from the one that it replaces, so a link leaves none behind.
-- Proved: a deposit has `replaced_by` just if it's replaced, and that's its thesis's published version.
-- Only tested, also through races, crashes and disk faults: that a change is saved whole, that the
-  catalog lists just what's published, which version comes back after a rejection, and that a valid
-  correction, approval or link is accepted.
-- Only tested: that a deposit from an earlier build can be linked.
-
-**11. Only a librarian changes which version**
-- Proved of any change: only a librarian can publish a deposit that has `replaces`, or change one that's
-  public. With rule 10, nobody else can put a second version beside it either.
-- Proved of any change: a deposit gets its `replaces` once. Either it's a new draft and names one of its
-  owner's submissions, or a librarian is approving it and names a published deposit.
-- Proved of any change: only a librarian can move a submission to another thesis. It has to be hidden,
-  and the other thesis has to be in the catalog.
-
-**12. Held and returned versions stay private**
-- These are hidden deposits, so rules 5 and 9 cover them, with the same gaps.
-- Proved: no page of a thesis's history shows that a hidden deposit exists, even by its `next` or by a
-  refusal.
-- Proved: only its owner and librarians are shown a deposit's `replaces`. By rule 11, that names the
-  owner's own deposit or one that has been published, which is never held or returned afterward.
-- Proved: a search never matches a version that's hidden from the caller. `found_as` has the id and
-  title of a version of the same thesis that they may see.
-- Only tested: the paging of a history.
-
-**13. A search lists a thesis once, as its published version**
-- Proved: a search for one or more words lists only published deposits, because it tests each one's
-  status as it goes. By rule 10, a thesis has just one of those.
-- Only tested, also in a race with decisions: that no deposit is listed twice. The paging is tested on
-  examples.
-- Not covered: a catalog that changes between two pages (see Limits).
-
-**14. A thesis is found by its title**
-- Proved: a title and an author match just if each word of `q` is inside one of their words, apart from
-  letter case. So a title that has any words matches itself.
-- Proved: a thesis matches just if one of its versions that the caller may see does. The version that's
-  chosen is the published one if that matches, and otherwise the latest that does.
-- Only tested: that the pages list all the theses that match and no others, with the right `found_as`,
-  that a `q` with no words lists the catalog, and that any title is accepted as a `q`.
-
-**15. The settings decide who is head librarian**
-- Checked at each write, but not proved: only the member who is recorded as the head can be given that
-  role, and no member's request can change that record. package.stet lets no module but src/head
-  lower a head's role.
-- Only tested: that a start records the member whom it names, and locks out earlier heads, passwords and
-  sessions. The tests include random runs of starts, crashes, disk faults and an earlier build's data.
-
-**16. A refused upload changes nothing**
-- Only tested: on random texts and documents that are empty, or are sent in part, as a form or as JSON,
-  and on texts in other encodings.
-
-**17. Other people's passages come first**
-- Proved: of the passages that a check finds, it lists the student's own only after all of those from
-  other people's theses. If any word is borrowed, its first passage is from someone else's thesis.
-- Only tested: that the longest come first, and which deposits are the same student's.
-- Not covered: a report that an earlier build saved. Nor is a later thesis that has words from five
-  older ones, even if those are the student's own, since a run is traced no further.
+    stet prove --thorough
+    stet test --thorough --scripts
 
 ## The code
 
-src/words, standard, matching, overlap and report compare texts, and know nothing of the server.
-Nor does src/query, which matches a title and an author for the search in src/search.
-src/holdings has the index, and src/screening the job that runs each check. src/state has the stored
-data and its rules, and src/access says who may do what. src/head makes the head librarian at each start.
-src/privacy and src/proofs/ have only proofs. The rest is routes and their replies.
+| In src/ | What's there |
+|-|-|
+| words, standard, matching, overlap, report, query | The comparing of texts and titles, which knows nothing of the server |
+| deposit, state, rules/ | The stored data, and the rules that every change has to follow |
+| access, roles, head | Who may do what, and the making of the head librarian at each start |
+| holdings, screening | The index, and the job that runs each check |
+| accounts, drafts, reading, review, declarations, lists, search, history | The routes |
+| views, report_views | What the replies show |
+| privacy, proofs/ | Only proofs |
+
+Each .tests file covers one subject, and src/clients.tests has the helpers that they share. test/run.stet
+runs the built server.
