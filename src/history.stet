@@ -80,8 +80,8 @@ pub fn visible_versions(state: State, viewer: Viewer, thesis: Str) -> List<Versi
   versions
 }
 
-// The store's cursor would show the index's key, which names the first version even if that's
-// hidden. This one has just the time and the id of the version that comes next.
+// The store's cursor would show the index's key, which is the thesis's id, and that may be a hidden
+// deposit's. This one has just the time and the id of the version that comes next.
 pub fn page_of_versions(versions: [Version], paging: Paging) -> store.Page<Text> {
   claim every id in result.items { versions.any(version => version.id == id) }
 

@@ -81,7 +81,7 @@ test "no route lets a student change another's report" {
   access_test.run(with_five_sources, set_up_customer, [:shared_reply("GET /declarations")])
 }
 
-// This fails if a generated request breaks a rule in state.stet, panics or gets a 500.
+// This fails if a generated request breaks one of `State.rules`, panics or gets a 500.
 test "no sequence of requests breaks a rule" (seed: request_search.Seed) {
   set_time_limit(5m)
   request_search.run(with_holdings, seed, set_up_customer)
